@@ -1,0 +1,108 @@
+// The relatives, and the households that they live in.
+import json { Json }
+import unicode
+import ./draws { PersonId }
+
+pub type HouseholdId = Int
+
+// Someone who sits a year out stays in the family, so that their past gifts aren't forgotten.
+pub data Person { name: Text, household: HouseholdId, is_taking_part: Bool = true }
+
+pub data Household { key id: HouseholdId, title: Text, members: List<PersonId> }
+
+pub type NameProblem = blank | taken(name: Text)
+
+pub fn NameProblem.advice(self) -> Text {
+  match self {
+    :blank => "Type a name first."
+    :taken(name) => "There’s already someone called {name}. Add an initial or a nickname, so that their slips can’t be mixed up."
+  }
+}
+
+pub type Family {
+  pub readonly people: Map<PersonId, Person> = Map(),
+  pub readonly household_names: Map<HouseholdId, Text> = Map(),
+  next_id: Int = 1,
+}
+  // An id is never used twice, so a newcomer can't inherit someone else's gifts.
+  claim every id, _ in @people { id < @next_id }
+
+pub Family is Json
+
+pub fn Family.new() -> Family { Family {} }
+
+pub fn Family.name(self, id: PersonId) -> Text { @people.get(id)?.name else "someone who has left" }
+
+pub fn Family.takes_part(self, id: PersonId) -> Bool {
+  @people.get(id) is some(person) and person.is_taking_part
+}
+
+pub fn Family.live_together(self, a: PersonId, b: PersonId) -> Bool {
+  @people.get(a)?.household == @people.get(b)?.household
+}
+
+pub fn Family.participants(self) -> List<PersonId> {
+  claim every id: PersonId { result.has(id) == @takes_part(id) }
+
+  @people.keys().filter(id => @takes_part(id))
+}
+
+// The households that have anyone in them, in the order that they were added.
+pub fn Family.households(self) -> List<Household> {
+  var members = Map<HouseholdId, List<PersonId>>()
+  for id, person in @people { members.get_or_insert(person.household, []).push(id) }
+
+  var households = members.map((id, ids) => Household {
+    id,
+    title: @household_names.get(id) else "{@name(ids[0])}’s household",
+    members: ids,
+  })
+
+  households.sort_by(household => household.id)
+  households
+}
+
+// These people in the order that the page lists them, which is household by household.
+pub fn Family.in_order(self, ids: [PersonId]) -> List<PersonId> {
+  @households().flat_map(household => household.members.filter(id => ids.has(id)))
+}
+
+pub fn Family.add_household(edit self, name: Str) -> HouseholdId {
+  id = @next_id
+  @next_id += 1
+  @rename_household(id, name)
+  id
+}
+
+pub fn Family.rename_household(edit self, id: HouseholdId, name: Str) {
+  tidied = tidy(name)
+  if tidied.is_empty() { @household_names.swap_remove(id) } else { @household_names[id] = tidied }
+}
+
+pub fn Family.add_person(edit self, name: Str, household: HouseholdId) {
+  @people[@next_id] = Person { name: @free_name(name, @next_id), household }
+  @next_id += 1
+}
+
+pub fn Family.update_person(edit self, id: PersonId, updated: Person) {
+  name = @free_name(updated.name, id)
+  if @people.has(id) { @people[id] = Person { ..updated, name } }
+}
+
+pub fn Family.remove_person(edit self, id: PersonId) { @people.retain((other, _) => other != id) }
+
+// A slip has only a name on it, so no two people may share one.
+fn Family.free_name(self, typed: Str, owner: PersonId) -> Text {
+  name = tidy(typed)
+  if name.is_empty() { fail NameProblem.blank }
+  name_key = unicode.name_key(name)
+  for id, person in @people {
+    if id != owner and unicode.name_key(person.name) == name_key {
+      fail NameProblem.taken(person.name)
+    }
+  }
+
+  name
+}
+
+fn tidy(typed: Str) -> Text { unicode.trim(typed).words().list().join(" ") }

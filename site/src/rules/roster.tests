@@ -1,0 +1,36 @@
+fn listing(family: Family) -> List<Text> {
+  family.households()
+    .map(household => "{household.title}: {household.members.map(id => family.name(id)).join("/")}")
+}
+
+test "each line is a household, with or without a name" {
+  var family = Family()
+  add_households(
+    edit family,
+    "The Okafors: Ada, Ben & Chidi,\r\n\n  Mary   Jo and Sandy\nIvo\tJune",
+  )
+  expect listing(family) == [
+    "The Okafors: Ada/Ben/Chidi",
+    "Mary Jo’s household: Mary Jo/Sandy",
+    "Ivo’s household: Ivo/June",
+  ]
+}
+
+test "two households may have the same name" {
+  var family = Family()
+  add_households(edit family, "Smiths: Ada\nSmiths: Ben")
+  expect listing(family) == ["Smiths: Ada", "Smiths: Ben"]
+}
+
+test "a name that's taken stops the whole list, however it's typed" {
+  var family = Family()
+  add_households(edit family, "Zoë")
+  expect add_households(edit family, "Ada\nBen, ZOË ") fails NameProblem.taken("Zoë")
+  expect add_households(edit family, "Ada, ada") fails NameProblem.taken("Ada")
+  expect listing(family) == ["Zoë’s household: Zoë"]
+}
+
+test "a household needs someone in it" {
+  var family = Family()
+  expect add_households(edit family, each("", " \n", "The Okafors:", ", ,")) fails NameProblem.blank
+}
