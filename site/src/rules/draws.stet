@@ -16,13 +16,6 @@ pub fn allows(options: Options, giver: PersonId, recipient: PersonId) -> Bool {
   options.get(giver) is some(allowed) and allowed.has(recipient)
 }
 
-// Nobody may give to a person who isn't taking part.
-pub spec fn is_closed(options: Options) -> Bool {
-  every _, allowed in options {
-    every recipient in allowed { options.has(recipient) }
-  }
-}
-
 pub spec fn is_one_to_one(pairs: Map<PersonId, PersonId>) -> Bool {
   every a, partner_of_a in pairs {
     every b, partner_of_b in pairs { a == b or partner_of_a != partner_of_b }

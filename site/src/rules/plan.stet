@@ -1,0 +1,123 @@
+// All that the organizer decides before a draw, and what that leaves open to each giver.
+import json { Json }
+import ./draws { Gifts, Options, PersonId, Shortage, allows, shortage_rules_out }
+import ./family { Family, Person }
+import ./promises { is_finished_draw, is_stuck, may_draw, may_give, options_say_it_all }
+import ./search { search }
+
+pub const max_years_back = 5
+
+pub type Year = Int where 1900 <= it <= 9999, "Enter a year with four digits."
+pub type YearsBack = Int where 0 <= it <= max_years_back
+
+// Why one person can't give to another, even by hand.
+pub type Objection = same_person | same_household | repeat(year: Int)
+
+pub data Plan {
+  year: Year,
+  family: Family = Family(),
+  years_back: YearsBack = 2,
+  past: Map<Int, Gifts> = Map(),
+  by_hand: Gifts = Map(),
+}
+
+Plan is Json
+
+// The years whose gifts can't be repeated, starting with the latest.
+pub fn Plan.recent_years(self) -> List<Int> {
+  List.filled_by(@years_back, back => @year - 1 - back)
+}
+
+pub fn Plan.past_recipient(self, year: Int, giver: PersonId) -> PersonId? {
+  gifts = try @past.get(year)
+  gifts.get(giver)
+}
+
+pub fn Plan.objection(self, giver: PersonId, recipient: PersonId) -> Objection? {
+  claim if @family.takes_part(giver) and @family.takes_part(recipient) {
+    (result is none) == may_give(self, giver, recipient)
+  }
+
+  if giver == recipient { return :same_person }
+  if @family.live_together(giver, recipient) { return :same_household }
+  for year in reverse @year - @years_back..@year {
+    if @past_recipient(year, giver) == recipient { return :repeat(year) }
+  }
+
+  none
+}
+
+pub fn Plan.options(self) -> Options {
+  claim every giver: PersonId { result.has(giver) == @family.takes_part(giver) }
+  claim every giver: PersonId {
+    every recipient: PersonId {
+      allows(result, giver, recipient) == may_draw(self, giver, recipient)
+    }
+  }
+
+  Map.of(@family.participants(), giver => (giver, @open_to(giver)))
+}
+
+fn Plan.open_to(self, giver: PersonId) -> List<PersonId> {
+  proved require @family.takes_part(giver)
+  claim every recipient: PersonId { result.has(recipient) == may_draw(self, giver, recipient) }
+
+  @family.participants().filter(
+    recipient => @objection(giver, recipient) is none and @agrees_with_hand(giver, recipient)
+  )
+}
+
+fn Plan.agrees_with_hand(self, giver: PersonId, recipient: PersonId) -> Bool {
+  @by_hand.all((other, theirs) => (other == giver) == (theirs == recipient))
+}
+
+// A group that makes a draw impossible, or none if a draw can be finished.
+pub fn Plan.shortage(self) -> Shortage? {
+  claim if result is some(group) { is_stuck(self, group) }
+  claim (result is none) == any gifts: Gifts { is_finished_draw(self, gifts) }
+
+  options = @options()
+  match search(options) {
+    :complete(gifts) => {
+      proof options_say_it_all(self, options, gifts)
+      none
+    }
+    :impossible(group) => {
+      prove every gifts: Gifts { not is_finished_draw(self, gifts) } by {
+        options_say_it_all(self, options, gifts)
+        shortage_rules_out(options, group, gifts)
+      }
+
+      group
+    }
+  }
+}
+
+pub fn Plan.set_past_gift(edit self, year: Int, giver: PersonId, recipient: PersonId?) {
+  if recipient == @past_recipient(year, giver) { return }
+  edit gifts = @past.get_or_insert(year, Gifts())
+  if recipient is some(id) { gifts[giver] = id } else { gifts.swap_remove(giver) }
+}
+
+// This takes the place of any pairing by hand that has the same giver or the same recipient.
+pub fn Plan.pair_by_hand(edit self, giver: PersonId, recipient: PersonId) {
+  @by_hand.retain((_, theirs) => theirs != recipient)
+  @by_hand[giver] = recipient
+}
+
+pub fn Plan.unpair(edit self, giver: PersonId) { @by_hand.retain((other, _) => other != giver) }
+
+pub fn Plan.update_person(edit self, id: PersonId, updated: Person) {
+  @family.update_person(id, updated)
+  if not updated.is_taking_part { forget(edit @by_hand, id) }
+}
+
+pub fn Plan.remove_person(edit self, id: PersonId) {
+  @family.remove_person(id)
+  forget(edit @by_hand, id)
+  for _, edit gifts in @past { forget(edit gifts, id) }
+}
+
+fn forget(edit gifts: Gifts, id: PersonId) {
+  gifts.retain((giver, recipient) => giver != id and recipient != id)
+}

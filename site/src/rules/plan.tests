@@ -1,0 +1,58 @@
+import ./examples { id_of, names_of, plan_of }
+
+fn open_names(plan: Plan, giver: Str) -> Text { names_of(plan, plan.options()[id_of(plan, giver)]) }
+
+test "nobody may give inside their household" {
+  plan = plan_of("Ada, Ben\nCleo\nDev")
+  expect open_names(plan, "Ada") == "Cleo Dev"
+  expect open_names(plan, "Cleo") == "Ada Ben Dev"
+}
+
+test "only recent years count, and only in the direction that the gift went" {
+  var plan = plan_of("Ada\nBen\nCleo\nDev\nEve\nFinn")
+  for (year, name) in [
+    (2024, "Ben"), (2025, "Cleo"), (2026, "Dev"), (2027, "Eve"), (9999, "Finn"),
+  ] {
+    plan.set_past_gift(year, id_of(plan, "Ada"), id_of(plan, name))
+  }
+
+  expect plan.recent_years() == [2026, 2025]
+  expect open_names(plan, "Ada") == "Ben Eve Finn"
+  expect open_names(plan, "Dev") == "Ada Ben Cleo Eve Finn"
+  plan.years_back = 0
+  expect open_names(plan, "Ada") == "Ben Cleo Dev Eve Finn"
+}
+
+test "a pairing by hand binds its giver, and takes its recipient from everyone else" {
+  var plan = plan_of("Ada\nBen\nCleo")
+  plan.pair_by_hand(id_of(plan, "Ada"), id_of(plan, "Ben"))
+  expect open_names(plan, "Ada") == "Ben" and open_names(plan, "Cleo") == "Ada"
+  expect plan.shortage() is none
+
+  plan.pair_by_hand(id_of(plan, "Ben"), id_of(plan, "Ada"))
+  expect plan.shortage() == Shortage { givers: [id_of(plan, "Cleo")], recipients: [] }
+}
+
+test "a household of more than half the family is the group that's named" {
+  plan = plan_of("Ada, Ben, Cleo\nDev\nEve")
+  group = plan.shortage() else panic("there's no draw")
+  expect names_of(plan, group.givers) == "Ada Ben Cleo"
+  expect names_of(plan, group.recipients) == "Dev Eve"
+}
+
+test "someone who sits out loses their pairings by hand, and keeps their past" {
+  var plan = plan_of("Ada\nBen\nCleo\nDev")
+  [ada, ben, cleo, dev] = plan.family.participants() else panic("there are four")
+  for (giver, recipient) in [(ada, ben), (ben, cleo), (cleo, dev)] {
+    plan.pair_by_hand(giver, recipient)
+  }
+
+  plan.set_past_gift(2026, ben, ada)
+  plan.update_person(ben, Person { ..plan.family.people[ben], is_taking_part: false })
+  expect plan.by_hand == Map.of_pairs([(cleo, dev)])
+  expect plan.past_recipient(2026, ben) == ada
+  expect open_names(plan, "Dev") == "Ada Cleo"
+
+  plan.remove_person(ada)
+  expect plan.past_recipient(2026, ben) is none
+}
