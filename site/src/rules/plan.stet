@@ -2,7 +2,9 @@
 import json { Json }
 import ./draws { Gifts, Options, PersonId, Shortage, allows, shortage_rules_out }
 import ./family { Family, Person }
-import ./promises { is_finished_draw, is_stuck, may_draw, may_give, options_say_it_all }
+import ./promises {
+  are_options_of, is_finished_draw, is_stuck, may_draw, may_give, options_say_it_all,
+}
 import ./search { search }
 
 pub const max_years_back = 5
@@ -48,12 +50,7 @@ pub fn Plan.objection(self, giver: PersonId, recipient: PersonId) -> Objection? 
 }
 
 pub fn Plan.options(self) -> Options {
-  claim every giver: PersonId { result.has(giver) == @family.takes_part(giver) }
-  claim every giver: PersonId {
-    every recipient: PersonId {
-      allows(result, giver, recipient) == may_draw(self, giver, recipient)
-    }
-  }
+  claim are_options_of(self, result)
 
   Map.of(@family.participants(), giver => (giver, @open_to(giver)))
 }

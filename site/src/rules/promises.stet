@@ -66,14 +66,17 @@ pub proof fn hand_pairings_are_kept(plan: Plan, gifts: Gifts) {
   }
 }
 
+pub spec fn are_options_of(plan: Plan, options: Options) -> Bool {
+  (every giver: PersonId { options.has(giver) == plan.family.takes_part(giver) })
+    and every giver: PersonId {
+      every recipient: PersonId {
+        allows(options, giver, recipient) == may_draw(plan, giver, recipient)
+      }
+    }
+}
+
 // The search sees only a plan's options, and loses nothing by that.
 pub proof fn options_say_it_all(plan: Plan, options: Options, gifts: Gifts) {
-  require every giver: PersonId { options.has(giver) == plan.family.takes_part(giver) }
-  require every giver: PersonId {
-    every recipient: PersonId {
-      allows(options, giver, recipient) == may_draw(plan, giver, recipient)
-    }
-  }
-
+  require are_options_of(plan, options)
   claim is_complete(options, gifts) == is_finished_draw(plan, gifts)
 }

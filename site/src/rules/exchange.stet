@@ -1,0 +1,126 @@
+// One year's exchange: its plan, its secret draw, and the slips that have gone out.
+import json { Json }
+import ./chance
+import ./draws { Gifts, Options, PersonId, check_complete, shortage_rules_out }
+import ./plan { Plan, Year }
+import ./promises { are_options_of, is_finished_draw, options_say_it_all }
+import ./search { Outcome, is_right }
+
+// A draw needs mending once the plan has changed so that it no longer fits.
+pub type Stage = planning | finished | needs_mending
+
+pub type SlipState = waiting | handed_out | outdated
+
+// The slip that someone was last given.
+type HeldSlip = naming(PersonId) | from_earlier_draw
+
+pub type Exchange {
+  pub plan: Plan,
+  pub note: Text = "",
+  gifts: Gifts = Map(),
+  slips: Map<PersonId, HeldSlip> = Map(),
+}
+
+pub Exchange is Json { is_saved = true }
+
+pub fn Exchange.new(take plan: Plan) -> Exchange { Exchange { plan } }
+
+pub fn Exchange.stage(self) -> Stage {
+  claim (result == :finished) == (not @gifts.is_empty() and is_finished_draw(@plan, @gifts))
+
+  if @gifts.is_empty() { return :planning }
+  options = @plan.options()
+  proof options_say_it_all(@plan, options, @gifts)
+  if check_complete(options, @gifts) { :finished } else { :needs_mending }
+}
+
+// The page gets the drawn names only from here, so it can't show or print a draw that's broken.
+pub fn Exchange.finished_draw(self) -> Gifts? {
+  claim (result is not none) == (@stage() == :finished)
+  claim if result is some(gifts) { is_finished_draw(@plan, gifts) }
+
+  if @stage() == :finished { @gifts } else { none }
+}
+
+pub fn Exchange.draw(edit self, seed: u64) {
+  claim has_settled(old self, self)
+
+  options = @plan.options()
+  if not @adopt(options, chance.random_draw(options, seed)) { return }
+
+  // Even a slip that happens to be right again is replaced, or the old draw would give it away.
+  for _, edit slip in @slips { slip = :from_earlier_draw }
+}
+
+pub fn Exchange.mend(edit self, seed: u64) {
+  claim has_settled(old self, self)
+
+  options = @plan.options()
+  _ = @adopt(options, chance.mended_draw(options, @expected_gifts(), seed))
+}
+
+// If the plan allows any draw, there's now a finished one. Otherwise nothing has changed.
+spec fn has_settled(before: Exchange, after: Exchange) -> Bool {
+  identical(after.plan, before.plan)
+    and if any gifts: Gifts { is_finished_draw(before.plan, gifts) } {
+      is_finished_draw(after.plan, after.gifts)
+    } else {
+      identical(after, before)
+    }
+}
+
+fn Exchange.adopt(edit self, options: Options, outcome: Outcome) -> Bool {
+  proved require are_options_of(@plan, options) and is_right(options, outcome)
+  claim has_settled(old self, self)
+  claim if result { is_finished_draw(@plan, @gifts) }
+
+  match outcome {
+    :complete(gifts) => {
+      proof options_say_it_all(@plan, options, gifts)
+      @gifts = gifts
+      true
+    }
+    :impossible(group) => {
+      prove every gifts: Gifts { not is_finished_draw(@plan, gifts) } by {
+        options_say_it_all(@plan, options, gifts)
+        shortage_rules_out(options, group, gifts)
+      }
+
+      false
+    }
+  }
+}
+
+// People go by the slip that they hold, even if an earlier mend has changed their recipient since.
+fn Exchange.expected_gifts(self) -> Gifts {
+  var expected = copy @gifts
+  for giver, slip in @slips {
+    if slip is :naming(recipient) { expected[giver] = recipient }
+  }
+
+  expected
+}
+
+pub fn Exchange.slip_state(self, giver: PersonId) -> SlipState {
+  match @slips.get(giver) {
+    none => :waiting
+    some(:naming(recipient)) if @gifts.get(giver) == recipient => :handed_out
+    some(_) => :outdated
+  }
+}
+
+pub fn Exchange.givers_whose_slip_is(self, state: SlipState) -> List<PersonId> {
+  @plan.family.in_order(@plan.family.participants().filter(giver => @slip_state(giver) == state))
+}
+
+pub fn Exchange.hand_out(edit self, giver: PersonId) {
+  if @gifts.get(giver) is some(recipient) { @slips[giver] = :naming(recipient) }
+}
+
+// Files a finished draw under its year, so that the next one won't repeat it.
+pub fn Exchange.start_next_year(edit self) {
+  gifts = @finished_draw() else return
+  next_year = Year.of(@plan.year + 1) else return
+  @plan.past[@plan.year] = gifts
+  self = Exchange(Plan { ..@plan, year: next_year, by_hand: Gifts() })
+}

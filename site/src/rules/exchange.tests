@@ -1,0 +1,72 @@
+import ./examples { id_of, plan_of }
+import ./family { Person }
+
+fn drawn_and_handed_out(households: Str, seed: u64) -> Exchange {
+  var exchange = Exchange(plan_of(households))
+  exchange.draw(seed)
+  for giver in exchange.plan.family.participants() { exchange.hand_out(giver) }
+  exchange
+}
+
+fn set_taking_part(edit exchange: Exchange, name: Str, is_taking_part: Bool) {
+  id = id_of(exchange.plan, name)
+  exchange.plan.update_person(id, Person { ..exchange.plan.family.people[id], is_taking_part })
+}
+
+const six = "Ada, Ben\nCleo, Dev\nEve, Finn"
+
+test "after a mend, just those whose recipient changed need a new slip" (seed: u64) {
+  var exchange = drawn_and_handed_out(six, seed)
+  before = copy exchange.gifts
+  set_taking_part(edit exchange, "Finn", false)
+  expect exchange.stage() == :needs_mending and exchange.finished_draw() is none
+
+  exchange.mend(seed)
+  expect exchange.stage() == :finished
+  changed = exchange.gifts.filter((giver, recipient) => before[giver] != recipient).keys()
+  expect exchange.givers_whose_slip_is(:outdated) == changed.sorted()
+  expect 1 <= changed.size <= 2
+}
+
+test "if someone comes back before new slips go out, the old ones are right again" (seed: u64) {
+  var exchange = drawn_and_handed_out(six, seed)
+  before = copy exchange.gifts
+  for is_taking_part in [false, true] {
+    set_taking_part(edit exchange, "Finn", is_taking_part)
+    exchange.mend(seed)
+  }
+
+  expect exchange.finished_draw() == before
+  expect exchange.givers_whose_slip_is(:outdated).is_empty()
+}
+
+test "a draw that can't be mended is kept until it can" {
+  var exchange = drawn_and_handed_out("Ada, Ben\nCleo, Dev", 1)
+  before = copy exchange.gifts
+  set_taking_part(edit exchange, "Dev", false)
+  exchange.mend(2)
+  expect exchange.stage() == :needs_mending
+  set_taking_part(edit exchange, "Dev", true)
+  expect exchange.finished_draw() == before
+}
+
+test "drawing again outdates every slip, even if the names come out the same" {
+  var exchange = drawn_and_handed_out("Ada\nBen", 1)
+  exchange.draw(2)
+  expect exchange.givers_whose_slip_is(:outdated).size == 2
+}
+
+test "next year's draw repeats none of this year's" (seed: u64) {
+  var exchange = drawn_and_handed_out(six, seed)
+  before = copy exchange.gifts
+  exchange.start_next_year()
+  expect exchange.plan.year == 2028 and exchange.stage() == :planning
+  exchange.draw(seed)
+  expect exchange.givers_whose_slip_is(:waiting).size == 6
+  expect before.all((giver, recipient) => exchange.gifts[giver] != recipient)
+}
+
+test "an exchange reads back as it was saved" {
+  exchange = drawn_and_handed_out(six, 1)
+  expect json.try_decode<Exchange>(json.encode(exchange)) == exchange
+}
