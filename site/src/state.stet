@@ -1,0 +1,41 @@
+// The exchange that the page is working on, which is saved in the browser after every change.
+import storage
+import time
+import extra/undo { History }
+import ./rules/exchange { Exchange }
+import ./rules/plan { Plan, Year }
+
+var first_year: Year = time.date(Clock.now()).year
+var history = History<Exchange>.new(max_steps: 100)
+
+live saved = storage.slot(
+  "exchange",
+  Exchange(Plan { year: @first_year }),
+  on.outside_change: @history.clear(),
+)
+
+pub live current = @saved.value
+pub live family = @current.plan.family
+pub live households = @family.households()
+pub live participants = @family.in_order(@family.participants())
+pub live can_undo = @history.can_undo()
+pub live can_redo = @history.can_redo()
+
+// Makes a change as one step for Undo. If it fails, nothing changes.
+pub fn change<E>(make_change: fn(edit Exchange) fails E) fails E {
+  var next = copy @current
+  make_change(edit next)
+  if next == @current { return }
+  @history.record(@current)
+  @saved.set(next)
+}
+
+pub fn undo() {
+  var earlier = copy @current
+  if @history.undo(edit earlier) { @saved.set(earlier) }
+}
+
+pub fn redo() {
+  var later = copy @current
+  if @history.redo(edit later) { @saved.set(later) }
+}

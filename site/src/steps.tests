@@ -1,0 +1,13 @@
+// What the page tests do over and over.
+import test_tabs { BrowserTab, open_tab }
+
+pub fn open_with(households: Str) -> BrowserTab {
+  tab = open_tab("/")
+  add_households(tab, households)
+  tab
+}
+
+pub fn add_households(tab: BrowserTab, households: Str) {
+  tab.type("New households", households)
+  tab.click("Add households")
+}

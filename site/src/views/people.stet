@@ -1,0 +1,76 @@
+// The step in which the organizer lists the family.
+import icons { Icon }
+import ../rules/family { Household }
+import ../rules/roster
+import ../state
+import ./colors { color_of }
+
+pub view People() {
+  live sitting_out = state.family.people.size - state.participants.size
+
+  <section class="stack">
+    <hgroup>
+      <h2>"Who’s taking part?"</h2>
+      <p id="head-count">
+        if state.households.is_empty() {
+          "List each household. Nobody will draw a person that they live with."
+        } else {
+          {state.family.people.size.with_noun("person", "people")}
+          " in {state.households.size.with_noun("household", "households")}"
+          if @sitting_out > 0 { ", with {@sitting_out} sitting out" }
+          "."
+        }
+      </p>
+    </hgroup>
+    if not state.households.is_empty() {
+      <div class="households" tabindex="-1">
+        for household in state.households { <HouseholdCard household={household}/> }
+      </div>
+    }
+    <NewHouseholds/>
+  </section>
+}
+
+view HouseholdCard(household: Household) {
+  <article class="household color-{color_of(household.members[0])}">
+    <header>
+      <h3>{household.title}</h3>
+    </header>
+    <ul>
+      for id in household.members {
+        <li><span class="person">{state.family.name(id)}</span></li>
+      }
+    </ul>
+  </article>
+}
+
+view NewHouseholds() {
+  var typed = ""
+  var problem = ""
+
+  fn add() {
+    state.change(it => roster.add_households(edit it.plan.family, @typed)) catch e {
+      @problem = e.advice()
+      return
+    }
+
+    @typed = ""
+  }
+
+  <form class="stack" on.submit={add()}>
+    <label>
+      "New households"
+      <textarea
+        rows="3"
+        placeholder={"The Okafors: Ada, Ben, Chidi\nGrandma Rose, Grandpa Joe"}
+        value={edit @typed}
+        on.input={@problem = ""}
+      ></textarea>
+    </label>
+    if not @problem.is_empty() { <p class="alert danger" role="alert">{@problem}</p> }
+    <div class="row">
+      <button><Icon name={icons.house_plus}/>"Add households"</button>
+      <small class="muted">"One household to a line, with commas between the names."</small>
+    </div>
+  </form>
+}

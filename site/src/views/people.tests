@@ -1,0 +1,21 @@
+import test_tabs { css, role }
+import ../steps { add_households, open_with }
+
+with test_tabs
+
+test "typed households are listed and counted" {
+  tab = open_with("The Okafors: Ada, Ben\nCleo")
+  expect tab.texts(css(".household h3")) == ["The Okafors", "Cleo’s household"]
+  expect tab.texts(css(".household:first-child .person")) == ["Ada", "Ben"]
+  expect tab.texts(css("#head-count")) == ["3 people in 2 households."]
+  expect tab.value("New households") == ""
+}
+
+test "a name that's taken is refused, and the typing is kept to be corrected" {
+  tab = open_with("Ada")
+  add_households(tab, "Ben, ada")
+  expect tab.has_text(css("form .alert"), "already someone called Ada")
+  expect tab.texts(css(".person")) == ["Ada"] and tab.value("New households") == "Ben, ada"
+  add_households(tab, "Ben, Ada B.")
+  expect tab.count(css("form .alert")) == 0 and tab.count(css(".person")) == 3
+}
