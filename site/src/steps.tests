@@ -1,5 +1,5 @@
 // What the page tests do over and over.
-import test_tabs { BrowserTab, open_tab }
+import test_tabs { BrowserTab, css, open_tab }
 
 pub fn open_with(households: Str) -> BrowserTab {
   tab = open_tab("/")
@@ -10,4 +10,10 @@ pub fn open_with(households: Str) -> BrowserTab {
 pub fn add_households(tab: BrowserTab, households: Str) {
   tab.type("New households", households)
   tab.click("Add households")
+}
+
+pub fn toggle_taking_part(tab: BrowserTab, name: Str) {
+  tab.click(css(".person", showing: name))
+  tab.click("Taking part this year")
+  tab.click("Save")
 }

@@ -27,7 +27,7 @@ fn add_line(edit family: Family, line: Str) {
 }
 
 // Tabs count too, since they part the cells of a row that's pasted from a spreadsheet.
-fn split_names(typed: Str) -> List<Text> {
+pub fn split_names(typed: Str) -> List<Text> {
   var with_commas = Text(typed)
   for separator in [";", "\t", "&", " and "] { with_commas = with_commas.replace(separator, ",") }
   with_commas.split(',').list().filter(name => not name.is_blank()).map(name => Text(name))

@@ -25,4 +25,7 @@
   font-size: 0.92rem;
 }
 
+.person:hover { background: color-mix(in srgb, var(--household) 48%, var(--card)) }
+.person.away { background: var(--secondary); color: var(--muted-foreground); font-style: italic }
+
 textarea { min-height: 5.5rem }

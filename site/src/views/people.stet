@@ -1,9 +1,11 @@
 // The step in which the organizer lists the family.
 import icons { Icon }
-import ../rules/family { Household }
+import ../rules/draws { PersonId }
+import ../rules/family { Household, Person }
 import ../rules/roster
 import ../state
 import ./colors { color_of }
+import ./editors { HouseholdEditor, PersonEditor, Problem }
 
 pub view People() {
   live sitting_out = state.family.people.size - state.participants.size
@@ -18,7 +20,7 @@ pub view People() {
           {state.family.people.size.with_noun("person", "people")}
           " in {state.households.size.with_noun("household", "households")}"
           if @sitting_out > 0 { ", with {@sitting_out} sitting out" }
-          "."
+          ". Choose a name to change it."
         }
       </p>
     </hgroup>
@@ -32,16 +34,47 @@ pub view People() {
 }
 
 view HouseholdCard(household: Household) {
+  var is_editing = false
+
   <article class="household color-{color_of(household.members[0])}">
     <header>
       <h3>{household.title}</h3>
+      <button
+        class="ghost icon small"
+        aria-label="Edit {household.title}"
+        on.click={@is_editing = true}
+      >
+        <Icon name={icons.pencil}/>
+      </button>
     </header>
     <ul>
       for id in household.members {
-        <li><span class="person">{state.family.name(id)}</span></li>
+        person = state.family.people.get(id) else continue
+        <Member id={id} person={person}/>
       }
     </ul>
+    if @is_editing {
+      <HouseholdEditor household={household} on.close={@is_editing = false}/>
+    }
   </article>
+}
+
+view Member(id: PersonId, person: Person) {
+  var is_editing = false
+
+  <li>
+    <button
+      class="plain person"
+      class.away={not person.is_taking_part}
+      on.click={@is_editing = true}
+    >
+      {person.name}
+      if not person.is_taking_part { " (sitting out)" }
+    </button>
+    if @is_editing {
+      <PersonEditor id={id} person={person} on.close={@is_editing = false}/>
+    }
+  </li>
 }
 
 view NewHouseholds() {
@@ -67,7 +100,7 @@ view NewHouseholds() {
         on.input={@problem = ""}
       ></textarea>
     </label>
-    if not @problem.is_empty() { <p class="alert danger" role="alert">{@problem}</p> }
+    <Problem text={@problem}/>
     <div class="row">
       <button><Icon name={icons.house_plus}/>"Add households"</button>
       <small class="muted">"One household to a line, with commas between the names."</small>

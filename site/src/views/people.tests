@@ -7,7 +7,7 @@ test "typed households are listed and counted" {
   tab = open_with("The Okafors: Ada, Ben\nCleo")
   expect tab.texts(css(".household h3")) == ["The Okafors", "Cleo’s household"]
   expect tab.texts(css(".household:first-child .person")) == ["Ada", "Ben"]
-  expect tab.texts(css("#head-count")) == ["3 people in 2 households."]
+  expect tab.texts(css("#head-count")) == ["3 people in 2 households. Choose a name to change it."]
   expect tab.value("New households") == ""
 }
 

@@ -1,0 +1,109 @@
+// The dialogs for changing one person or one household. Neither changes anything until Save.
+import widgets/dialog
+import widgets/toasts
+import ../rules/draws { PersonId }
+import ../rules/family { Household, HouseholdId, Person }
+import ../rules/roster
+import ../state
+
+pub view PersonEditor(id: PersonId, person: Person, on.close) {
+  var name = copy person.name
+  var household: HouseholdId? = person.household
+  var is_taking_part = person.is_taking_part
+  var problem = ""
+
+  fn save() {
+    state.change(it => {
+      home = @household else it.plan.family.add_household("")
+      it.plan.update_person(id, Person {
+        name: @name,
+        household: home,
+        is_taking_part: @is_taking_part,
+      })
+    }) catch e {
+      @problem = e.advice()
+      return
+    }
+
+    on.close()
+  }
+
+  fn remove() {
+    toasts.show("{person.name} was removed. Undo brings them back.")
+    state.change(it => it.plan.remove_person(id))
+    on.close()
+  }
+
+  <dialog.Dialog aria-label="Edit a person" on.close={on.close()}>
+    <form class="stack" on.submit={save()}>
+      <h2>{person.name}</h2>
+      <label>"Name" <input value={edit @name} on.input={@problem = ""}/></label>
+      <label>
+        "Lives in"
+        <select value={edit @household}>
+          for choice in state.households { <option value="{choice.id}">{describe(choice)}</option> }
+          <option value="">"A new household"</option>
+        </select>
+      </label>
+      <label>
+        <input type="checkbox" role="switch" checked={edit @is_taking_part}/>
+        "Taking part this year"
+      </label>
+      <Problem text={@problem}/>
+      <footer>
+        <button type="button" class="ghost danger" on.click={remove()}>"Remove for good"</button>
+        <button type="button" class="end" on.click={on.close()}>"Cancel"</button>
+        <button class="primary">"Save"</button>
+      </footer>
+    </form>
+  </dialog.Dialog>
+}
+
+// Relatives often share a surname, so a household's name alone may not say which one it is.
+fn describe(household: Household) -> Text {
+  "{household.title} ({household.members.map(id => state.family.name(id)).join(", ")})"
+}
+
+pub view HouseholdEditor(household: Household, on.close) {
+  var name: Text = state.family.household_names.get(household.id) else ""
+  var newcomers = ""
+  var problem = ""
+
+  fn save() {
+    state.change(it => {
+      it.plan.family.rename_household(household.id, @name)
+      for newcomer in roster.split_names(@newcomers) {
+        it.plan.family.add_person(newcomer, household.id)
+      }
+    }) catch e {
+      @problem = e.advice()
+      return
+    }
+
+    on.close()
+  }
+
+  <dialog.Dialog aria-label="Edit a household" on.close={on.close()}>
+    <form class="stack" on.submit={save()}>
+      <h2>{household.title}</h2>
+      <label>"Household name" <input value={edit @name}/></label>
+      <label>
+        "Add people"
+        <input
+          placeholder="Names, with commas between"
+          value={edit @newcomers}
+          on.input={@problem = ""}
+        />
+      </label>
+      <Problem text={@problem}/>
+      <footer>
+        <button type="button" on.click={on.close()}>"Cancel"</button>
+        <button class="primary">"Save"</button>
+      </footer>
+    </form>
+  </dialog.Dialog>
+}
+
+pub view Problem(text: Str) {
+  if not text.is_empty() { <p class="alert danger" role="alert">{text}</p> }
+}
