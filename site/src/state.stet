@@ -18,6 +18,7 @@ pub live current = @saved.value
 pub live family = @current.plan.family
 pub live households = @family.households()
 pub live participants = @family.in_order(@family.participants())
+pub live shortage = @current.plan.shortage()
 pub live can_undo = @history.can_undo()
 pub live can_redo = @history.can_redo()
 

@@ -17,3 +17,6 @@ pub fn toggle_taking_part(tab: BrowserTab, name: Str) {
   tab.click("Taking part this year")
   tab.click("Save")
 }
+
+// The verdict's heading, and then each of its paragraphs.
+pub fn verdict(tab: BrowserTab) -> List<Text> { tab.texts(css("#verdict h2, #verdict p")) }

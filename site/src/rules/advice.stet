@@ -1,0 +1,79 @@
+// Puts a shortage into words, and looks for ways out of it.
+import ./draws { PersonId, Shortage }
+import ./family { Family }
+import ./plan { Objection, Plan, YearsBack }
+
+pub type Remedy = unpair(giver: PersonId, recipient: PersonId) | look_back(years: YearsBack)
+
+// The single changes that would make a draw possible.
+pub fn remedies(plan: Plan) -> List<Remedy> {
+  var found = plan.by_hand.map((giver, recipient) => Remedy.unpair(giver, recipient))
+  found.retain(remedy => remedy.rescues(plan))
+  for years in reverse 0..plan.years_back {
+    if Remedy.look_back(years).rescues(plan) {
+      found.push(:look_back(years))
+      break
+    }
+  }
+
+  found
+}
+
+fn Remedy.rescues(self, take plan: Plan) -> Bool {
+  @apply(edit plan)
+  plan.shortage() is none
+}
+
+pub fn Remedy.apply(self, edit plan: Plan) {
+  match self {
+    :unpair(giver, _) => plan.unpair(giver)
+    :look_back(years) => plan.years_back = years
+  }
+}
+
+pub fn Remedy.label(self, family: Family) -> Text {
+  match self {
+    :unpair(giver, recipient) => "Unpair {family.name(giver)} → {family.name(recipient)}"
+    :look_back(0) => "Allow repeats"
+    :look_back(years) => "Look back only {years.with_noun("year", "years")}"
+  }
+}
+
+pub fn describe_shortage(family: Family, group: Shortage) -> Text {
+  givers = list_names(family, group.givers)
+  if group.recipients.is_empty() { return "{givers} has nobody to give to." }
+  few = group.recipients.size.with_noun("person", "people")
+  "{givers} need {group.givers.size} recipients, but between them they may give to only {few}: "
+    + "{list_names(family, group.recipients)}."
+}
+
+// Causes that the stuck group doesn't make plain. If nobody may give to one person, for instance,
+// that group can be the whole family.
+pub fn clues(plan: Plan) -> List<Text> {
+  var found = plan.by_hand.filter_map((giver, recipient) => {
+    objection = try plan.objection(giver, recipient)
+    "{plan.family.name(giver)} → {plan.family.name(recipient)} is set by hand, but isn’t allowed ({describe_objection(objection)})."
+  })
+
+  options = plan.options()
+  unreached = options.keys().filter(id => not options.any((_, allowed) => allowed.has(id)))
+  if found.is_empty() and not unreached.is_empty() {
+    found.push("Nobody is free to give to {list_names(plan.family, unreached)}.")
+  }
+
+  found
+}
+
+pub fn describe_objection(objection: Objection) -> Text {
+  match objection {
+    :same_person => "same person"
+    :same_household => "same household"
+    :repeat(year) => "repeats {year}"
+  }
+}
+
+pub fn list_names(family: Family, ids: [PersonId]) -> Text {
+  var names = family.in_order(ids).map(id => family.name(id))
+  last = names.pop() else return "nobody"
+  if names.is_empty() { last } else { "{names.join(", ")} and {last}" }
+}

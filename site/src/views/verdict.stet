@@ -1,0 +1,48 @@
+// Says whether a draw is possible, and if not, who's stuck and what would help.
+import icons { Icon }
+import ../rules/advice
+import ../rules/draws { Shortage }
+import ../state
+
+pub view Verdict() {
+  <div id="verdict" class="verdict" role="status" class.stuck={state.shortage is not none}>
+    if state.shortage is some(group) {
+      <Icon name={icons.triangle_alert}/>
+      <Stuck group={group}/>
+    } else if state.participants.is_empty() {
+      <Icon name={icons.gift}/>
+      <div>
+        <h2>"Nobody is taking part yet"</h2>
+        <p>"A draw needs people from at least two households."</p>
+      </div>
+    } else {
+      by_hand = state.current.plan.by_hand.size
+      <Icon name={icons.circle_check}/>
+      <div>
+        <h2>"A draw is possible"</h2>
+        <p>"{by_hand} set by hand, and {state.participants.size - by_hand} left to chance."</p>
+      </div>
+    }
+  </div>
+}
+
+view Stuck(group: Shortage) {
+  live remedies = advice.remedies(state.current.plan)
+
+  <div>
+    <h2>"No draw is possible"</h2>
+    <p>{advice.describe_shortage(state.family, group)}</p>
+    for clue in advice.clues(state.current.plan) { <p>{clue}</p> }
+    if @remedies.is_empty() {
+      <p>"Try bringing in someone from another household, or loosening several rules."</p>
+    } else {
+      <div class="row">
+        for i, remedy in @remedies key i {
+          <button class="small" on.click={state.change(it => remedy.apply(edit it.plan))}>
+            {remedy.label(state.family)}
+          </button>
+        }
+      </div>
+    }
+  </div>
+}
