@@ -1,14 +1,60 @@
+import icons { Icon }
 import widgets/dialog
+import widgets/tabs
 import widgets/toasts
+import ./state
 import ./views/masthead { Masthead }
+import ./views/past_years { PastYears }
 import ./views/people { People }
 import ./views/verdict { Verdict }
+
+table Step   | title: Str {
+  people     | "People"
+  past_years | "Past years"
+}
 
 view Page() {
   <div class="page">
     <Masthead/>
-    <main class="stack"><Verdict/><People/></main>
+    <main>
+      <Steps/>
+      <aside aria-label="How the draw stands"><Verdict/></aside>
+    </main>
     <dialog.ConfirmDialog/>
     <toasts.ToastList/>
+  </div>
+}
+
+view Steps() {
+  var step = Step.people
+
+  fn go_on(next: Step) {
+    @step = next
+    Window.scroll("html", 0, 0)
+  }
+
+  <div class="steps">
+    <tabs.Tabs
+      id="steps"
+      aria-label="Steps"
+      items={Step.all}
+      selected={@step}
+      on.select={@step = value}
+    >
+      view label(each) {
+        <span class="step-number" aria-hidden="true">"{Int(each) + 1}"</span>{each.title}
+      }
+    </tabs.Tabs>
+    <tabs.Panel id="steps">
+      match @step {
+        :people => <People/>
+        :past_years => <PastYears/>
+      }
+    </tabs.Panel>
+    if Step.all.get(Int(@step) + 1) is some(next) and not state.households.is_empty() {
+      <button class="primary next" on.click={go_on(next)}>
+        "Next: {next.title}"<Icon name={icons.arrow_right}/>
+      </button>
+    }
   </div>
 }

@@ -1,6 +1,7 @@
 // The exchange that the page is working on, which is saved in the browser after every change.
 import storage
 import time
+import unicode
 import extra/undo { History }
 import ./rules/exchange { Exchange }
 import ./rules/plan { Plan, Year }
@@ -18,6 +19,7 @@ pub live current = @saved.value
 pub live family = @current.plan.family
 pub live households = @family.households()
 pub live participants = @family.in_order(@family.participants())
+pub live alphabetical = @family.people.keys().sorted_by(id => unicode.name_key(@family.name(id)))
 pub live shortage = @current.plan.shortage()
 pub live can_undo = @history.can_undo()
 pub live can_redo = @history.can_redo()

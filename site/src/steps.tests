@@ -1,5 +1,5 @@
 // What the page tests do over and over.
-import test_tabs { BrowserTab, css, open_tab }
+import test_tabs { BrowserTab, css, open_tab, role }
 
 pub fn open_with(households: Str) -> BrowserTab {
   tab = open_tab("/")
@@ -20,3 +20,16 @@ pub fn toggle_taking_part(tab: BrowserTab, name: Str) {
 
 // The verdict's heading, and then each of its paragraphs.
 pub fn verdict(tab: BrowserTab) -> List<Text> { tab.texts(css("#verdict h2, #verdict p")) }
+
+pub fn go_to(tab: BrowserTab, step: Str) { tab.click(role(:tab, step)) }
+
+// The tests' clock isn't the real one.
+pub fn this_year(tab: BrowserTab) -> Int {
+  tab.texts(css("h1 span"))[0].to_int() else panic("the heading should have the year")
+}
+
+pub fn record_past_gift(tab: BrowserTab, giver: Str, recipient: Str, years_ago: Int = 1) {
+  go_to(tab, "Past years")
+  tab.click("{giver} in {this_year(tab) - years_ago}")
+  tab.click(role(:option, recipient))
+}
