@@ -3,6 +3,7 @@ import widgets/dialog
 import widgets/tabs
 import widgets/toasts
 import ./state
+import ./views/by_hand { ByHand }
 import ./views/masthead { Masthead }
 import ./views/past_years { PastYears }
 import ./views/people { People }
@@ -11,6 +12,7 @@ import ./views/verdict { Verdict }
 table Step   | title: Str {
   people     | "People"
   past_years | "Past years"
+  by_hand    | "By hand"
 }
 
 view Page() {
@@ -49,6 +51,7 @@ view Steps() {
       match @step {
         :people => <People/>
         :past_years => <PastYears/>
+        :by_hand => <ByHand/>
       }
     </tabs.Panel>
     if Step.all.get(Int(@step) + 1) is some(next) and not state.households.is_empty() {

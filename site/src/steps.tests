@@ -33,3 +33,9 @@ pub fn record_past_gift(tab: BrowserTab, giver: Str, recipient: Str, years_ago: 
   tab.click("{giver} in {this_year(tab) - years_ago}")
   tab.click(role(:option, recipient))
 }
+
+pub fn pair_by_hand(tab: BrowserTab, giver: Str, recipient: Str) {
+  go_to(tab, "By hand")
+  tab.type("Giver", giver)
+  tab.click(css(".candidate b", text: recipient))
+}

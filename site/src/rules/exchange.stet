@@ -3,7 +3,7 @@ import json { Json }
 import ./chance
 import ./draws { Gifts, Options, PersonId, check_complete, shortage_rules_out }
 import ./plan { Plan, Year }
-import ./promises { are_options_of, is_finished_draw, options_say_it_all }
+import ./promises { are_options_of, can_finish, is_finished_draw, options_say_it_all }
 import ./search { Outcome, is_right }
 
 // A draw needs mending once the plan has changed so that it no longer fits.
@@ -62,7 +62,7 @@ pub fn Exchange.mend(edit self, seed: u64) {
 // If the plan allows any draw, there's now a finished one. Otherwise nothing has changed.
 spec fn has_settled(before: Exchange, after: Exchange) -> Bool {
   identical(after.plan, before.plan)
-    and if any gifts: Gifts { is_finished_draw(before.plan, gifts) } {
+    and if can_finish(before.plan) {
       is_finished_draw(after.plan, after.gifts)
     } else {
       identical(after, before)

@@ -3,7 +3,7 @@ import json { Json }
 import ./draws { Gifts, Options, PersonId, Shortage, allows, shortage_rules_out }
 import ./family { Family, Person }
 import ./promises {
-  are_options_of, is_finished_draw, is_stuck, may_draw, may_give, options_say_it_all,
+  are_options_of, can_finish, is_finished_draw, is_stuck, may_draw, may_give, options_say_it_all,
 }
 import ./search { search }
 
@@ -71,7 +71,7 @@ fn Plan.agrees_with_hand(self, giver: PersonId, recipient: PersonId) -> Bool {
 // A group that makes a draw impossible, or none if a draw can be finished.
 pub fn Plan.shortage(self) -> Shortage? {
   claim if result is some(group) { is_stuck(self, group) }
-  claim (result is none) == any gifts: Gifts { is_finished_draw(self, gifts) }
+  claim (result is none) == can_finish(self)
 
   options = @options()
   match search(options) {

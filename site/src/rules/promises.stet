@@ -31,6 +31,10 @@ pub spec fn is_finished_draw(plan: Plan, gifts: Gifts) -> Bool {
     and is_one_to_one(gifts)
 }
 
+pub spec fn can_finish(plan: Plan) -> Bool {
+  any gifts: Gifts { is_finished_draw(plan, gifts) }
+}
+
 // The givers are different people who take part, and they outnumber all that they could draw.
 pub spec fn is_stuck(plan: Plan, group: Shortage) -> Bool {
   group.recipients.size < group.givers.size

@@ -1,0 +1,56 @@
+import test_tabs { css }
+import ../steps {
+  add_households, go_to, open_with, pair_by_hand, record_past_gift, this_year, verdict,
+}
+
+with test_tabs
+
+test "each candidate says what choosing them would do" {
+  tab = open_with("Ada, Ben\nCleo\nDev\nEve")
+  record_past_gift(tab, "Ada", "Cleo")
+  pair_by_hand(tab, "Cleo", "Dev")
+  tab.type("Giver", "Ada")
+  expect tab.texts(css(".candidate"))
+    == ["Ben same household", "Cleo repeats {this_year(tab) - 1}", "Dev taken by Cleo", "Eve works"]
+  expect tab.texts(css(".candidate:not([disabled]) b")) == ["Eve"]
+
+  tab.type("Giver", "Dev")
+  expect tab.texts(css(".candidate"))
+    == ["Ada works", "Ben works", "Cleo leaves 2 people short", "Eve strands Ada"]
+  expect verdict(tab) == ["A draw is possible", "1 set by hand, and 4 left to chance."]
+}
+
+test "a choice that strands someone brings a warning, and can be taken back" {
+  tab = open_with("Ada\nBen\nCleo")
+  pair_by_hand(tab, "Ada", "Ben")
+  pair_by_hand(tab, "Ben", "Ada")
+  expect tab.has_text(css("dialog"), "Cleo has nobody to give to.")
+  tab.click("Choose again")
+  expect tab.texts(css(".pairings span")) == ["Ada → Ben"]
+
+  pair_by_hand(tab, "Ben", "Ada")
+  tab.click("Set it anyway")
+  expect verdict(tab)[..2] == ["No draw is possible", "Cleo has nobody to give to."]
+  tab.click("Unpair Ada → Ben")
+  expect tab.texts(css(".pairings span")) == ["Ben → Ada"]
+  expect verdict(tab)[0] == "A draw is possible"
+}
+
+test "a second choice for a giver replaces the first" {
+  tab = open_with("Ada\nBen\nCleo")
+  pair_by_hand(tab, "Ada", "Ben")
+  pair_by_hand(tab, "Ada", "Cleo")
+  expect tab.texts(css(".pairings span")) == ["Ada → Cleo"]
+  tab.click("Unpair Ada")
+  expect tab.count(css(".pairings span")) == 0
+}
+
+test "a giver who's undone away while being paired is offered nobody" {
+  tab = open_with("Ada\nBen")
+  add_households(tab, "Cleo")
+  go_to(tab, "By hand")
+  tab.type("Giver", "Cleo")
+  expect tab.count(css(".candidate")) == 2
+  tab.click("Undo")
+  expect tab.count(css(".candidate")) == 0
+}
