@@ -8,9 +8,9 @@ pub type Remedy = unpair(giver: PersonId, recipient: PersonId) | look_back(years
 // The single changes that would make a draw possible.
 pub fn remedies(plan: Plan) -> List<Remedy> {
   var found = plan.by_hand.map((giver, recipient) => Remedy.unpair(giver, recipient))
-  found.retain(remedy => remedy.rescues(plan))
+  found.retain(remedy => remedy.rescues(copy plan))
   for years in reverse 0..plan.years_back {
-    if Remedy.look_back(years).rescues(plan) {
+    if Remedy.look_back(years).rescues(copy plan) {
       found.push(:look_back(years))
       break
     }

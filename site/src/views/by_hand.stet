@@ -27,7 +27,7 @@ pub view ByHand() {
     }
     <label class="giver">
       "Giver"
-      <select id="giver" value={edit @picked_giver}>
+      <select id="giver" value={@choosing_for} on.change={@picked_giver = value}>
         <option value="">"Choose someone…"</option>
         for id in state.alphabetical {
           if state.family.takes_part(id) { <option value="{id}">{state.family.name(id)}</option> }
