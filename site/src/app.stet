@@ -2,17 +2,23 @@ import icons { Icon }
 import widgets/dialog
 import widgets/tabs
 import widgets/toasts
+import ./secrets
 import ./state
 import ./views/by_hand { ByHand }
+import ./views/draw { Draw }
 import ./views/masthead { Masthead }
 import ./views/past_years { PastYears }
 import ./views/people { People }
 import ./views/verdict { Verdict }
 
+// The whole draw is never shown unless someone has just said yes to that.
+claim before secrets.reveal_all() { dialog.confirm returned true }
+
 table Step   | title: Str {
   people     | "People"
   past_years | "Past years"
   by_hand    | "By hand"
+  draw       | "Draw"
 }
 
 view Page() {
@@ -28,10 +34,11 @@ view Page() {
 }
 
 view Steps() {
-  var step = Step.people
+  var step: Step = if state.stage == :planning { :people } else { :draw }
 
-  fn go_on(next: Step) {
-    @step = next
+  fn go_to(chosen: Step) {
+    @step = chosen
+    secrets.hide_all()
     Window.scroll("html", 0, 0)
   }
 
@@ -41,7 +48,7 @@ view Steps() {
       aria-label="Steps"
       items={Step.all}
       selected={@step}
-      on.select={@step = value}
+      on.select={go_to(value)}
     >
       view label(each) {
         <span class="step-number" aria-hidden="true">"{Int(each) + 1}"</span>{each.title}
@@ -52,10 +59,11 @@ view Steps() {
         :people => <People/>
         :past_years => <PastYears/>
         :by_hand => <ByHand/>
+        :draw => <Draw/>
       }
     </tabs.Panel>
     if Step.all.get(Int(@step) + 1) is some(next) and not state.households.is_empty() {
-      <button class="primary next" on.click={go_on(next)}>
+      <button class="primary next" on.click={go_to(next)}>
         "Next: {next.title}"<Icon name={icons.arrow_right}/>
       </button>
     }

@@ -3,6 +3,7 @@ import storage
 import time
 import unicode
 import extra/undo { History }
+import ./rules/draws { PersonId }
 import ./rules/exchange { Exchange }
 import ./rules/plan { Plan, Year }
 
@@ -21,6 +22,8 @@ pub live households = @family.households()
 pub live participants = @family.in_order(@family.participants())
 pub live alphabetical = @family.people.keys().sorted_by(id => unicode.name_key(@family.name(id)))
 pub live shortage = @current.plan.shortage()
+pub live stage = @current.stage()
+pub live finished_draw = @current.finished_draw()
 pub live can_undo = @history.can_undo()
 pub live can_redo = @history.can_redo()
 
@@ -31,6 +34,22 @@ pub fn change<E>(make_change: fn(edit Exchange) fails E) fails E {
   if next == @current { return }
   @history.record(@current)
   @saved.set(next)
+}
+
+pub fn draw_names() {
+  seed = new_seed()
+  change(it => it.draw(seed))
+}
+
+fn new_seed() -> u64 { Random.bytes(8).load_le64(0) }
+
+// Undo can't take a slip back out of someone's hand, so it stops here.
+pub fn hand_out(givers: [PersonId]) {
+  change(it => {
+    for giver in givers { it.hand_out(giver) }
+  })
+
+  @history.clear()
 }
 
 pub fn undo() {

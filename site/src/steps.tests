@@ -1,5 +1,5 @@
 // What the page tests do over and over.
-import test_tabs { BrowserTab, css, open_tab, role }
+import test_tabs { BrowserTab, css, open_tab, role, wait }
 
 pub fn open_with(households: Str) -> BrowserTab {
   tab = open_tab("/")
@@ -38,4 +38,36 @@ pub fn pair_by_hand(tab: BrowserTab, giver: Str, recipient: Str) {
   go_to(tab, "By hand")
   tab.type("Giver", giver)
   tab.click(css(".candidate b", text: recipient))
+}
+
+pub fn draw_names(tab: BrowserTab) {
+  go_to(tab, "Draw")
+  tab.click("Draw the names")
+}
+
+// Opens someone's slip, and leaves it open.
+pub fn open_slip(tab: BrowserTab, giver: Str) {
+  tab.click(css(".envelope b", text: giver))
+  wait(1s)
+  tab.click("Open my slip")
+}
+
+pub fn read_slip(tab: BrowserTab, giver: Str) -> Text {
+  open_slip(tab, giver)
+  recipient = tab.texts(css(".recipient"))[0]
+  tab.click("Fold it up")
+  recipient
+}
+
+pub fn reveal_all(tab: BrowserTab) {
+  tab.click("Reveal all")
+  tab.click("Show me everything")
+}
+
+// With Ada giving to Ben, the only draw has Ben giving to Cleo, and Cleo to Ada.
+pub fn open_drawn_trio() -> BrowserTab {
+  tab = open_with("Ada\nBen\nCleo")
+  pair_by_hand(tab, "Ada", "Ben")
+  draw_names(tab)
+  tab
 }

@@ -46,7 +46,7 @@ view PastTable() {
     label="Past gifts"
     empty="Add some people first."
     cards={false}
-    class="past pin-first"
+    class="ledger pin-first"
   >
     view cell(row, field) {
       if field.to_int() is some(year) { <PastGift giver={row} year={year}/> } else { {row.name} }

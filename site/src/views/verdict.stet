@@ -15,6 +15,12 @@ pub view Verdict() {
         <h2>"Nobody is taking part yet"</h2>
         <p>"A draw needs people from at least two households."</p>
       </div>
+    } else if state.stage == :finished {
+      <Icon name={icons.circle_check}/>
+      <div>
+        <h2>"The names are drawn"</h2>
+        <p>"Each of the {state.participants.size} people gives one gift and receives one."</p>
+      </div>
     } else {
       by_hand = state.current.plan.by_hand.size
       <Icon name={icons.circle_check}/>

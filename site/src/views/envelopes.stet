@@ -1,0 +1,83 @@
+// A sealed envelope for each giver, which they can open on the screen.
+import widgets/dialog
+import ../rules/draws { Gifts, PersonId }
+import ../rules/exchange { SlipState }
+import ../state
+import ./colors { color_of }
+
+const double_click_time = 500ms
+
+table caption(slip: SlipState) -> Str {
+  :waiting    => "no slip yet"
+  :handed_out => "has their slip"
+  :outdated   => "needs a new slip"
+}
+
+pub view Envelopes(gifts: Gifts) {
+  var chosen: PersonId? = none
+
+  <div class="envelopes">
+    for position, giver in state.participants key giver {
+      slip = state.current.slip_state(giver)
+      <button
+        class="plain envelope slip-{slip.name} color-{color_of(giver)}"
+        style.animation-delay="{position * 15}ms"
+        on.click={@chosen = giver}
+      >
+        <b>{state.family.name(giver)}</b>
+        " "
+        <small>{caption(slip)}</small>
+      </button>
+    }
+  </div>
+  if @chosen is some(giver) and gifts.get(giver) is some(recipient) {
+    <Opening key={recipient} giver={giver} recipient={recipient} on.close={@chosen = none}/>
+  }
+}
+
+view Opening(giver: PersonId, recipient: PersonId, on.close) {
+  var can_open = false
+  var is_open = false
+  live name = state.family.name(giver)
+
+  // The button may appear right under the second half of a double click.
+  task wait_out_double_click {
+    await sleep(double_click_time)
+    @can_open = true
+  }
+
+  // Whoever next picks up the device mustn't find a slip left open.
+  task close_when_put_away {
+    await Window.wait_for(["visibilitychange"])
+    await on.close()
+  }
+
+  fn open() {
+    @is_open = true
+    state.hand_out([giver])
+  }
+
+  <dialog.Dialog aria-label="The slip for {@name}" on.close={on.close()}>
+    <div class="letter" tabindex="-1">
+      <div aria-live="polite">
+        if @is_open {
+          <p>"{@name}, you’re giving to"</p>
+          <strong class="recipient">{state.family.name(recipient)}</strong>
+          <p>{state.current.note}</p>
+        } else {
+          <p>"This slip is only for"</p>
+          <strong>{@name}</strong>
+          <p>"Everyone else, look away."</p>
+        }
+      </div>
+      <div class="row">
+        <button autofocus on.click={on.close()}>
+          if @is_open { "Fold it up" } else { "Not now" }
+        </button>
+        <button class="primary" disabled={@is_open or not @can_open} on.click={open()}>
+          "Open my slip"
+        </button>
+      </div>
+    </div>
+  </dialog.Dialog>
+}
