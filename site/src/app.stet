@@ -7,6 +7,7 @@ import ./state
 import ./views/by_hand { ByHand }
 import ./views/draw { Draw }
 import ./views/masthead { Masthead }
+import ./views/overview { Overview }
 import ./views/past_years { PastYears }
 import ./views/people { People }
 import ./views/verdict { Verdict }
@@ -21,12 +22,17 @@ table Step   | title: Str {
   draw       | "Draw"
 }
 
+var step: Step = if state.stage == :planning { :people } else { :draw }
+
 view Page() {
   <div class="page">
     <Masthead/>
     <main>
       <Steps/>
-      <aside aria-label="How the draw stands"><Verdict/></aside>
+      <aside aria-label="How the draw stands">
+        <Verdict/>
+        <Overview choosing_for={if @step == :by_hand { by_hand.choosing_for } else { none }}/>
+      </aside>
     </main>
     <dialog.ConfirmDialog/>
     <toasts.ToastList/>
@@ -34,8 +40,6 @@ view Page() {
 }
 
 view Steps() {
-  var step: Step = if state.stage == :planning { :people } else { :draw }
-
   fn go_to(chosen: Step) {
     @step = chosen
     secrets.hide_all()

@@ -5,7 +5,7 @@ import ../rules/advice
 import ../rules/draws { PersonId }
 import ../rules/outlook { Outlook, outlook }
 import ../state
-import ./colors { color_of }
+import ./colors { color_in }
 
 var picked_giver: PersonId? = none
 
@@ -67,7 +67,7 @@ view Candidate(giver: PersonId, recipient: PersonId) {
   live ahead = outlook(state.current.plan, giver, recipient)
 
   <button
-    class="plain candidate color-{color_of(recipient)}"
+    class="plain candidate color-{color_in(state.family, recipient)}"
     class.dead-end={@ahead is :dead_end(_)}
     disabled={@ahead is :not_allowed(_) | :spoken_for(_)}
     on.click={pair(giver, recipient, @ahead)}

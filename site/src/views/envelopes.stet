@@ -3,7 +3,7 @@ import widgets/dialog
 import ../rules/draws { Gifts, PersonId }
 import ../rules/exchange { SlipState }
 import ../state
-import ./colors { color_of }
+import ./colors { color_in }
 
 const double_click_time = 500ms
 
@@ -20,7 +20,7 @@ pub view Envelopes(gifts: Gifts) {
     for position, giver in state.participants key giver {
       slip = state.current.slip_state(giver)
       <button
-        class="plain envelope slip-{slip.name} color-{color_of(giver)}"
+        class="plain envelope slip-{slip.name} color-{color_in(state.family, giver)}"
         style.animation-delay="{position * 15}ms"
         on.click={@chosen = giver}
       >

@@ -4,7 +4,7 @@ import ../rules/draws { PersonId }
 import ../rules/family { Household, Person }
 import ../rules/roster
 import ../state
-import ./colors { color_of }
+import ./colors { color_in }
 import ./editors { HouseholdEditor, PersonEditor, Problem }
 
 pub view People() {
@@ -36,7 +36,7 @@ pub view People() {
 view HouseholdCard(household: Household) {
   var is_editing = false
 
-  <article class="household color-{color_of(household.members[0])}">
+  <article class="household color-{color_in(state.family, household.members[0])}">
     <header>
       <h3>{household.title}</h3>
       <button
