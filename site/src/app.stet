@@ -11,6 +11,7 @@ import ./views/overview { Overview }
 import ./views/past_years { PastYears }
 import ./views/people { People }
 import ./views/verdict { Verdict }
+import ./views/welcome { SampleWreath, Welcome }
 
 // The whole draw is never shown unless someone has just said yes to that.
 claim before secrets.reveal_all() { dialog.confirm returned true }
@@ -24,14 +25,24 @@ table Step   | title: Str {
 
 var step: Step = if state.stage == :planning { :people } else { :draw }
 
+task go_back_when_nobody_is_left {
+  run while state.households.is_empty()
+
+  @step = :people
+}
+
 view Page() {
   <div class="page">
     <Masthead/>
     <main>
       <Steps/>
       <aside aria-label="How the draw stands">
-        <Verdict/>
-        <Overview choosing_for={if @step == :by_hand { by_hand.choosing_for } else { none }}/>
+        if state.households.is_empty() {
+          <SampleWreath/>
+        } else {
+          <Verdict/>
+          <Overview choosing_for={if @step == :by_hand { by_hand.choosing_for } else { none }}/>
+        }
       </aside>
     </main>
     <dialog.ConfirmDialog/>
@@ -47,6 +58,7 @@ view Steps() {
   }
 
   <div class="steps">
+    if state.households.is_empty() { <Welcome/> }
     <tabs.Tabs
       id="steps"
       aria-label="Steps"

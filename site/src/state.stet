@@ -36,6 +36,8 @@ pub fn change<E>(make_change: fn(edit Exchange) fails E) fails E {
   @saved.set(next)
 }
 
+pub fn start_over() { change(it => it = Exchange(Plan { year: @first_year })) }
+
 pub fn draw_names() {
   seed = new_seed()
   change(it => it.draw(seed))

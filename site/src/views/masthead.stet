@@ -1,5 +1,6 @@
 import icons { Icon }
 import ../state
+import ./more_menu { MoreMenu }
 
 pub view Masthead() {
   <header>
@@ -11,5 +12,6 @@ pub view Masthead() {
     <button class="ghost" aria-label="Redo" disabled={not state.can_redo} on.click={state.redo()}>
       <Icon name={icons.redo_2}/><span class="wide-only">"Redo"</span>
     </button>
+    <MoreMenu/>
   </header>
 }
