@@ -11,18 +11,19 @@
   --cream: #f8efd9;
   --gold: #ecc15a;
   --berry: #b92b38;
+  --festive: light-dark(#b92b38, #ecc15a);
 }
 
 @media screen {
-  body { background: var(--paper) }
-  .ledger { max-height: 66vh }
+  html, body { background: var(--paper) }
+  .ledger { max-height: max(22rem, 100dvh - 22rem) }
 }
 
 h1, h2, h3 { font-family: var(--font-heading); letter-spacing: 0 }
 h2 { font-size: 1.6rem }
 h3 { font-size: 1.15rem }
 
-.ledger { border: 1px solid var(--border); border-radius: var(--radius); background: var(--background) }
+.ledger { margin-inline: 0; border: 1px solid var(--border); border-radius: var(--radius); background: var(--background) }
 
 /* A household has the same color wherever it's shown. */
 .color-0 { --household: #ef6f6c }

@@ -16,6 +16,7 @@ aside { position: sticky; top: 1rem; display: grid; gap: 0.75rem }
 
 .steps { display: grid; grid-template-columns: minmax(0, 1fr) }
 .steps :global([role=tab]) { min-height: 2.9rem; font-size: 1rem }
+.steps :global([role=tabpanel]) { padding-top: 1.4rem }
 .next { justify-self: end; margin-top: 1.25rem }
 
 .step-number {

@@ -18,6 +18,7 @@
 .candidate {
   display: grid;
   gap: 0;
+  justify-content: start;
   padding: 0.35rem 0.65rem;
   border: 1px solid var(--border);
   border-left: 5px solid var(--household);

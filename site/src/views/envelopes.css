@@ -50,7 +50,7 @@
 .letter p { min-height: 1lh; margin: 0; color: var(--muted-foreground) }
 .letter strong { display: block; margin-block: 0.5rem; font: 700 2.6rem/1.15 var(--font-heading) }
 .letter .row { justify-content: center; margin-top: 1.5rem }
-.recipient { color: light-dark(var(--berry), var(--gold)) }
+.recipient { color: var(--festive) }
 
 @media (prefers-reduced-motion: no-preference) {
   .envelope { animation: deal 0.3s backwards }

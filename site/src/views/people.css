@@ -16,6 +16,7 @@
 .household header { display: flex; align-items: center; justify-content: space-between }
 .household h3 { margin: 0; font-size: 1.05rem }
 .household ul { display: flex; flex-wrap: wrap; gap: 0.35rem; margin: 0.5rem 0 0; padding: 0; list-style: none }
+.household header :global(svg) { width: 0.95rem; height: 0.95rem }
 .household li { margin: 0 }
 
 .person {
