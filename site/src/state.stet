@@ -43,6 +43,15 @@ pub fn draw_names() {
   change(it => it.draw(seed))
 }
 
+// Takes these people out and mends the draw, as one step. Returns how many others were disturbed.
+pub fn mend(dropouts: [PersonId]) -> Int {
+  var next = copy @current
+  next.plan.drop_out(dropouts)
+  disturbed = next.mend(new_seed())
+  change(it => it = copy next)
+  disturbed
+}
+
 fn new_seed() -> u64 { Random.bytes(8).load_le64(0) }
 
 // Undo can't take a slip back out of someone's hand, so it stops here.

@@ -71,3 +71,12 @@ pub fn open_drawn_trio() -> BrowserTab {
   draw_names(tab)
   tab
 }
+
+// Fills in the dialog for dropouts, and leaves it open.
+pub fn choose_dropouts(tab: BrowserTab, names: [Str]) {
+  tab.click("Someone dropped out")
+  for name in names {
+    tab.type("Dropping out", name)
+    tab.click(role(:option, name))
+  }
+}

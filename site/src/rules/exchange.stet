@@ -1,10 +1,13 @@
 // One year's exchange: its plan, its secret draw, and the slips that have gone out.
 import json { Json }
+import random
 import ./chance
-import ./draws { Gifts, Options, PersonId, check_complete, shortage_rules_out }
+import ./draws { Gifts, Options, PersonId, allows, check_complete, shortage_rules_out }
 import ./plan { Plan, Year }
 import ./promises { are_options_of, can_finish, is_finished_draw, options_say_it_all }
 import ./search { Outcome, is_right }
+
+const decoy_count = 2
 
 // A draw needs mending once the plan has changed so that it no longer fits.
 pub type Stage = planning | finished | needs_mending
@@ -12,7 +15,7 @@ pub type Stage = planning | finished | needs_mending
 pub type SlipState = waiting | handed_out | outdated
 
 // The slip that someone was last given.
-type HeldSlip = naming(PersonId) | from_earlier_draw
+type HeldSlip = naming(PersonId) | withdrawn
 
 pub type Exchange {
   pub plan: Plan,
@@ -49,14 +52,30 @@ pub fn Exchange.draw(edit self, seed: u64) {
   if not @adopt(options, chance.random_draw(options, seed)) { return }
 
   // Even a slip that happens to be right again is replaced, or the old draw would give it away.
-  for _, edit slip in @slips { slip = :from_earlier_draw }
+  for _, edit slip in @slips { slip = :withdrawn }
 }
 
-pub fn Exchange.mend(edit self, seed: u64) {
+// Returns how many people have had their recipient changed.
+pub fn Exchange.mend(edit self, seed: u64) -> ignorable Int {
   claim has_settled(old self, self)
 
   options = @plan.options()
-  _ = @adopt(options, chance.mended_draw(options, @expected_gifts(), seed))
+  expected = @expected_gifts()
+  newcomers = options.keys().filter(id => not @gifts.has(id) and not expected.values().has(id))
+  if not @adopt(options, chance.mended_draw(options, expected, seed)) { return 0 }
+  for giver in @decoys(options, newcomers, seed) { @slips[giver] = :withdrawn }
+  @gifts.count((giver, recipient) => expected.get(giver) is some(before) and before != recipient)
+}
+
+// If someone joins late and one person needs a new slip, that's plainly their giver. So a few
+// others who might have been get a new slip too, with the same name as before.
+fn Exchange.decoys(self, options: Options, newcomers: [PersonId], seed: u64) -> List<PersonId> {
+  plausible = options.keys().filter(giver => {
+    @slip_state(giver) == :handed_out and newcomers.any(id => allows(options, giver, id))
+  })
+
+  var rng = random.stream(seed, 1)
+  rng.sample(plausible, decoy_count)
 }
 
 // If the plan allows any draw, there's now a finished one. Otherwise nothing has changed.

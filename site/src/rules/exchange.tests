@@ -1,5 +1,6 @@
 import ./examples { id_of, plan_of }
 import ./family { Person }
+import ./roster
 
 fn drawn_and_handed_out(households: Str, seed: u64) -> Exchange {
   var exchange = Exchange(plan_of(households))
@@ -69,4 +70,13 @@ test "next year's draw repeats none of this year's" (seed: u64) {
 test "an exchange reads back as it was saved" {
   exchange = drawn_and_handed_out(six, 1)
   expect json.try_decode<Exchange>(json.encode(exchange)) == exchange
+}
+
+test "a latecomer's giver is one of three who get a new slip" (seed: u64) {
+  var exchange = drawn_and_handed_out(six, seed)
+  roster.add_households(edit exchange.plan.family, "Gus")
+  expect exchange.mend(seed) == 1
+  outdated = exchange.givers_whose_slip_is(:outdated)
+  expect outdated.size == 3
+  expect outdated.any(giver => exchange.gifts[giver] == id_of(exchange.plan, "Gus"))
 }

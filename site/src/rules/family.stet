@@ -89,6 +89,10 @@ pub fn Family.update_person(edit self, id: PersonId, updated: Person) {
   if @people.has(id) { @people[id] = Person { ..updated, name } }
 }
 
+pub fn Family.sit_out(edit self, id: PersonId) {
+  if edit @people.get(id) is some(person) { person.is_taking_part = false }
+}
+
 pub fn Family.remove_person(edit self, id: PersonId) { @people.retain((other, _) => other != id) }
 
 // A slip has only a name on it, so no two people may share one.

@@ -109,6 +109,13 @@ pub fn Plan.update_person(edit self, id: PersonId, updated: Person) {
   if not updated.is_taking_part { forget(edit @by_hand, id) }
 }
 
+pub fn Plan.drop_out(edit self, ids: [PersonId]) {
+  for id in ids {
+    @family.sit_out(id)
+    forget(edit @by_hand, id)
+  }
+}
+
 pub fn Plan.remove_person(edit self, id: PersonId) {
   @family.remove_person(id)
   forget(edit @by_hand, id)

@@ -6,11 +6,18 @@ import ../rules/draws { Gifts }
 import ../secrets
 import ../state
 import ./envelopes { Envelopes }
+import ./mending { DropOut }
 import ./pairings { Pairings }
 
 pub view Draw() {
   <section id="draw" class="stack" tabindex="-1">
-    if state.finished_draw is some(gifts) { <Finished gifts={gifts}/> } else { <Undrawn/> }
+    if state.finished_draw is some(gifts) {
+      <Finished gifts={gifts}/>
+    } else if state.stage == :needs_mending {
+      <OnHold/>
+    } else {
+      <Undrawn/>
+    }
   </section>
 }
 
@@ -35,7 +42,19 @@ view Undrawn() {
   </div>
 }
 
+view OnHold() {
+  <div class="invitation">
+    <img src="/icon.svg" alt="" width="84" height="84"/>
+    <h2>"The slips are on hold"</h2>
+    <p class="muted">
+      "The draw is safe, but no slip can be opened or printed until it has been mended."
+    </p>
+  </div>
+}
+
 view Finished(gifts: Gifts) {
+  var is_dropping_out = false
+
   <hgroup>
     if secrets.revealed is none {
       <h2>"Sealed and ready"</h2>
@@ -46,6 +65,9 @@ view Finished(gifts: Gifts) {
     }
   </hgroup>
   <div class="row tools">
+    <button on.click={@is_dropping_out = true}>
+      <Icon name={icons.user_minus}/>"Someone dropped out"
+    </button>
     if secrets.revealed is none {
       <button class="ghost" on.click={ask_to_reveal()}><Icon name={icons.eye}/>"Reveal all"</button>
     } else {
@@ -62,6 +84,7 @@ view Finished(gifts: Gifts) {
   } else {
     <Envelopes gifts={gifts}/>
   }
+  if @is_dropping_out { <DropOut on.close={@is_dropping_out = false}/> }
 }
 
 action ask_to_reveal() {

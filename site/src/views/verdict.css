@@ -9,6 +9,7 @@
   background: var(--success-soft);
 }
 
+.verdict.torn { --tone: var(--warning); background: var(--warning-soft) }
 .verdict.stuck { --tone: var(--destructive); background: var(--destructive-soft) }
 .verdict > :global(svg) { width: 1.6rem; height: 1.6rem; color: var(--tone) }
 

@@ -3,9 +3,18 @@ import icons { Icon }
 import ../rules/advice
 import ../rules/draws { Shortage }
 import ../state
+import ./mending { mend }
 
 pub view Verdict() {
-  <div id="verdict" class="verdict" role="status" class.stuck={state.shortage is not none}>
+  live outdated = state.current.givers_whose_slip_is(:outdated)
+
+  <div
+    id="verdict"
+    class="verdict"
+    role="status"
+    class.torn={state.stage == :needs_mending}
+    class.stuck={state.shortage is not none}
+  >
     if state.shortage is some(group) {
       <Icon name={icons.triangle_alert}/>
       <Stuck group={group}/>
@@ -15,11 +24,25 @@ pub view Verdict() {
         <h2>"Nobody is taking part yet"</h2>
         <p>"A draw needs people from at least two households."</p>
       </div>
+    } else if state.stage == :needs_mending {
+      <Icon name={icons.bandage}/>
+      <div>
+        <h2>"The draw needs mending"</h2>
+        <p>
+          "Something has changed since it was made. As many people as possible will keep their names."
+        </p>
+        <div class="row"><button class="primary" on.click={mend([])}>"Mend the draw"</button></div>
+      </div>
     } else if state.stage == :finished {
       <Icon name={icons.circle_check}/>
       <div>
         <h2>"The names are drawn"</h2>
         <p>"Each of the {state.participants.size} people gives one gift and receives one."</p>
+        if @outdated.size == state.participants.size {
+          <p>"Everyone needs a new slip."</p>
+        } else if not @outdated.is_empty() {
+          <p>"New slips are needed for " <b>{advice.list_names(state.family, @outdated)}</b> "."</p>
+        }
       </div>
     } else {
       by_hand = state.current.plan.by_hand.size

@@ -1,0 +1,69 @@
+// Closing the gap that's left when people drop out.
+import text_search
+import widgets/combobox
+import widgets/dialog
+import widgets/toasts
+import ../rules/advice
+import ../rules/draws { PersonId, Shortage }
+import ../state
+
+pub fn mend(dropouts: [PersonId]) {
+  disturbed = state.mend(dropouts)
+  if state.stage == :finished {
+    toasts.show(
+      "Mended, with a new name for {disturbed.with_noun("person", "people")}.",
+      kind: :success,
+    )
+  }
+}
+
+pub view DropOut(on.close) {
+  var chosen = List<combobox.Option>()
+  var search = ""
+  live leaving = @chosen.filter_map(option => option.value.to_int())
+  live matches = state.alphabetical
+    .filter(
+      id => state.family.takes_part(id) and text_search.contains(state.family.name(id), @search)
+    )
+    .map(id => combobox.Option { value: "{id}", label: state.family.name(id) })
+  live shortage = shortage_without(@leaving)
+
+  fn finish() {
+    mend(@leaving)
+    on.close()
+  }
+
+  <dialog.Dialog aria-label="Someone dropped out" on.close={on.close()}>
+    <form class="stack" on.submit={finish()}>
+      <hgroup>
+        <h2>"Who’s dropping out?"</h2>
+        <p>"As few people as possible will get a new name, and the rest keep their slips."</p>
+      </hgroup>
+      <combobox.MultiSelect
+        aria-label="Dropping out"
+        placeholder="Type a name"
+        chosen={@chosen}
+        options={@matches}
+        on.search={@search = value}
+        on.change={@chosen = value}
+      />
+      if @shortage is some(group) {
+        <p class="alert danger" role="alert">
+          "The draw can’t be mended without them. {advice.describe_shortage(state.family, group)}"
+        </p>
+      }
+      <footer>
+        <button type="button" on.click={on.close()}>"Cancel"</button>
+        <button class="primary" disabled={not 0 < @leaving.size < state.participants.size}>
+          if @shortage is none { "Drop out and mend" } else { "Drop out anyway" }
+        </button>
+      </footer>
+    </form>
+  </dialog.Dialog>
+}
+
+fn shortage_without(leaving: [PersonId]) -> Shortage? {
+  var plan = copy state.current.plan
+  plan.drop_out(leaving)
+  plan.shortage()
+}

@@ -1,0 +1,72 @@
+import test_tabs { BrowserTab, css }
+import ../steps {
+  add_households, choose_dropouts, draw_names, go_to, open_drawn_trio, open_with, pair_by_hand,
+  read_slip, toggle_taking_part, verdict,
+}
+
+with test_tabs
+
+// The only draw goes from Ada to Ben, Cleo, Dev and back to Ada.
+fn open_drawn_chain() -> BrowserTab {
+  tab = open_with("Ada\nBen\nCleo\nDev")
+  pair_by_hand(tab, "Ada", "Ben")
+  pair_by_hand(tab, "Ben", "Cleo")
+  draw_names(tab)
+  tab
+}
+
+test "a dropout costs one new slip" {
+  tab = open_drawn_chain()
+  expect read_slip(tab, "Ada") == "Ben" and read_slip(tab, "Cleo") == "Dev"
+  choose_dropouts(tab, ["Dev"])
+  tab.click("Drop out and mend")
+  expect tab.is_visible("Mended, with a new name for 1 person.")
+  expect verdict(tab)[2] == "New slips are needed for Cleo."
+  expect tab.texts(css(".envelope"))
+    == ["Ada has their slip", "Ben no slip yet", "Cleo needs a new slip"]
+  expect read_slip(tab, "Cleo") == "Ada" and verdict(tab).size == 2
+}
+
+test "two drop out at once, and one Undo brings both back with their pairings" {
+  tab = open_drawn_chain()
+  choose_dropouts(tab, ["Ben", "Dev"])
+  tab.click("Drop out and mend")
+  expect tab.texts(css(".envelope b")) == ["Ada", "Cleo"]
+  tab.click("Undo")
+  expect read_slip(tab, "Ben") == "Cleo" and read_slip(tab, "Dev") == "Ada"
+}
+
+test "a dropout that's canceled is forgotten" {
+  tab = open_drawn_trio()
+  choose_dropouts(tab, ["Ben"])
+  tab.click("Cancel")
+  choose_dropouts(tab, [])
+  expect tab.is_disabled("Drop out and mend") and tab.count(css(".envelope")) == 3
+}
+
+test "a gap that can't be mended names who's stuck, and the draw waits" {
+  tab = open_with("Ada, Ben\nCleo, Dev")
+  draw_names(tab)
+  before = read_slip(tab, "Ada")
+  choose_dropouts(tab, ["Dev"])
+  expect tab.has_text(css("dialog .alert"), "Ada and Ben need 2 recipients")
+  tab.click("Drop out anyway")
+  expect verdict(tab)[0] == "No draw is possible" and tab.is_visible("The slips are on hold")
+
+  go_to(tab, "People")
+  toggle_taking_part(tab, "Dev")
+  go_to(tab, "Draw")
+  expect read_slip(tab, "Ada") == before
+}
+
+test "someone who joins late is mended in" {
+  tab = open_drawn_trio()
+  go_to(tab, "People")
+  add_households(tab, "Dev")
+  go_to(tab, "Draw")
+  expect tab.count(css(".envelope")) == 0
+  tab.click("Mend the draw")
+  everyone: List<Text> = ["Ada", "Ben", "Cleo", "Dev"]
+  recipients = everyone.map(giver => read_slip(tab, giver))
+  expect recipients[0] == "Ben" and recipients.sorted() == everyone
+}
