@@ -36,3 +36,5 @@ h3 { font-size: 1.15rem }
 .color-7 { --household: #5fd3c0 }
 .color-8 { --household: #d9c3a3 }
 .color-9 { --household: #8e9ff5 }
+
+@page { margin: 10mm }

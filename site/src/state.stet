@@ -54,10 +54,10 @@ pub fn mend(dropouts: [PersonId]) -> Int {
 
 fn new_seed() -> u64 { Random.bytes(8).load_le64(0) }
 
-// Undo can't take a slip back out of someone's hand, so it stops here.
-pub fn hand_out(givers: [PersonId]) {
+// Undo can't take a slip back out of someone's hand, so it stops at a change to the slips.
+pub fn change_slips(givers: [PersonId], make_change: fn(edit Exchange, PersonId)) {
   change(it => {
-    for giver in givers { it.hand_out(giver) }
+    for giver in givers { make_change(edit it, giver) }
   })
 
   @history.clear()

@@ -14,8 +14,9 @@ pub type Stage = planning | finished | needs_mending
 
 pub type SlipState = waiting | handed_out | outdated
 
-// The slip that someone was last given.
-type HeldSlip = naming(PersonId) | withdrawn
+// The slip that someone was last given. It's `perhaps_naming` if it went to the printer, and nobody
+// has said whether it came out.
+type HeldSlip = naming(PersonId) | perhaps_naming(PersonId) | withdrawn
 
 pub type Exchange {
   pub plan: Plan,
@@ -71,7 +72,8 @@ pub fn Exchange.mend(edit self, seed: u64) -> ignorable Int {
 // others who might have been get a new slip too, with the same name as before.
 fn Exchange.decoys(self, options: Options, newcomers: [PersonId], seed: u64) -> List<PersonId> {
   plausible = options.keys().filter(giver => {
-    @slip_state(giver) == :handed_out and newcomers.any(id => allows(options, giver, id))
+    has_good_slip = @slips.has(giver) and @slip_state(giver) != :outdated
+    has_good_slip and newcomers.any(id => allows(options, giver, id))
   })
 
   var rng = random.stream(seed, 1)
@@ -114,7 +116,7 @@ fn Exchange.adopt(edit self, options: Options, outcome: Outcome) -> Bool {
 fn Exchange.expected_gifts(self) -> Gifts {
   var expected = copy @gifts
   for giver, slip in @slips {
-    if slip is :naming(recipient) { expected[giver] = recipient }
+    if slip is :naming(recipient) | :perhaps_naming(recipient) { expected[giver] = recipient }
   }
 
   expected
@@ -124,6 +126,7 @@ pub fn Exchange.slip_state(self, giver: PersonId) -> SlipState {
   match @slips.get(giver) {
     none => :waiting
     some(:naming(recipient)) if @gifts.get(giver) == recipient => :handed_out
+    some(:perhaps_naming(recipient)) if @gifts.get(giver) == recipient => :waiting
     some(_) => :outdated
   }
 }
@@ -134,6 +137,16 @@ pub fn Exchange.givers_whose_slip_is(self, state: SlipState) -> List<PersonId> {
 
 pub fn Exchange.hand_out(edit self, giver: PersonId) {
   if @gifts.get(giver) is some(recipient) { @slips[giver] = :naming(recipient) }
+}
+
+// The giver goes on needing a slip, and a later mend allows for their having this one.
+pub fn Exchange.send_to_printer(edit self, giver: PersonId) {
+  recipient = @gifts.get(giver) else return
+  match @slip_state(giver) {
+    :waiting => @slips[giver] = :perhaps_naming(recipient)
+    :outdated => @slips[giver] = :withdrawn
+    :handed_out => {}
+  }
 }
 
 // Files a finished draw under its year, so that the next one won't repeat it.

@@ -8,6 +8,7 @@ import ../state
 import ./envelopes { Envelopes }
 import ./mending { DropOut }
 import ./pairings { Pairings }
+import ./printing { PrintDialog }
 
 pub view Draw() {
   <section id="draw" class="stack" tabindex="-1">
@@ -53,6 +54,7 @@ view OnHold() {
 }
 
 view Finished(gifts: Gifts) {
+  var is_printing = false
   var is_dropping_out = false
 
   <hgroup>
@@ -65,6 +67,9 @@ view Finished(gifts: Gifts) {
     }
   </hgroup>
   <div class="row tools">
+    <button class="primary" on.click={@is_printing = true}>
+      <Icon name={icons.printer}/>"Print slips"
+    </button>
     <button on.click={@is_dropping_out = true}>
       <Icon name={icons.user_minus}/>"Someone dropped out"
     </button>
@@ -83,6 +88,9 @@ view Finished(gifts: Gifts) {
     <Pairings gifts={revealed}/>
   } else {
     <Envelopes gifts={gifts}/>
+  }
+  if @is_printing {
+    <PrintDialog gifts={gifts} on.close={@is_printing = false}/>
   }
   if @is_dropping_out { <DropOut on.close={@is_dropping_out = false}/> }
 }

@@ -1,7 +1,7 @@
 // A sealed envelope for each giver, which they can open on the screen.
 import widgets/dialog
 import ../rules/draws { Gifts, PersonId }
-import ../rules/exchange { SlipState }
+import ../rules/exchange { Exchange, SlipState }
 import ../state
 import ./colors { color_in }
 
@@ -54,7 +54,7 @@ view Opening(giver: PersonId, recipient: PersonId, on.close) {
 
   fn open() {
     @is_open = true
-    state.hand_out([giver])
+    state.change_slips([giver], Exchange.hand_out)
   }
 
   <dialog.Dialog aria-label="The slip for {@name}" on.close={on.close()}>

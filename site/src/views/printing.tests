@@ -1,0 +1,51 @@
+import test_tabs { BrowserTab, css }
+import ../steps { choose_dropouts, open_drawn_trio }
+
+with test_tabs
+
+// Each slip's giver and then its recipient, as they'd be on paper.
+fn names_on_paper(tab: BrowserTab) -> List<Text> {
+  tab.set_printing(true)
+  names = tab.texts(css(".real-slips strong"))
+  tab.set_printing(false)
+  names
+}
+
+test "the drawn names are on paper, but not on the screen or the cover" {
+  tab = open_drawn_trio()
+  tab.click("Print slips")
+  expect tab.texts(css(".flap strong")) == ["Rudolph"]
+  tab.click("Print 3 slips")
+  expect tab.texts(css(".flap strong")).is_empty()
+  expect names_on_paper(tab) == ["Ada", "Ben", "Ben", "Cleo", "Cleo", "Ada"]
+  tab.set_printing(true)
+  expect tab.texts(css(".cover strong")) == ["Santa", "Rudolph"]
+}
+
+test "after a mend, only the slip that changed is printed, unless she asks for all" {
+  tab = open_drawn_trio()
+  tab.click("Print slips")
+  tab.click("Print 3 slips")
+  tab.click("Yes, they printed")
+  choose_dropouts(tab, ["Cleo"])
+  tab.click("Drop out and mend")
+  tab.click("Print slips")
+  expect tab.is_visible("Print 1 slip") and names_on_paper(tab) == ["Ben", "Ada"]
+  tab.click("Include those who already have their slip")
+  expect names_on_paper(tab) == ["Ada", "Ben", "Ben", "Ada"]
+}
+
+test "slips that may or may not have printed are still owed, and still flagged by a mend" {
+  tab = open_drawn_trio()
+  tab.click("Print slips")
+  tab.click("Print 3 slips")
+  tab.reload()
+  choose_dropouts(tab, ["Cleo"])
+  tab.click("Drop out and mend")
+  expect tab.texts(css(".envelope")) == ["Ada no slip yet", "Ben needs a new slip"]
+
+  tab.click("Print slips")
+  tab.click("Print 2 slips")
+  tab.press("escape")
+  expect tab.texts(css(".envelope")) == ["Ada no slip yet", "Ben needs a new slip"]
+}

@@ -1,0 +1,47 @@
+.sheets { display: none }
+
+@media print {
+  .sheets { display: block }
+}
+
+.cover { padding-top: 15mm; text-align: center; break-after: page }
+.cover img { margin-inline: auto }
+.cover h2 { margin-block: 4mm; font-size: 34pt }
+.cover p { margin-block: 4mm }
+.cover ol { max-width: 135mm; margin: 12mm auto; font-size: 13pt; text-align: start }
+.cover li { margin-block: 3mm }
+
+/* A tall preview shows the top of the second page, so no name goes there. */
+.stop { margin: 0; padding-block: 22mm; text-align: center }
+
+.slip {
+  display: grid;
+  grid-template-columns: repeat(3, minmax(0, 1fr));
+  min-height: 29mm;
+  margin-top: -1px;
+  border-block: 1px dashed #555;
+  background: white;
+  color: #1c1c1c;
+  line-height: 1.2;
+  text-align: start;
+  break-inside: avoid;
+  print-color-adjust: exact;
+}
+
+.slip small { color: inherit; font-size: 8.5pt }
+.slip strong { font-family: var(--font-heading) }
+.outside, .flap { display: grid; align-content: center; gap: 1mm; padding: 2mm 3mm }
+.outside strong { color: var(--berry); font-size: 18pt }
+
+/* As in a bank's envelope, the pattern makes the name hard to read through the paper. */
+.lining, .flap {
+  background:
+    repeating-linear-gradient(45deg, #9dbfad 0 0.25mm, #9dbfad00 0.25mm 1.6mm),
+    repeating-linear-gradient(-45deg, #9dbfad 0 0.25mm, #9dbfad00 0.25mm 1.6mm);
+}
+
+.lining { border-right: 1px solid #555 }
+
+/* Upside down, a name isn't read by accident. */
+.flap { text-align: center; rotate: 180deg }
+.flap strong { font-size: 14pt }

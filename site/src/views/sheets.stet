@@ -1,0 +1,54 @@
+// What goes on paper: a cover, and then a strip for each giver.
+import ../rules/draws { Gifts }
+import ../state
+
+// sheets.css keeps all of this off the screen.
+pub view Sheets(gifts: Gifts) {
+  <div class="sheets">
+    <Cover count={gifts.size}/>
+    <div class="real-slips">
+      <p class="stop">"Stop here. The drawn names are below."</p>
+      for giver in state.participants {
+        recipient = gifts.get(giver) else continue
+        <Slip giver={state.family.name(giver)} recipient={state.family.name(recipient)}/>
+      }
+    </div>
+  </div>
+}
+
+view Cover(count: Int) {
+  <div class="cover">
+    <img src="/icon.svg" alt="" width="80" height="80"/>
+    <h2>"No peeking"</h2>
+    <p>
+      "This cover hides {count.with_noun("slip", "slips")} for the {state.current.plan.year} gift exchange."
+    </p>
+    <ol>
+      <li>
+        "With this cover on top, turn the whole pile over, as you’d turn the page of a book. The drawn names are now face down, along the left edge."
+      </li>
+      <li>"One sheet at a time, tuck the left third underneath and crease it."</li>
+      <li>"Turn the sheet back over. Only the givers’ names show."</li>
+      <li>"Tape each slip’s flap shut, and then cut along the dashed lines."</li>
+    </ol>
+    <p>"Practice on this page first. Its slip is laid out like the real ones."</p>
+    <PracticeSlip/>
+  </div>
+}
+
+pub view PracticeSlip() { <Slip giver="Santa" recipient="Rudolph"/> }
+
+view Slip(giver: Str, recipient: Str) {
+  <div class="slip">
+    <div class="outside">
+      <small>"Gift exchange {state.current.plan.year}, only for"</small>
+      <strong>{giver}</strong>
+      <small class="note">{state.current.note}</small>
+    </div>
+    <div class="lining"></div>
+    <div class="flap">
+      <small>"You’re giving to"</small>
+      <strong>{recipient}</strong>
+    </div>
+  </div>
+}
