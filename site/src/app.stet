@@ -12,9 +12,11 @@ import ./views/past_years { PastYears }
 import ./views/people { People }
 import ./views/verdict { Verdict }
 import ./views/welcome { SampleWreath, Welcome }
+import ./views/years { NewYearReminder }
 
 // The whole draw is never shown unless someone has just said yes to that.
 claim before secrets.reveal_all() { dialog.confirm returned true }
+claim before state.start_next_year() { dialog.confirm returned true }
 
 table Step   | title: Str {
   people     | "People"
@@ -59,6 +61,7 @@ view Steps() {
 
   <div class="steps">
     if state.households.is_empty() { <Welcome/> }
+    <NewYearReminder/>
     <tabs.Tabs
       id="steps"
       aria-label="Steps"

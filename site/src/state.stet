@@ -7,12 +7,12 @@ import ./rules/draws { PersonId }
 import ./rules/exchange { Exchange }
 import ./rules/plan { Plan, Year }
 
-var first_year: Year = time.date(Clock.now()).year
+pub var calendar_year: Year = time.date(Clock.now()).year
 var history = History<Exchange>.new(max_steps: 100)
 
 live saved = storage.slot(
   "exchange",
-  Exchange(Plan { year: @first_year }),
+  Exchange(Plan { year: @calendar_year }),
   on.outside_change: @history.clear(),
 )
 
@@ -36,7 +36,9 @@ pub fn change<E>(make_change: fn(edit Exchange) fails E) fails E {
   @saved.set(next)
 }
 
-pub fn start_over() { change(it => it = Exchange(Plan { year: @first_year })) }
+pub fn start_over() { change(it => it = Exchange(Plan { year: @calendar_year })) }
+
+pub fn start_next_year() { change(it => it.start_next_year()) }
 
 pub fn draw_names() {
   seed = new_seed()

@@ -149,10 +149,13 @@ pub fn Exchange.send_to_printer(edit self, giver: PersonId) {
   }
 }
 
-// Files a finished draw under its year, so that the next one won't repeat it.
+// Files the draw under its year, so that the next one won't repeat it. It needn't fit the plan,
+// since the family may have changed after the gifts were given.
 pub fn Exchange.start_next_year(edit self) {
-  gifts = @finished_draw() else return
+  if @gifts.is_empty() { return }
   next_year = Year.of(@plan.year + 1) else return
-  @plan.past[@plan.year] = gifts
+  people = @plan.family.people
+  @plan.past[@plan.year] =
+    @gifts.filter((giver, recipient) => people.has(giver) and people.has(recipient))
   self = Exchange(Plan { ..@plan, year: next_year, by_hand: Gifts() })
 }

@@ -3,16 +3,26 @@ import icons { Icon }
 import widgets/dialog
 import widgets/menus
 import ../state
+import ./years { DetailsEditor }
 
 pub view MoreMenu() {
+  var is_editing_details = false
+
   <menus.Menu class="ghost" aria-label="More">
     view label() {
       <Icon name={icons.ellipsis}/><span class="wide-only">"More"</span>
     }
+    <menus.MenuItem on.click={@is_editing_details = true}>
+      <Icon name={icons.pencil}/>"Year and note"
+    </menus.MenuItem>
+    <menus.MenuItem disabled={state.stage == :planning} on.click={years.ask_to_start_next_year()}>
+      <Icon name={icons.calendar_plus}/>"Start next year"
+    </menus.MenuItem>
     <menus.MenuItem on.click={ask_to_start_over()}>
       <Icon name={icons.eraser}/>"Start over"
     </menus.MenuItem>
   </menus.Menu>
+  if @is_editing_details { <DetailsEditor on.close={@is_editing_details = false}/> }
 }
 
 action ask_to_start_over() {

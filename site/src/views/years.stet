@@ -1,0 +1,64 @@
+// The details of this year's exchange, and moving on to the next.
+import widgets/dialog
+import ../rules/plan { Year }
+import ../state
+
+pub view DetailsEditor(on.close) {
+  var year: Year? = state.current.plan.year
+  var note = copy state.current.note
+
+  fn save() {
+    chosen_year = @year else return
+    state.change(it => {
+      it.plan.year = chosen_year
+      it.note = @note.trim()
+    })
+
+    on.close()
+  }
+
+  <dialog.Dialog aria-label="Year and note" on.close={on.close()}>
+    <form class="stack" on.submit={save()}>
+      <h2>"Year and note"</h2>
+      <label>
+        "Year"
+        <input inputmode="numeric" disabled={state.stage != :planning} value={edit @year}/>
+      </label>
+      <label>
+        "A note for every slip"
+        <input maxlength="100" placeholder="A budget, a date or a place" value={edit @note}/>
+      </label>
+      <footer>
+        <button type="button" on.click={on.close()}>"Cancel"</button>
+        <button class="primary" disabled={@year is none}>"Save"</button>
+      </footer>
+    </form>
+  </dialog.Dialog>
+}
+
+// Someone who comes back a year later should file the old draw, and not mend it or draw over it.
+pub view NewYearReminder() {
+  year = state.current.plan.year
+
+  if state.stage != :planning and year < state.calendar_year {
+    <div class="alert row">
+      <span>"This is the draw for {year}. Have the gifts been given?"</span>
+      <button class="small end" on.click={ask_to_start_next_year()}>"Move on to {year + 1}"</button>
+    </div>
+  }
+}
+
+pub action ask_to_start_next_year() {
+  skip if running
+
+  year = state.current.plan.year
+  detail = "Do this once the gifts have been given. The draw for {year} will be on show under Past years, and won’t be repeated."
+  if await dialog.confirm(
+    "Start the exchange for {year + 1}?",
+    detail,
+    accept: "Reveal and move on",
+    is_destructive: true,
+  ) {
+    state.start_next_year()
+  }
+}
