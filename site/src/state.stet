@@ -17,6 +17,7 @@ live saved = storage.slot(
 )
 
 pub live current = @saved.value
+pub live is_unreadable = @saved.is_unreadable
 pub live family = @current.plan.family
 pub live households = @family.households()
 pub live participants = @family.in_order(@family.participants())

@@ -3,10 +3,12 @@ import icons { Icon }
 import widgets/dialog
 import widgets/menus
 import ../state
+import ./backup { Backup }
 import ./years { DetailsEditor }
 
 pub view MoreMenu() {
   var is_editing_details = false
+  var is_backing_up = false
 
   <menus.Menu class="ghost" aria-label="More">
     view label() {
@@ -18,10 +20,14 @@ pub view MoreMenu() {
     <menus.MenuItem disabled={state.stage == :planning} on.click={years.ask_to_start_next_year()}>
       <Icon name={icons.calendar_plus}/>"Start next year"
     </menus.MenuItem>
+    <menus.MenuItem on.click={@is_backing_up = true}>
+      <Icon name={icons.save}/>"Backups"
+    </menus.MenuItem>
     <menus.MenuItem on.click={ask_to_start_over()}>
       <Icon name={icons.eraser}/>"Start over"
     </menus.MenuItem>
   </menus.Menu>
+  if @is_backing_up { <Backup on.close={@is_backing_up = false}/> }
   if @is_editing_details { <DetailsEditor on.close={@is_editing_details = false}/> }
 }
 

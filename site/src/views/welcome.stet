@@ -6,6 +6,11 @@ import ../state
 import ./wreath { Ribbon, Wreath }
 
 pub view Welcome() {
+  if state.is_unreadable {
+    <p class="alert warning" role="alert">
+      "The exchange that was saved here couldn’t be read. If you have a backup, open it from More."
+    </p>
+  }
   <div class="welcome">
     <h2>"Draw the names, " <em>"and keep the surprise."</em></h2>
     <p>
