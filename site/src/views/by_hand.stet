@@ -83,6 +83,7 @@ fn caption(ahead: Outlook) -> Text {
     :safe => "works"
     :not_allowed(objection) => advice.describe_objection(objection)
     :spoken_for(other) => "taken by {state.family.name(other)}"
+    :dead_end(_) if state.shortage is not none => "still no draw"
     :dead_end(group) if group.givers.size == 1 => "strands {state.family.name(group.givers[0])}"
     :dead_end(group) => "leaves {group.givers.size} people short"
   }

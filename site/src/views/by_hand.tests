@@ -54,3 +54,10 @@ test "a giver who's undone away while being paired is offered nobody" {
   tab.click("Undo")
   expect tab.count(css(".candidate")) == 0
 }
+
+test "a candidate isn't blamed when there was no draw to begin with" {
+  tab = open_with("Ada, Ben\nCleo")
+  go_to(tab, "By hand")
+  tab.type("Giver", "Cleo")
+  expect tab.texts(css(".candidate")) == ["Ada still no draw", "Ben still no draw"]
+}

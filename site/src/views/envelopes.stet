@@ -74,9 +74,9 @@ view Opening(giver: PersonId, recipient: PersonId, on.close) {
         <button autofocus on.click={on.close()}>
           if @is_open { "Fold it up" } else { "Not now" }
         </button>
-        <button class="primary" disabled={@is_open or not @can_open} on.click={open()}>
-          "Open my slip"
-        </button>
+        if not @is_open {
+          <button class="primary" disabled={not @can_open} on.click={open()}>"Open my slip"</button>
+        }
       </div>
     </div>
   </dialog.Dialog>

@@ -1,1 +1,1 @@
-.past-gift { width: 100%; min-width: 8.5rem }
+.past-gift { width: 100% }

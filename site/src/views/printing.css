@@ -1,4 +1,4 @@
-.on-screen { outline: none }
+.on-screen { margin: 0; outline: none }
 .buttons { justify-content: end }
 
 @media screen {

@@ -62,6 +62,6 @@ view HowToPrint() {
     <b>"one side"</b>
     " of the paper. The first page is a cover with no secrets on it, so "
     <b>"don’t scroll the preview"</b>
-    ". It tells you how to fold the sheets while they’re face down."
+    ". Look away as you collect the pages. The cover tells you how to fold them face down."
   </p>
 }

@@ -25,7 +25,7 @@ pub view Wreath(
     wreath_shape.angle(@people.find(person) else 0, @people.size)
   }
 
-  <svg class="wreath" viewBox="-330 -320 660 640" role="img" aria-label="The family round a wreath">
+  <svg class="wreath" viewBox="-355 -340 710 680" role="img" aria-label="The family round a wreath">
     for sprig in 0..sprig_count {
       <g
         transform="rotate({wreath_shape.angle(sprig, sprig_count)}) translate({wreath_shape.radius} 0)"
@@ -71,8 +71,7 @@ view Bauble(name: Str, angle: F64, among: Int) {
   <circle class="shine" cx={x - size / 3.0} cy={y - size / 3.0} r={size / 4.0}/>
 
   is_level = among <= max_level_labels
-  (label_x, label_y) =
-    wreath_shape.point(angle, wreath_shape.radius + if is_level { 42.0 } else { 32.0 })
+  (label_x, label_y) = wreath_shape.point(angle, wreath_shape.label_radius)
   turn = if is_level { 0.0 } else if x < 0.0 { angle + 180.0 } else { angle }
 
   <text

@@ -3,6 +3,7 @@
 
 pub const radius = 190.0
 pub const ribbon_radius = 163.0
+pub const label_radius = 224.0
 
 // The first of `count` evenly spaced things is at the top.
 pub fn angle(position: Int, count: Int) -> F64 { 360.0 * F64(position) / F64(max(count, 1)) - 90.0 }
