@@ -15,6 +15,7 @@
 .stop { margin: 0; padding-block: 22mm; text-align: center }
 
 .slip {
+  position: relative;
   display: grid;
   grid-template-columns: repeat(3, minmax(0, 1fr));
   min-height: 29mm;
@@ -25,7 +26,6 @@
   line-height: 1.2;
   text-align: start;
   break-inside: avoid;
-  print-color-adjust: exact;
 }
 
 .slip small { color: inherit; font-size: 8.5pt }
@@ -33,15 +33,8 @@
 .outside, .flap { display: grid; align-content: center; gap: 1mm; padding: 2mm 3mm }
 .outside strong { color: var(--berry); font-size: 18pt }
 
-/* As in a bank's envelope, the pattern makes the name hard to read through the paper. */
-.lining, .flap {
-  background:
-    repeating-linear-gradient(45deg, #9dbfad 0 0.25mm, #9dbfad00 0.25mm 1.6mm),
-    repeating-linear-gradient(-45deg, #9dbfad 0 0.25mm, #9dbfad00 0.25mm 1.6mm);
-}
+.lining { position: absolute; right: 0; width: 66.6%; height: 100%; stroke: #a9c8b8; stroke-width: 0.6 }
 
-.lining { border-right: 1px solid #555 }
-
-/* Upside down, a name isn't read by accident. */
-.flap { text-align: center; rotate: 180deg }
+/* Upside down, a name isn't read by accident. The border is the line to fold on. */
+.flap { grid-column: 3; border-right: 1px solid #555; text-align: center; rotate: 180deg }
 .flap strong { font-size: 14pt }

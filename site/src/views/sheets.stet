@@ -2,6 +2,11 @@
 import ../rules/draws { Gifts }
 import ../state
 
+// As in a bank's envelope, a pattern makes the name hard to read through the paper. CSS gradients
+// would do, but they make the print job many megabytes.
+const crosshatch =
+  List.filled_by(101, line => "M{line * 5 - 100} 0l100 100m0 -100l-100 100").join("")
+
 // sheets.css keeps all of this off the screen.
 pub view Sheets(gifts: Gifts) {
   <div class="sheets">
@@ -43,9 +48,16 @@ view Slip(giver: Str, recipient: Str) {
     <div class="outside">
       <small>"Gift exchange {state.current.plan.year}, only for"</small>
       <strong>{giver}</strong>
-      <small class="note">{state.current.note}</small>
+      <small>{state.current.note}</small>
     </div>
-    <div class="lining"></div>
+    <svg
+      class="lining"
+      viewBox="0 0 400 100"
+      preserveAspectRatio="xMidYMid slice"
+      aria-hidden="true"
+    >
+      <path d={crosshatch}/>
+    </svg>
     <div class="flap">
       <small>"You’re giving to"</small>
       <strong>{recipient}</strong>
