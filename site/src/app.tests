@@ -1,5 +1,5 @@
-import test_tabs { css, open_tab }
-import ./steps { add_households, open_with }
+import test_tabs { BrowserTab, css, open_tab }
+import ./steps { add_households, draw_names, go_to, open_drawn_trio, open_with, reveal_all }
 
 with test_tabs
 
@@ -18,4 +18,72 @@ test "Undo can't erase another tab's work" {
   add_households(open_tab("/"), "Ben")
   expect tab.texts(css(".person")) == ["Ada", "Ben"]
   expect tab.is_disabled("Undo")
+}
+
+test "thirty slips give everyone one gift, with no repeats and none inside a household" {
+  set_time_limit(120s)
+  tab = open_tab("/")
+  tab.click("Try a sample family")
+  everyone = tab.texts(css(".person"))
+  households = List.filled_by(10, i => tab.texts(css(".household:nth-child({i + 1}) .person")))
+  draw_names(tab)
+  tab.click("Print slips")
+  tab.set_printing(true)
+  recipients = tab.texts(css(".real-slips .flap strong"))
+  expect tab.texts(css(".real-slips .outside strong")) == everyone
+  expect recipients.size == 30 and recipients.sorted() == everyone.sorted()
+  expect recipients[0] == "Lucy" and recipients[19] == "Grandpa Joe"
+  for i, giver in everyone {
+    expect not households.any(members => members.has(giver) and members.has(recipients[i]))
+    expect recipients[i] != everyone[(i + 7) % 30] and recipients[i] != everyone[(i + 19) % 30]
+  }
+}
+
+const step_titles: List<Text> = ["People", "Past years", "By hand", "Draw"]
+
+fn every_screen(tab: BrowserTab) -> List<Text> {
+  step_titles.map(step => {
+    go_to(tab, step)
+    if step == "By hand" { tab.type("Giver", "Ada") }
+    tab.screen()
+  })
+}
+
+fn peek(tab: BrowserTab) -> List<Text> {
+  reveal_all(tab)
+  cells = tab.texts(css(".ledger td"))
+  tab.click("Hide again")
+  cells
+}
+
+test "every step reads the same whichever names were drawn" {
+  set_time_limit(120s)
+  tab = open_with("Ada\nBen\nCleo\nDev\nEve\nFinn\nGus\nHal")
+  draw_names(tab)
+  tab.reload()
+  (screens, first_draw) = (every_screen(tab), peek(tab))
+  tab.click("Draw again")
+  tab.click("Draw new names")
+  tab.reload()
+  expect every_screen(tab) == screens
+  expect peek(tab) != first_draw
+}
+
+test "every step fits a phone" {
+  set_time_limit(120s)
+  tab = open_with("Ada, Bartholomew-Maximilian-Featherstonehaugh-Cholmondeley\nCleo, Dev")
+  tab.resize(360, 740)
+  draw_names(tab)
+  for step in step_titles {
+    go_to(tab, step)
+    if step == "By hand" { tab.type("Giver", "Cleo") }
+    expect not tab.overflows_horizontally(css("html"))
+  }
+}
+
+test "clicking about at random breaks nothing" {
+  set_time_limit(120s)
+  tab = open_drawn_trio()
+  go_to(tab, each("People", "By hand", "Draw"))
+  tab.run_random_steps(60)
 }

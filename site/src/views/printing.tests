@@ -1,4 +1,4 @@
-import test_tabs { BrowserTab, css }
+import test_tabs { BrowserTab, css, open_tab }
 import ../steps { choose_dropouts, open_drawn_trio }
 
 with test_tabs
@@ -48,4 +48,16 @@ test "slips that may or may not have printed are still owed, and still flagged b
   tab.click("Print 2 slips")
   tab.press("escape")
   expect tab.texts(css(".envelope")) == ["Ada no slip yet", "Ben needs a new slip"]
+}
+
+test "slips aren't counted as printed if another tab has changed the draw meanwhile" {
+  tab = open_drawn_trio()
+  tab.click("Print slips")
+  tab.click("Print 3 slips")
+  expect tab.is_visible("Yes, they printed")
+
+  other = open_tab("/")
+  choose_dropouts(other, ["Cleo"])
+  other.click("Drop out and mend")
+  expect not tab.is_visible("Yes, they printed") and tab.is_visible("Print 2 slips")
 }
