@@ -9,12 +9,14 @@ import ../state
 
 pub fn mend(dropouts: [PersonId]) {
   disturbed = state.mend(dropouts)
-  if state.stage == :finished {
-    toasts.show(
-      "Mended, with a new name for {disturbed.with_noun("person", "people")}.",
-      kind: :success,
-    )
+  if state.stage != :finished { return }
+  news = match disturbed {
+    0 => "Nobody’s recipient has changed."
+    1 => "One person has a new recipient."
+    else => "{disturbed} people have new recipients."
   }
+
+  toasts.show("Mended. {news}", kind: :success)
 }
 
 pub view DropOut(on.close) {

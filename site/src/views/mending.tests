@@ -20,7 +20,7 @@ test "a dropout costs one new slip" {
   expect read_slip(tab, "Ada") == "Ben" and read_slip(tab, "Cleo") == "Dev"
   choose_dropouts(tab, ["Dev"])
   tab.click("Drop out and mend")
-  expect tab.is_visible("Mended, with a new name for 1 person.")
+  expect tab.is_visible("Mended. One person has a new recipient.")
   expect verdict(tab)[2] == "New slips are needed for Cleo."
   expect tab.texts(css(".envelope"))
     == ["Ada has their slip", "Ben no slip yet", "Cleo needs a new slip"]
@@ -32,6 +32,7 @@ test "two drop out at once, and one Undo brings both back with their pairings" {
   choose_dropouts(tab, ["Ben", "Dev"])
   tab.click("Drop out and mend")
   expect tab.texts(css(".envelope b")) == ["Ada", "Cleo"]
+  expect tab.is_visible("Mended. 2 people have new recipients.")
   tab.click("Undo")
   expect read_slip(tab, "Ben") == "Cleo" and read_slip(tab, "Dev") == "Ada"
 }
