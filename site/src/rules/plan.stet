@@ -98,6 +98,11 @@ pub fn Plan.set_past_gift(edit self, year: Int, giver: PersonId, recipient: Pers
 
 // This takes the place of any pairing by hand that has the same giver or the same recipient.
 pub fn Plan.pair_by_hand(edit self, giver: PersonId, recipient: PersonId) {
+  claim @by_hand.get(giver) == recipient
+  claim every other, theirs in old @by_hand {
+    if other != giver and theirs != recipient { @by_hand.get(other) == theirs }
+  }
+
   @by_hand.retain((_, theirs) => theirs != recipient)
   @by_hand[giver] = recipient
 }
