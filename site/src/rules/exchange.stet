@@ -34,7 +34,6 @@ pub fn Exchange.stage(self) -> Stage {
 
   if @gifts.is_empty() { return :planning }
   options = @plan.options()
-  proof options_say_it_all(@plan, options, @gifts)
   if check_complete(options, @gifts) { :finished } else { :needs_mending }
 }
 
@@ -97,13 +96,11 @@ fn Exchange.adopt(edit self, options: Options, outcome: Outcome) -> Bool {
 
   match outcome {
     :complete(gifts) => {
-      proof options_say_it_all(@plan, options, gifts)
       @gifts = gifts
       true
     }
     :impossible(group) => {
       prove every gifts: Gifts { not is_finished_draw(@plan, gifts) } by {
-        options_say_it_all(@plan, options, gifts)
         shortage_rules_out(options, group, gifts)
       }
 

@@ -97,28 +97,17 @@ fn place(
     return true
   }
 
-  for at, recipient in allowed {
+  for recipient in allowed {
     invariant are_same(givers, old givers) and are_dead_ends(options, givers, old tried, tried)
-    invariant every earlier in old tried { tried.has(earlier) }
-    invariant every earlier in allowed[..at] { tried.has(earlier) }
 
     spec tried_before = tried
     if not tried.add(recipient) { continue }
     displaced = displace(edit givers, recipient, giver)
     if place(options, displaced, edit givers, edit tried) { return true }
-    spec pushed = givers
     givers[recipient] = displaced
     prove are_same(givers, old givers)
-    prove has_tried_all(options, givers[recipient], tried)
-    prove every other in tried {
-      other == recipient
-        or tried_before.has(other)
-        or (pushed.has(other)
-          and givers.has(other)
-          and givers[other] == pushed[other]
-          and has_tried_all(options, pushed[other], tried))
-    }
 
+    // Trying more people doesn't open up an earlier dead end.
     prove every other in tried_before {
       (old tried).has(other) or (givers.has(other) and has_tried_all(options, givers[other], tried))
     }
