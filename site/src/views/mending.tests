@@ -21,6 +21,7 @@ test "a dropout costs one new slip" {
   choose_dropouts(tab, ["Dev"])
   tab.click("Drop out and mend")
   expect tab.is_visible("Mended. One person has a new recipient.")
+  expect verdict(tab)[1] == "Each of the 3 people gives one gift and receives one."
   expect verdict(tab)[2] == "New slips are needed for Cleo."
   expect tab.texts(css(".envelope"))
     == ["Ada has their slip", "Ben no slip yet", "Cleo needs a new slip"]

@@ -37,6 +37,11 @@ test "drawn ribbons appear only while the draw is revealed" {
   expect ribbons(tab) == ["Ada → Ben"]
 }
 
+test "a ribbon's arrowhead is at its recipient" {
+  // Ada is at the top, which is -90 degrees, and Ben is a third of the way round from there.
+  expect open_drawn_trio().attribute(css(".tip"), "transform") == "rotate(30) translate(163 0)"
+}
+
 test "a long name is shortened to fit" {
   tab = open_with("Ada\nGreat-Aunt Dorothea")
   expect tab.texts(css(".bauble text")) == ["Ada", "Great-Aunt…"]

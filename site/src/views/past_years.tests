@@ -1,10 +1,13 @@
 import test_tabs { css, open_tab }
-import ../steps { go_to, open_with, record_past_gift, verdict }
+import ../steps { go_to, open_with, record_past_gift, this_year, verdict }
 
 with test_tabs
 
 test "each past gift shows under its giver and its year" {
   tab = open_with("Ada\nBen\nCleo")
+  year = this_year(tab)
+  go_to(tab, "Past years")
+  expect tab.texts(css("thead th")) == ["Giver", "In {year - 1} gave to", "In {year - 2} gave to"]
   record_past_gift(tab, "Ada", "Cleo")
   record_past_gift(tab, "Cleo", "Ben", years_ago: 2)
   expect tab.texts(css(".past-gift"))

@@ -31,6 +31,9 @@ test "after a mend, only the slip that changed is printed, unless she asks for a
   tab.click("Drop out and mend")
   tab.click("Print slips")
   expect tab.is_visible("Print 1 slip") and names_on_paper(tab) == ["Ben", "Ada"]
+  tab.set_printing(true)
+  expect tab.has_text(css(".cover"), "This cover hides 1 slip for")
+  tab.set_printing(false)
   tab.click("Include those who already have their slip")
   expect names_on_paper(tab) == ["Ada", "Ben", "Ben", "Ada"]
 }
