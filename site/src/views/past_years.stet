@@ -37,15 +37,21 @@ pub view PastYears() {
 view PastTable() {
   live everyone = state.family.in_order(state.family.people.keys())
   live rows = @everyone.map(id => GiverRow { id, name: state.family.name(id) })
-  live columns = [data_table.column("name", "Giver")] + state.current.plan.recent_years()
-    .map(year => data_table.column("{year}", "In {year} gave to", sortable: false, has_data: false))
+  live columns = [data_table.column("name", "Giver")] + state.current.plan.recent_years().map(
+    year => data_table.column(
+      "{year}",
+      "In {year} gave to",
+      sortable: false,
+      width: 170,
+      has_data: false,
+    )
+  )
   live table = data_table.table(@rows, row => "{row.id}", @columns, is_paged: false)
 
   <data_table.Table
     table={@table}
     label="Past gifts"
     empty="Add some people first."
-    cards={false}
     class="ledger pin-first"
   >
     view cell(row, field) {
@@ -64,7 +70,7 @@ view PastGift(giver: GiverRow, year: Int) {
   <menus.Select class="past-gift small" aria-label="{giver.name} in {year}">
     view label() {
       if @recipient is some(id) {
-        {state.family.name(id)}
+        <span>{state.family.name(id)}</span>
       } else {
         <span class="muted">"Not known"</span>
       }
