@@ -1,7 +1,7 @@
 // Looks ahead at a pairing that the organizer might set by hand.
-import ./draws { PersonId, Shortage }
+import ./draws { Gifts, PersonId, Shortage }
 import ./plan { Objection, Plan }
-import ./promises { can_finish, is_stuck }
+import ./promises { adds_pairing, can_finish, is_draw_with, is_finished_draw, is_stuck }
 
 pub type Outlook = safe | not_allowed(Objection) | spoken_for(by: PersonId) | dead_end(Shortage)
 
@@ -14,16 +14,32 @@ pub fn outlook(plan: Plan, giver: PersonId, recipient: PersonId) -> Outlook {
     :not_allowed(objection) => plan.objection(giver, recipient) == objection
   }
 
+  // The same in terms of the plan as it stands, so that nothing rests on `paired`.
+  claim if result is :safe | :dead_end(_) {
+    (result is :safe) == any gifts: Gifts { is_draw_with(plan, gifts, giver, recipient) }
+  }
+
+  // A choice that's offered breaks no rule, and doesn't undo another giver's pairing.
+  claim if result is :safe | :dead_end(_) {
+    plan.objection(giver, recipient) is none
+      and every other, theirs in plan.by_hand { other == giver or theirs != recipient }
+  }
+
   if plan.objection(giver, recipient) is some(objection) { return :not_allowed(objection) }
   for other, theirs in plan.by_hand {
     if theirs == recipient and other != giver { return :spoken_for(other) }
   }
 
-  if paired(plan, giver, recipient).shortage() is some(group) { :dead_end(group) } else { :safe }
+  supposed = paired(plan, giver, recipient)
+  prove every gifts: Gifts {
+    is_finished_draw(supposed, gifts) == is_draw_with(plan, gifts, giver, recipient)
+  }
+
+  if supposed.shortage() is some(group) { :dead_end(group) } else { :safe }
 }
 
 fn paired(take plan: Plan, giver: PersonId, recipient: PersonId) -> Plan {
-  claim result.by_hand.get(giver) == recipient
+  claim adds_pairing(old plan, result, giver, recipient)
 
   plan.pair_by_hand(giver, recipient)
   plan

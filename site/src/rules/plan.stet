@@ -3,7 +3,8 @@ import json { Json }
 import ./draws { Gifts, Options, PersonId, Shortage, allows, shortage_rules_out }
 import ./family { Family, Person }
 import ./promises {
-  are_options_of, can_finish, is_finished_draw, is_stuck, may_draw, may_give, options_say_it_all,
+  adds_pairing, are_options_of, can_finish, is_finished_draw, is_stuck, may_draw, may_give,
+  options_say_it_all,
 }
 import ./search { search }
 
@@ -98,16 +99,21 @@ pub fn Plan.set_past_gift(edit self, year: Int, giver: PersonId, recipient: Pers
 
 // This takes the place of any pairing by hand that has the same giver or the same recipient.
 pub fn Plan.pair_by_hand(edit self, giver: PersonId, recipient: PersonId) {
-  claim @by_hand.get(giver) == recipient
-  claim every other, theirs in old @by_hand {
-    if other != giver and theirs != recipient { @by_hand.get(other) == theirs }
-  }
+  claim adds_pairing(old self, self, giver, recipient)
 
   @by_hand.retain((_, theirs) => theirs != recipient)
   @by_hand[giver] = recipient
 }
 
-pub fn Plan.unpair(edit self, giver: PersonId) { @by_hand.retain((other, _) => other != giver) }
+pub fn Plan.unpair(edit self, giver: PersonId) {
+  claim identical(self, Plan { ..old self, by_hand: @by_hand })
+  claim not @by_hand.has(giver)
+  claim every other: PersonId {
+    other == giver or @by_hand.get(other) == (old @by_hand).get(other)
+  }
+
+  @by_hand.retain((other, _) => other != giver)
+}
 
 pub fn Plan.update_person(edit self, id: PersonId, updated: Person) {
   @family.update_person(id, updated)

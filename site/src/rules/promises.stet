@@ -35,6 +35,33 @@ pub spec fn can_finish(plan: Plan) -> Bool {
   any gifts: Gifts { is_finished_draw(plan, gifts) }
 }
 
+// The giver is now paired with the recipient, whom nobody else is. All the rest of the plan stays.
+pub spec fn adds_pairing(before: Plan, after: Plan, giver: PersonId, recipient: PersonId) -> Bool {
+  identical(after, Plan { ..before, by_hand: after.by_hand })
+    and after.by_hand.get(giver) == recipient
+    and (every other, theirs in before.by_hand {
+      if other != giver and theirs != recipient { after.by_hand.get(other) == theirs }
+    })
+    and every other, theirs in after.by_hand {
+      other == giver or (theirs != recipient and before.by_hand.get(other) == theirs)
+    }
+}
+
+// A draw that has this gift, and keeps every rule and every other giver's pairing by hand.
+pub spec fn is_draw_with(plan: Plan, gifts: Gifts, giver: PersonId, recipient: PersonId) -> Bool {
+  (every id, person in plan.family.people {
+    if person.is_taking_part { gifts.has(id) }
+  })
+    and is_one_to_one(gifts)
+    and every from, to in gifts {
+      may_give(plan, from, to)
+        and (from == giver) == (to == recipient)
+        and every other, theirs in plan.by_hand {
+          other == giver or (other == from) == (theirs == to)
+        }
+    }
+}
+
 // The givers are different people who take part, and they outnumber all that they could draw.
 pub spec fn is_stuck(plan: Plan, group: Shortage) -> Bool {
   group.recipients.size < group.givers.size
