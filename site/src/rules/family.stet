@@ -49,8 +49,18 @@ pub fn Family.participants(self) -> List<PersonId> {
 
 // The households that have anyone in them, in the order that they were added.
 pub fn Family.households(self) -> List<Household> {
+  claim every id, _ in @people {
+    any household in result { household.members.has(id) }
+  }
+
   var members = Map<HouseholdId, List<PersonId>>()
-  for id, person in @people { members.get_or_insert(person.household, []).push(id) }
+  for id, person in @people {
+    invariant every other, relative in @people {
+      _rest.has(other) or (members.get(relative.household) is some(ids) and ids.has(other))
+    }
+
+    members.get_or_insert(person.household, []).push(id)
+  }
 
   var households = members.map((id, ids) => Household {
     id,
@@ -58,12 +68,20 @@ pub fn Family.households(self) -> List<Household> {
     members: ids,
   })
 
+  prove every id, _ in @people { any household in households { household.members.has(id) } }
+  spec unsorted = households
   households.sort_by(household => household.id)
+  proof permutation_has_same_items(unsorted, households)
   households
 }
 
 // These people in the order that the page lists them, which is household by household.
 pub fn Family.in_order(self, ids: [PersonId]) -> List<PersonId> {
+  claim every id in result { ids.has(id) }
+  claim every id in ids {
+    if @people.has(id) { result.has(id) }
+  }
+
   @households().flat_map(household => household.members.filter(id => ids.has(id)))
 }
 
@@ -85,15 +103,34 @@ pub fn Family.add_person(edit self, name: Str, household: HouseholdId) {
 }
 
 pub fn Family.update_person(edit self, id: PersonId, updated: Person) {
+  claim changes_only(old self, self, id)
+  claim if succeeds and (old @people).has(id) {
+    @people.get(id)?.household == updated.household and @takes_part(id) == updated.is_taking_part
+  }
+
   name = @free_name(updated.name, id)
   if @people.has(id) { @people[id] = Person { ..updated, name } }
 }
 
 pub fn Family.sit_out(edit self, id: PersonId) {
+  claim changes_only(old self, self, id)
+  claim @people.get(id)
+    == (old @people).get(id).map(person => Person { ..person, is_taking_part: false })
+
   if edit @people.get(id) is some(person) { person.is_taking_part = false }
 }
 
-pub fn Family.remove_person(edit self, id: PersonId) { @people.retain((other, _) => other != id) }
+pub fn Family.remove_person(edit self, id: PersonId) {
+  claim changes_only(old self, self, id) and not @people.has(id)
+
+  @people.retain((other, _) => other != id)
+}
+
+pub spec fn changes_only(before: Family, after: Family, id: PersonId) -> Bool {
+  every other: PersonId {
+    other == id or after.people.get(other) == before.people.get(other)
+  }
+}
 
 // A slip has only a name on it, so no two people may share one.
 fn Family.free_name(self, typed: Str, owner: PersonId) -> Text {

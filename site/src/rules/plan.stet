@@ -1,7 +1,7 @@
 // All that the organizer decides before a draw, and what that leaves open to each giver.
 import json { Json }
 import ./draws { Gifts, Options, PersonId, Shortage, allows, shortage_rules_out }
-import ./family { Family, Person }
+import ./family { Family, Person, changes_only }
 import ./promises {
   adds_pairing, are_options_of, can_finish, is_finished_draw, is_stuck, may_draw, may_give,
   options_say_it_all,
@@ -92,6 +92,15 @@ pub fn Plan.shortage(self) -> Shortage? {
 }
 
 pub fn Plan.set_past_gift(edit self, year: Int, giver: PersonId, recipient: PersonId?) {
+  claim identical(self, Plan { ..old self, past: @past })
+  claim @past_recipient(year, giver) == recipient
+  claim every other_year: Int {
+    every other: PersonId {
+      (other_year == year and other == giver)
+        or @past_recipient(other_year, other) == old @past_recipient(other_year, other)
+    }
+  }
+
   if recipient == @past_recipient(year, giver) { return }
   edit gifts = @past.get_or_insert(year, Gifts())
   if recipient is some(id) { gifts[giver] = id } else { gifts.swap_remove(giver) }
@@ -116,23 +125,68 @@ pub fn Plan.unpair(edit self, giver: PersonId) {
 }
 
 pub fn Plan.update_person(edit self, id: PersonId, updated: Person) {
+  claim identical(self, Plan { ..old self, family: @family, by_hand: @by_hand })
+  claim changes_only(old @family, @family, id)
+  claim if succeeds and not updated.is_taking_part {
+    not @family.takes_part(id) and forgets(old @by_hand, @by_hand, [id])
+  } else {
+    identical(@by_hand, old @by_hand)
+  }
+
   @family.update_person(id, updated)
   if not updated.is_taking_part { forget(edit @by_hand, id) }
 }
 
+// These people sit out and lose their pairings by hand. They stay in the family, with their past.
 pub fn Plan.drop_out(edit self, ids: [PersonId]) {
-  for id in ids {
+  claim has_dropped_out(old self, self, ids)
+
+  for done, id in ids {
+    invariant has_dropped_out(old self, self, ids[..done])
+
     @family.sit_out(id)
     forget(edit @by_hand, id)
   }
 }
 
+spec fn has_dropped_out(before: Plan, after: Plan, ids: [PersonId]) -> Bool {
+  identical(after, Plan { ..before, family: after.family, by_hand: after.by_hand })
+    and forgets(before.by_hand, after.by_hand, ids)
+    and every id: PersonId {
+      after.family.people.get(id) == before.family.people.get(id).map(person => Person {
+        ..person,
+        is_taking_part: person.is_taking_part and not ids.has(id),
+      })
+    }
+}
+
+// Only this person's gifts are forgotten, so everyone else's still can't be repeated.
 pub fn Plan.remove_person(edit self, id: PersonId) {
+  claim @year == old @year and @years_back == old @years_back
+  claim changes_only(old @family, @family, id) and not @family.people.has(id)
+  claim forgets(old @by_hand, @by_hand, [id])
+  claim every year: Int { @past.has(year) == (old @past).has(year) }
+  claim every year, gifts in old @past {
+    @past.get(year) is some(left) and forgets(gifts, left, [id])
+  }
+
   @family.remove_person(id)
   forget(edit @by_hand, id)
   for _, edit gifts in @past { forget(edit gifts, id) }
 }
 
+// What's left is just the gifts that none of these people gives or receives.
+spec fn forgets(before: Gifts, after: Gifts, ids: [PersonId]) -> Bool {
+  (every giver, recipient in before {
+    ids.has(giver) or ids.has(recipient) or after.get(giver) == recipient
+  })
+    and every giver, recipient in after {
+      before.get(giver) == recipient and not ids.has(giver) and not ids.has(recipient)
+    }
+}
+
 fn forget(edit gifts: Gifts, id: PersonId) {
+  claim forgets(old gifts, gifts, [id])
+
   gifts.retain((giver, recipient) => giver != id and recipient != id)
 }

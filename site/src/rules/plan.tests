@@ -56,3 +56,20 @@ test "someone who sits out loses their pairings by hand, and keeps their past" {
   plan.remove_person(ada)
   expect plan.past_recipient(2026, ben) is none
 }
+
+test "dropouts and removals leave everyone else's pairings and past alone" {
+  var plan = plan_of("Ada\nBen\nCleo\nDev\nEve")
+  [ada, ben, cleo, dev, eve] = plan.family.participants() else panic("there are five")
+  for (giver, recipient) in [(ada, ben), (ben, cleo), (cleo, dev), (eve, ada)] {
+    plan.pair_by_hand(giver, recipient)
+    plan.set_past_gift(2026, recipient, giver)
+  }
+
+  plan.drop_out([dev, eve])
+  expect plan.family.participants() == [ada, ben, cleo] and plan.past[2026].size == 4
+  expect plan.by_hand == Map.of_pairs([(ada, ben), (ben, cleo)])
+
+  plan.remove_person(cleo)
+  expect plan.by_hand == Map.of_pairs([(ada, ben)])
+  expect plan.past[2026] == Map.of_pairs([(ben, ada), (ada, eve)])
+}
