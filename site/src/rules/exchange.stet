@@ -4,7 +4,7 @@ import random
 import ./chance
 import ./draws { Gifts, Options, PersonId, allows, check_complete, shortage_rules_out }
 import ./plan { Plan, Year }
-import ./promises { are_options_of, can_finish, is_finished_draw, options_say_it_all }
+import ./promises { are_options_of, can_finish, is_finished_draw, may_give, options_say_it_all }
 import ./search { Outcome, is_right }
 
 const decoy_count = 2
@@ -149,10 +149,42 @@ pub fn Exchange.send_to_printer(edit self, giver: PersonId) {
 // Files the draw under its year, so that the next one won't repeat it. It needn't fit the plan,
 // since the family may have changed after the gifts were given.
 pub fn Exchange.start_next_year(edit self) {
+  spec before = old self
+  spec moves_on = not before.gifts.is_empty() and before.plan.year < 9999
+  claim if moves_on { is_year_after(before, self) } else { identical(self, before) }
+
+  // Nobody can be given this year's recipient again for as long as the page looks back that far.
+  claim every later: Plan {
+    if moves_on
+        and identical(later.past, @plan.past)
+        and identical(later.family, @plan.family)
+        and 1 <= later.year - before.plan.year <= later.years_back {
+      every giver, recipient in before.gifts { not may_give(later, giver, recipient) }
+    }
+  }
+
   if @gifts.is_empty() { return }
   next_year = Year.of(@plan.year + 1) else return
   people = @plan.family.people
   @plan.past[@plan.year] =
     @gifts.filter((giver, recipient) => people.has(giver) and people.has(recipient))
   self = Exchange(Plan { ..@plan, year: next_year, by_hand: Gifts() })
+}
+
+spec fn is_year_after(before: Exchange, after: Exchange) -> Bool {
+  people = before.plan.family.people
+  filed = after.plan.past.get(before.plan.year) else return false
+  after.plan.year == before.plan.year + 1
+    and after.plan.years_back == before.plan.years_back
+    and identical(after.plan.family, before.plan.family)
+    and after.plan.by_hand.is_empty()
+    and after.gifts.is_empty()
+    and after.slips.is_empty()
+    and (every giver, recipient in before.gifts {
+      filed.has(giver) == (people.has(giver) and people.has(recipient))
+    })
+    and (every giver, recipient in filed { before.gifts.get(giver) == recipient })
+    and every year: Int {
+      year == before.plan.year or identical(after.plan.past.get(year), before.plan.past.get(year))
+    }
 }

@@ -80,3 +80,28 @@ test "a latecomer's giver is one of three who get a new slip" (seed: u64) {
   expect outdated.size == 3
   expect outdated.any(giver => exchange.gifts[giver] == id_of(exchange.plan, "Gus"))
 }
+
+test "the mended draw is the one that's filed, and earlier years stay" (seed: u64) {
+  var exchange = drawn_and_handed_out(six, seed)
+  (ada, finn) = (id_of(exchange.plan, "Ada"), id_of(exchange.plan, "Finn"))
+  exchange.plan.set_past_gift(2020, ada, finn)
+  exchange.plan.drop_out([finn])
+  exchange.mend(seed)
+  mended = copy exchange.gifts
+  exchange.start_next_year()
+  expect exchange.plan.past[2027] == mended and mended.size == 5
+  expect exchange.plan.past_recipient(2020, ada) == finn
+  expect not exchange.plan.family.takes_part(finn)
+}
+
+test "there's no moving on without a draw, or past the last year" {
+  var exchange = Exchange(plan_of(six))
+  if each(false, true) {
+    exchange.plan.year = 9999
+    exchange.draw(1)
+  }
+
+  before = copy exchange
+  exchange.start_next_year()
+  expect exchange == before
+}
