@@ -47,6 +47,11 @@ pub fn Exchange.finished_draw(self) -> Gifts? {
 
 pub fn Exchange.draw(edit self, seed: u64) {
   claim has_settled(old self, self)
+  claim if can_finish(@plan) {
+    every giver: PersonId {
+      @slip_state(giver) == if (old @slips).has(giver) { :outdated } else { :waiting }
+    }
+  }
 
   options = @plan.options()
   if not @adopt(options, chance.random_draw(options, seed)) { return }
@@ -93,6 +98,7 @@ fn Exchange.adopt(edit self, options: Options, outcome: Outcome) -> Bool {
   proved require are_options_of(@plan, options) and is_right(options, outcome)
   claim has_settled(old self, self)
   claim if result { is_finished_draw(@plan, @gifts) }
+  claim result == can_finish(@plan)
 
   match outcome {
     :complete(gifts) => {
@@ -119,7 +125,20 @@ fn Exchange.expected_gifts(self) -> Gifts {
   expected
 }
 
+// The name on the slip that the giver has or may have, unless that slip has been withdrawn.
+spec fn Exchange.name_held(self, giver: PersonId) -> PersonId? {
+  if @slips.get(giver) is some(:naming(name) | :perhaps_naming(name)) { name } else { none }
+}
+
+spec fn Exchange.holds_right_name(self, giver: PersonId) -> Bool {
+  @gifts.has(giver) and @name_held(giver) == @gifts.get(giver)
+}
+
 pub fn Exchange.slip_state(self, giver: PersonId) -> SlipState {
+  claim (result == :outdated) == (@slips.has(giver) and not @holds_right_name(giver))
+  claim (result == :handed_out)
+    == (@gifts.get(giver) is some(recipient) and @slips.get(giver) == :naming(recipient))
+
   match @slips.get(giver) {
     none => :waiting
     some(:naming(recipient)) if @gifts.get(giver) == recipient => :handed_out
@@ -129,15 +148,33 @@ pub fn Exchange.slip_state(self, giver: PersonId) -> SlipState {
 }
 
 pub fn Exchange.givers_whose_slip_is(self, state: SlipState) -> List<PersonId> {
+  claim every giver: PersonId {
+    result.has(giver) == (@plan.family.takes_part(giver) and @slip_state(giver) == state)
+  }
+
   @plan.family.in_order(@plan.family.participants().filter(giver => @slip_state(giver) == state))
 }
 
+spec fn changes_only_slip(before: Exchange, after: Exchange, giver: PersonId) -> Bool {
+  identical(after, Exchange { ..before, slips: after.slips })
+    and every other: PersonId { other == giver or after.slips.get(other) == before.slips.get(other) }
+}
+
 pub fn Exchange.hand_out(edit self, giver: PersonId) {
+  claim changes_only_slip(old self, self, giver)
+  claim if @gifts.has(giver) { @slip_state(giver) == :handed_out }
+
   if @gifts.get(giver) is some(recipient) { @slips[giver] = :naming(recipient) }
 }
 
 // The giver goes on needing a slip, and a later mend allows for their having this one.
 pub fn Exchange.send_to_printer(edit self, giver: PersonId) {
+  claim changes_only_slip(old self, self, giver)
+  claim @slip_state(giver) == old @slip_state(giver)
+
+  // Whether or not it comes out, no other name is counted on any more.
+  claim if @gifts.has(giver) { @holds_right_name(giver) or @slips.get(giver) == :withdrawn }
+
   recipient = @gifts.get(giver) else return
   match @slip_state(giver) {
     :waiting => @slips[giver] = :perhaps_naming(recipient)
