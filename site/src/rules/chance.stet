@@ -1,33 +1,32 @@
-// Chooses among the complete draws. The quick methods here only propose a draw. It's used if it
-// passes the proved check, and otherwise the proved search has the last word.
-import graph
+// Chooses at random among the complete draws.
 import random { Rng }
-import ./draws { Gifts, Options, PersonId, allows, check_complete }
+import ./closest { closest, is_closest }
+import ./draws { Gifts, Options, PersonId, allows, check_complete, is_closed }
 import ./search { Outcome, is_right, search }
 
 // A family of thirty with two years of history needs a few hundred tries.
 const max_tries_from_the_hat = 10_000
 
+// The hat only proposes a draw, which is used if it passes the proved check.
 pub fn random_draw(options: Options, seed: u64) -> Outcome {
   claim is_right(options, result)
 
   var rng = random.new(seed)
-  proposed = from_the_hat(options, edit rng) else closest_to(Gifts(), options, edit rng)
-  settle(options, proposed)
+  if from_the_hat(options, edit rng) is some(gifts) and check_complete(options, gifts) {
+    return :complete(gifts)
+  }
+
+  search(shuffled(options, edit rng))
 }
 
 // A complete draw in which as many givers as possible keep the recipient that they have in `kept`.
 pub fn mended_draw(options: Options, kept: Gifts, seed: u64) -> Outcome {
+  proved require is_closed(options)
   claim is_right(options, result)
+  claim if result is :complete(gifts) { is_closest(options, kept, gifts) }
 
   var rng = random.new(seed)
-  settle(options, closest_to(kept, options, edit rng))
-}
-
-fn settle(options: Options, take proposed: Gifts) -> Outcome {
-  claim is_right(options, result)
-
-  if check_complete(options, proposed) { :complete(proposed) } else { search(options) }
+  closest(shuffled(options, edit rng), kept)
 }
 
 // Starting over at the first name that isn't allowed makes every complete draw equally likely. It
@@ -51,25 +50,35 @@ fn pass_the_hat(options: Options, edit rng: Rng) -> Gifts? {
   gifts
 }
 
-// Solves an assignment problem in which each change costs 1, and a gift that isn't allowed costs
-// more than changing everyone. Shuffling breaks ties in a way that the organizer can't predict.
-fn closest_to(kept: Gifts, options: Options, edit rng: Rng) -> Gifts {
-  givers = rng.sample(options.keys(), options.size)
-  recipients = rng.sample(options.keys(), options.size)
-  var costs = List<u32>()
-  for giver in givers {
-    for recipient in recipients { costs.push(cost(kept, options, giver, recipient)) }
+// A search takes the first choice that works, so this breaks its ties in a way that the organizer
+// can't predict.
+fn shuffled(options: Options, edit rng: Rng) -> Options {
+  claim every giver: PersonId { result.has(giver) == options.has(giver) }
+  claim every giver: PersonId {
+    every recipient: PersonId {
+      allows(result, giver, recipient) == allows(options, giver, recipient)
+    }
   }
 
-  var gifts = Gifts()
-  for row, assigned in graph.min_cost_assignment(givers.size, recipients.size, costs) {
-    if assigned is some(column) { gifts[givers[row]] = recipients[column] }
+  var mixed = Options()
+  givers = in_any_order(options.keys(), edit rng)
+  for at, giver in givers {
+    invariant every done: PersonId { mixed.has(done) == givers[..at].has(done) }
+    invariant every done, choices in mixed {
+      every recipient: PersonId { choices.has(recipient) == allows(options, done, recipient) }
+    }
+
+    mixed[giver] = in_any_order(options[giver], edit rng)
   }
 
-  gifts
+  mixed
 }
 
-fn cost(kept: Gifts, options: Options, giver: PersonId, recipient: PersonId) -> u32 {
-  if not allows(options, giver, recipient) { return u32(options.size + 1) }
-  if kept.get(giver) == recipient { 0 } else { 1 }
+fn in_any_order(people: [PersonId], edit rng: Rng) -> List<PersonId> {
+  claim every person: PersonId { result.has(person) == people.has(person) }
+
+  var mixed: List<PersonId> = copy people
+  rng.shuffle(edit mixed)
+  proof permutation_has_same_items(people, mixed)
+  mixed
 }

@@ -1,3 +1,4 @@
+import graph
 import ./brute_force { GroupSize, Member, all_draws, options_without }
 
 fn gifts_of(outcome: Outcome) -> Gifts {
@@ -53,4 +54,50 @@ test "when someone leaves a chain, their giver takes over their recipient" {
 test "when half of a swap leaves, the other half joins a chain" {
   before: Gifts = Map.of_pairs([(0, 1), (1, 2), (2, 0), (3, 4), (4, 3)])
   expect count_changes(before, gifts_of(mended_draw(options_without(4, []), before, 1))) == 2
+}
+
+// Round a circle, each of these people may give to the next and to a few others.
+fn sparse_options(size: Size, edit rng: Rng) -> Options {
+  var options = Options()
+  for giver, others in options_without(size, []) {
+    options[giver] = others.filter(other => other == (giver + 1) % size or rng.below(8) == 0)
+  }
+
+  options
+}
+
+// The library's solver shares no code with the mend.
+fn fewest_changes_by_library(options: Options, kept: Gifts) -> Int {
+  size = options.size
+  costs = List.filled_by(size * size, cell => {
+    (giver, recipient) = (cell / size, cell % size)
+    u32(if allows(options, giver, recipient) { Int(kept[giver] != recipient) } else { 1000 })
+  })
+
+  var total = 0
+  for giver, recipient in graph.min_cost_assignment(size, size, costs) {
+    total += costs[giver * size + (recipient else panic("each row gets a column"))]
+  }
+
+  total
+}
+
+test "a mend of thirty under tight rules ends, with as few changes as the library finds" {
+  var rng = random.new(u64(each(0..40)))
+  kept = gifts_of(search(sparse_options(33, edit rng)))
+  options = sparse_options(30, edit rng)
+  mended = gifts_of(mended_draw(options, kept, 1))
+  expect count_changes(kept, mended) == fewest_changes_by_library(options, kept)
+}
+
+test "anyone is about as likely as another to be given the latecomer" {
+  circle: Gifts = Map.of_pairs([(0, 1), (1, 2), (2, 3), (3, 4), (4, 0)])
+  var tally = Map<PersonId, Int>()
+  for seed in 0..1000 {
+    for giver, recipient in gifts_of(mended_draw(options_without(6, []), circle, u64(seed))) {
+      if recipient == 5 { tally.increment(giver) }
+    }
+  }
+
+  expect tally.size == 5 and tally.all((_, times) => 150 <= times <= 250)
 }

@@ -16,6 +16,15 @@ pub fn allows(options: Options, giver: PersonId, recipient: PersonId) -> Bool {
   options.get(giver) is some(allowed) and allowed.has(recipient)
 }
 
+// Everyone who may receive is also a giver.
+pub spec fn is_closed(options: Options) -> Bool {
+  every giver: PersonId {
+    every recipient: PersonId {
+      if allows(options, giver, recipient) { options.has(recipient) }
+    }
+  }
+}
+
 pub spec fn is_one_to_one(pairs: Map<PersonId, PersonId>) -> Bool {
   every a, partner_of_a in pairs {
     every b, partner_of_b in pairs { a == b or partner_of_a != partner_of_b }

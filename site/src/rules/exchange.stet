@@ -2,6 +2,7 @@
 import json { Json }
 import random
 import ./chance
+import ./closest { changes }
 import ./draws { Gifts, Options, PersonId, allows, check_complete, shortage_rules_out }
 import ./plan { Plan, Year }
 import ./promises { are_options_of, can_finish, is_finished_draw, may_give, options_say_it_all }
@@ -64,6 +65,12 @@ pub fn Exchange.draw(edit self, seed: u64) {
 pub fn Exchange.mend(edit self, seed: u64) -> ignorable Int {
   claim has_settled(old self, self)
 
+  // No draw that keeps the rules would have disturbed fewer.
+  claim result == if can_finish(@plan) { (old self).disturbed_by(@gifts) } else { 0 }
+  claim every other: Gifts {
+    if is_finished_draw(@plan, other) { result <= (old self).disturbed_by(other) }
+  }
+
   options = @plan.options()
   expected = @expected_gifts()
   newcomers = options.keys().filter(id => not @gifts.has(id) and not expected.values().has(id))
@@ -116,7 +123,18 @@ fn Exchange.adopt(edit self, options: Options, outcome: Outcome) -> Bool {
 }
 
 // People go by the slip that they hold, even if an earlier mend has changed their recipient since.
+spec fn Exchange.expected_by(self, giver: PersonId) -> PersonId? {
+  if @name_held(giver) is some(name) { name } else { @gifts.get(giver) }
+}
+
+spec fn Exchange.disturbed_by(self, gifts: Gifts) -> Int {
+  gifts.keys().count(giver => @expected_by(giver) is some(name) and gifts.get(giver) != name)
+}
+
 fn Exchange.expected_gifts(self) -> Gifts {
+  claim every giver: PersonId { result.get(giver) == @expected_by(giver) }
+  claim every gifts: Gifts { changes(result, gifts) == @disturbed_by(gifts) }
+
   var expected = copy @gifts
   for giver, slip in @slips {
     if slip is :naming(recipient) | :perhaps_naming(recipient) { expected[giver] = recipient }
@@ -156,8 +174,9 @@ pub fn Exchange.givers_whose_slip_is(self, state: SlipState) -> List<PersonId> {
 }
 
 spec fn changes_only_slip(before: Exchange, after: Exchange, giver: PersonId) -> Bool {
-  identical(after, Exchange { ..before, slips: after.slips })
-    and every other: PersonId { other == giver or after.slips.get(other) == before.slips.get(other) }
+  identical(after, Exchange { ..before, slips: after.slips }) and every other: PersonId {
+    other == giver or after.slips.get(other) == before.slips.get(other)
+  }
 }
 
 pub fn Exchange.hand_out(edit self, giver: PersonId) {

@@ -68,7 +68,10 @@ pub fn Family.households(self) -> List<Household> {
     members: ids,
   })
 
-  prove every id, _ in @people { any household in households { household.members.has(id) } }
+  prove every id, _ in @people {
+    any household in households { household.members.has(id) }
+  }
+
   spec unsorted = households
   households.sort_by(household => household.id)
   proof permutation_has_same_items(unsorted, households)
