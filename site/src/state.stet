@@ -13,6 +13,7 @@ var history = History<Exchange>.new(max_steps: 100)
 live saved = storage.slot(
   "exchange",
   Exchange(Plan { year: @calendar_year }),
+  from_text: Exchange.read,
   on.outside_change: @history.clear(),
 )
 

@@ -3,14 +3,17 @@ import json { Json }
 import random
 import ./chance
 import ./closest { changes }
-import ./draws { Gifts, Options, PersonId, allows, check_complete, shortage_rules_out }
+import ./draws { Gifts, Options, PersonId, allows, check_complete, is_complete, shortage_rules_out }
 import ./plan { Plan, Year }
-import ./promises { are_options_of, can_finish, is_finished_draw, may_give, options_say_it_all }
+import ./promises {
+  are_options_of, can_finish, is_finished_draw, may_draw, may_give, options_say_it_all,
+}
 import ./search { Outcome, is_right }
 
 const decoy_count = 2
 
-// A draw needs mending once the plan has changed so that it no longer fits.
+// A draw needs mending once the plan has changed so that it might not fit. To say whether it really
+// does would tell the organizer whether she had just named a drawn pairing.
 pub type Stage = planning | finished | needs_mending
 
 pub type SlipState = waiting | handed_out | outdated
@@ -24,18 +27,66 @@ pub type Exchange {
   pub note: Text = "",
   gifts: Gifts = Map(),
   slips: Map<PersonId, HeldSlip> = Map(),
+  // What the plan allowed at the last draw or mend, which is no secret.
+  drawn_from: Options = Map(),
 }
+  // allow(slow-guard): a family is small, and `stage` makes the same test after every change.
+  claim @drawn_from.is_empty() or is_complete(@drawn_from, @gifts)
 
 pub Exchange is Json { is_saved = true }
 
 pub fn Exchange.new(take plan: Plan) -> Exchange { Exchange { plan } }
 
+// Reads a saved exchange. The first version of the page didn't save `drawn_from`.
+pub fn Exchange.read(text: Str) -> Exchange? {
+  var exchange = try json.try_decode<Exchange>(text)
+  if exchange.drawn_from.is_empty() {
+    options = exchange.plan.options()
+    if check_complete(options, exchange.gifts) { exchange.drawn_from = options }
+  }
+
+  exchange
+}
+
 pub fn Exchange.stage(self) -> Stage {
-  claim (result == :finished) == (not @gifts.is_empty() and is_finished_draw(@plan, @gifts))
+  claim (result == :planning) == @gifts.is_empty()
+  claim (result == :finished) == (not @gifts.is_empty() and @stands())
 
   if @gifts.is_empty() { return :planning }
   options = @plan.options()
-  if check_complete(options, @gifts) { :finished } else { :needs_mending }
+  all_remain = @drawn_from.all((giver, allowed) => allowed.all(id => allows(options, giver, id)))
+  if all_remain and check_complete(options, @gifts) { :finished } else { :needs_mending }
+}
+
+// The draw keeps every rule, and so would any other gift that might have been drawn.
+spec fn Exchange.stands(self) -> Bool {
+  is_finished_draw(@plan, @gifts) and (@drawn_from.is_empty() or is_as_open(@plan, @drawn_from))
+}
+
+// Nobody has joined, and no gift has been ruled out.
+spec fn is_as_open(plan: Plan, earlier: Options) -> Bool {
+  (every id, person in plan.family.people {
+    if person.is_taking_part { earlier.has(id) }
+  })
+    and every giver, allowed in earlier {
+      every recipient in allowed { may_draw(plan, giver, recipient) }
+    }
+}
+
+// However the plan has been changed, the stage is the same whichever names were drawn.
+pub proof fn stage_gives_nothing_away(one: Exchange, other: Exchange) {
+  require identical(one.plan, other.plan)
+  require identical(one.drawn_from, other.drawn_from) and not one.drawn_from.is_empty()
+  claim one.stage() == other.stage()
+
+  stands_by_the_plan_alone(one)
+  stands_by_the_plan_alone(other)
+}
+
+proof fn stands_by_the_plan_alone(exchange: Exchange) {
+  require not exchange.drawn_from.is_empty()
+  claim not exchange.gifts.is_empty()
+  claim exchange.stands() == is_as_open(exchange.plan, exchange.drawn_from)
 }
 
 // The page gets the drawn names only from here, so it can't show or print a draw that's broken.
@@ -95,7 +146,7 @@ fn Exchange.decoys(self, options: Options, newcomers: [PersonId], seed: u64) -> 
 spec fn has_settled(before: Exchange, after: Exchange) -> Bool {
   identical(after.plan, before.plan)
     and if can_finish(before.plan) {
-      is_finished_draw(after.plan, after.gifts)
+      after.stands() and are_options_of(after.plan, after.drawn_from)
     } else {
       identical(after, before)
     }
@@ -110,6 +161,7 @@ fn Exchange.adopt(edit self, options: Options, outcome: Outcome) -> Bool {
   match outcome {
     :complete(gifts) => {
       @gifts = gifts
+      @drawn_from = options
       true
     }
     :impossible(group) => {

@@ -15,7 +15,7 @@ pub view Backup(on.close) {
   action restore(file: File) {
     skip if running
 
-    restored = json.try_decode<Exchange>(await Files.read_text(file) else "") else {
+    restored = Exchange.read(await Files.read_text(file) else "") else {
       @problem = "That file isn’t a backup from this page, so nothing has changed."
       return
     }

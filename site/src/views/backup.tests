@@ -1,5 +1,5 @@
 import test_tabs { BrowserTab, css, open_tab }
-import ../steps { go_to, open_drawn_trio, open_with, read_slip }
+import ../steps { go_to, open_drawn_trio, open_with, pair_by_hand, read_slip, verdict }
 
 with test_tabs
 
@@ -38,4 +38,27 @@ test "the page says so if what it saved can't be read" {
   tab.store(:local, "exchange", "damaged")
   tab.reload()
   expect tab.has_text(css(".alert"), "couldn’t be read")
+}
+
+// As the first version of the page saved it. Ada gives to Ben, Ben to Cleo, and Cleo to Ada.
+const from_first_version = `{"plan":{"year":2027,"family":{"people":[`
+  + `[2,{"name":"Ada","household":1,"is_taking_part":true}],`
+  + `[4,{"name":"Ben","household":3,"is_taking_part":true}],`
+  + `[6,{"name":"Cleo","household":5,"is_taking_part":true}]],`
+  + `"household_names":[],"next_id":7},"years_back":2,"past":[],"by_hand":[[2,4]]},`
+  + `"note":"","gifts":[[2,4],[4,6],[6,2]],"slips":[]}`
+
+test "a draw that the first version saved still stands, and can't be guessed by hand" {
+  tab = open_tab("/")
+  if each(true, false) {
+    open_copy(tab, from_first_version.bytes)
+  } else {
+    tab.store(:local, "exchange", from_first_version)
+    tab.reload()
+  }
+
+  go_to(tab, "Draw")
+  expect read_slip(tab, "Ada") == "Ben"
+  pair_by_hand(tab, "Ben", "Cleo")
+  expect verdict(tab)[0] == "The draw needs mending"
 }

@@ -7,7 +7,13 @@ import ../rules/advice
 import ../rules/draws { PersonId, Shortage }
 import ../state
 
-pub fn mend(dropouts: [PersonId]) {
+// This gives no count, which would say whether the change had touched a drawn pairing.
+pub fn mend_after_change() {
+  _ = state.mend([])
+  toasts.show("Mended. The draw keeps every rule.", kind: :success)
+}
+
+fn mend_without(dropouts: [PersonId]) {
   disturbed = state.mend(dropouts)
   if state.stage != :finished { return }
   news = match disturbed {
@@ -31,7 +37,7 @@ pub view DropOut(on.close) {
   live shortage = shortage_without(@leaving)
 
   fn finish() {
-    mend(@leaving)
+    mend_without(@leaving)
     on.close()
   }
 

@@ -3,7 +3,7 @@ import icons { Icon }
 import ../rules/advice
 import ../rules/draws { Shortage }
 import ../state
-import ./mending { mend }
+import ./mending { mend_after_change }
 
 pub view Verdict() {
   live outdated = state.current.givers_whose_slip_is(:outdated)
@@ -29,9 +29,11 @@ pub view Verdict() {
       <div>
         <h2>"The draw needs mending"</h2>
         <p>
-          "Something has changed since it was made. As many people as possible will keep their names."
+          "Something has changed that it may not fit. As many people as possible will keep their names."
         </p>
-        <div class="row"><button class="primary" on.click={mend([])}>"Mend the draw"</button></div>
+        <div class="row">
+          <button class="primary" on.click={mend_after_change()}>"Mend the draw"</button>
+        </div>
       </div>
     } else if state.stage == :finished {
       <Icon name={icons.circle_check}/>
