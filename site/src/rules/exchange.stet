@@ -10,7 +10,7 @@ import ./promises {
 }
 import ./search { Outcome, is_right }
 
-const decoy_count = 2
+part decoys
 
 // A draw needs mending once the plan has changed so that it might not fit. To say whether it really
 // does would tell the organizer whether she had just named a drawn pairing.
@@ -29,6 +29,9 @@ pub type Exchange {
   slips: Map<PersonId, HeldSlip> = Map(),
   // What the plan allowed at the last draw or mend, which is no secret.
   drawn_from: Options = Map(),
+  // The givers who have been paired by hand in this draw. The organizer will remember whom they
+  // had, even once the pairing has gone from the plan.
+  once_paired: Set<PersonId> = Set(),
 }
   // allow(slow-guard): a family is small, and `stage` makes the same test after every change.
   claim @drawn_from.is_empty() or is_complete(@drawn_from, @gifts)
@@ -42,7 +45,10 @@ pub fn Exchange.read(text: Str) -> Exchange? {
   var exchange = try json.try_decode<Exchange>(text)
   if exchange.drawn_from.is_empty() {
     options = exchange.plan.options()
-    if check_complete(options, exchange.gifts) { exchange.drawn_from = options }
+    if check_complete(options, exchange.gifts) {
+      exchange.drawn_from = options
+      exchange.once_paired = Set.of(exchange.plan.by_hand.keys())
+    }
   }
 
   exchange
@@ -105,8 +111,13 @@ pub fn Exchange.draw(edit self, seed: u64) {
     }
   }
 
+  claim if can_finish(@plan) {
+    every giver, _ in @plan.by_hand { @once_paired.has(giver) }
+  }
+
   options = @plan.options()
   if not @adopt(options, chance.random_draw(options, seed)) { return }
+  @once_paired = Set.of(@plan.by_hand.keys())
 
   // Even a slip that happens to be right again is replaced, or the old draw would give it away.
   for _, edit slip in @slips { slip = :withdrawn }
@@ -122,24 +133,33 @@ pub fn Exchange.mend(edit self, seed: u64) -> ignorable Int {
     if is_finished_draw(@plan, other) { result <= (old self).disturbed_by(other) }
   }
 
+  // No slip is forgotten, so whoever holds a name that's now wrong is asked to take a new one.
+  claim every giver: PersonId { keeps_track_of_slip(old self, self, giver) }
+
+  // When a giver who was paired by hand leaves, the new slips don't single out who takes over.
+  claim every giver in old @once_paired { @once_paired.has(giver) }
+  claim if can_finish(@plan) {
+    every giver, _ in @plan.by_hand { @once_paired.has(giver) }
+  }
+
+  claim every person: PersonId {
+    if can_finish(@plan) and has_lost_known_giver(old self, person) {
+      hides_giver_of(old self, self, person)
+    }
+  }
+
   options = @plan.options()
   expected = @expected_gifts()
-  newcomers = options.keys().filter(id => not @gifts.has(id) and not expected.values().has(id))
+  before = copy self
   if not @adopt(options, chance.mended_draw(options, expected, seed)) { return 0 }
-  for giver in @decoys(options, newcomers, seed) { @slips[giver] = :withdrawn }
-  @gifts.count((giver, recipient) => expected.get(giver) is some(before) and before != recipient)
+  for giver, _ in @plan.by_hand { @once_paired.add(giver) }
+  @withdraw_decoys(before, seed)
+  @gifts.count((giver, recipient) => expected.get(giver) is some(name) and name != recipient)
 }
 
-// If someone joins late and one person needs a new slip, that's plainly their giver. So a few
-// others who might have been get a new slip too, with the same name as before.
-fn Exchange.decoys(self, options: Options, newcomers: [PersonId], seed: u64) -> List<PersonId> {
-  plausible = options.keys().filter(giver => {
-    has_good_slip = @slips.has(giver) and @slip_state(giver) != :outdated
-    has_good_slip and newcomers.any(id => allows(options, giver, id))
-  })
-
-  var rng = random.stream(seed, 1)
-  rng.sample(plausible, decoy_count)
+spec fn keeps_track_of_slip(before: Exchange, after: Exchange, giver: PersonId) -> Bool {
+  after.slips.get(giver) == before.slips.get(giver)
+    or (before.holds_right_name(giver) and after.slips.get(giver) == :withdrawn)
 }
 
 // If the plan allows any draw, there's now a finished one. Otherwise nothing has changed.

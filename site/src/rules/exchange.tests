@@ -1,6 +1,7 @@
 import ./examples { id_of, plan_of }
 import ./family { Person }
 import ./roster
+import ./sample { sample_exchange }
 
 fn drawn_and_handed_out(households: Str, seed: u64) -> Exchange {
   var exchange = Exchange(plan_of(households))
@@ -133,4 +134,86 @@ test "a change that rules nothing out leaves the draw standing" {
   household = exchange.plan.family.add_household("")
   exchange.plan.update_person(ada, Person { name: "Adah", household })
   expect exchange.stage() == :finished and exchange.givers_whose_slip_is(:handed_out).size == 6
+}
+
+// In the sample, Nana Rose is paired by hand with Lucy.
+fn thirty_handed_out(seed: u64) -> Exchange {
+  var exchange = sample_exchange(2027)
+  exchange.draw(seed)
+  for giver in exchange.plan.family.participants() { exchange.hand_out(giver) }
+  exchange
+}
+
+// Those who need a new slip, and might be this person's giver for all that the organizer knows.
+fn suspects_for(exchange: Exchange, person: PersonId) -> List<PersonId> {
+  options = exchange.plan.options()
+  exchange.givers_whose_slip_is(:outdated).filter(giver => options[giver].has(person))
+}
+
+type Parting = drops_out | is_removed | is_unpaired_first
+
+test "when Lucy's giver by hand leaves, her new one is one of three" {
+  seed = u64(each(0..12))
+  var exchange = thirty_handed_out(seed)
+  (nana, lucy) = (id_of(exchange.plan, "Nana Rose"), id_of(exchange.plan, "Lucy"))
+  options = exchange.plan.options()
+  match each(Parting.drops_out, Parting.is_removed, Parting.is_unpaired_first) {
+    :drops_out => exchange.plan.drop_out([nana])
+    :is_removed => exchange.plan.remove_person(nana)
+    :is_unpaired_first => {
+      exchange.plan.unpair(nana)
+      expect exchange.mend(seed) == 0
+      exchange.plan.drop_out([nana])
+    }
+  }
+
+  disturbed = exchange.mend(seed)
+  suspects = suspects_for(exchange, lucy)
+  expect suspects.size == 3 and suspects.any(giver => exchange.gifts[giver] == lucy)
+  expect exchange.givers_whose_slip_is(:outdated).size <= disturbed + 2
+
+  // Whether they could have had Nana Rose doesn't tell them apart either.
+  expect suspects.count(giver => options[giver].has(nana)) is 0 | 3
+}
+
+test "a changed pairing or a newly barred gift doesn't show who takes its recipient over" {
+  seed = u64(each(0..12))
+  var exchange = thirty_handed_out(seed)
+  giver = id_of(exchange.plan, each("Nana Rose", "Ada"))
+  freed = exchange.gifts[giver]
+  if exchange.plan.by_hand.has(giver) {
+    exchange.plan.pair_by_hand(giver, id_of(exchange.plan, "Kate"))
+  } else {
+    exchange.plan.set_past_gift(2026, giver, freed)
+  }
+
+  exchange.mend(seed)
+  expect suspects_for(exchange, freed).size == 3
+}
+
+test "a late pairing by hand costs four slips, even if it's the one that was drawn" {
+  var exchange = thirty_handed_out(u64(each(0..12)))
+  ada = id_of(exchange.plan, "Ada")
+  exchange.plan.pair_by_hand(ada, exchange.gifts[ada])
+  expect exchange.mend(1) == 0
+  outdated = exchange.givers_whose_slip_is(:outdated)
+  expect outdated.size == 4 and outdated.has(ada)
+}
+
+test "an ordinary dropout among thirty costs no slips but those that change" {
+  seed = u64(each(0..12))
+  var exchange = thirty_handed_out(seed)
+  exchange.plan.drop_out([id_of(exchange.plan, each("Ada", "Lucy"))])
+  disturbed = exchange.mend(seed)
+  expect 1 <= disturbed <= 2 and exchange.givers_whose_slip_is(:outdated).size == disturbed
+}
+
+test "the number of new slips doesn't say whether the latecomer's giver had one" (seed: u64) {
+  var exchange = Exchange(plan_of(six))
+  exchange.draw(seed)
+  holders = each(0..=6)
+  for giver in exchange.plan.family.participants()[..holders] { exchange.hand_out(giver) }
+  roster.add_households(edit exchange.plan.family, "Gus")
+  exchange.mend(seed)
+  expect exchange.givers_whose_slip_is(:outdated).size == min(3, holders)
 }

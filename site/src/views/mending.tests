@@ -1,4 +1,4 @@
-import test_tabs { BrowserTab, css }
+import test_tabs { BrowserTab, css, open_tab }
 import ../steps {
   add_households, choose_dropouts, draw_names, go_to, open_drawn_trio, open_with, pair_by_hand,
   read_slip, toggle_taking_part, verdict,
@@ -71,4 +71,21 @@ test "someone who joins late is mended in" {
   everyone: List<Text> = ["Ada", "Ben", "Cleo", "Dev"]
   recipients = everyone.map(giver => read_slip(tab, giver))
   expect recipients[0] == "Ben" and recipients.sorted() == everyone
+}
+
+test "when Lucy's giver by hand drops out of thirty, three are named and not one" {
+  set_time_limit(120s)
+  tab = open_tab("/")
+  tab.click("Try a sample family")
+  draw_names(tab)
+  for button in ["Print slips", "Print 30 slips", "Yes, they printed"] { tab.click(button) }
+  tab.reload()
+  choose_dropouts(tab, ["Nana Rose"])
+  tab.click("Drop out and mend")
+
+  // These live with Lucy, or gave to her in the last two years.
+  ruled_out: List<Text> = ["Carol", "Doug", "Emily", "Finn", "Lucy", "Ben", "Sam"]
+  named = tab.texts(css(".slip-outdated b"))
+  expect named.count(name => not ruled_out.has(name)) == 3
+  expect named.all(name => verdict(tab)[2].contains(name))
 }
