@@ -2,14 +2,19 @@ import icons { Icon }
 import widgets/dialog
 import widgets/tabs
 import widgets/toasts
+import ./rules/exchange { Exchange }
+import ./rules/sealed { Sealed }
 import ./secrets
 import ./state
 import ./views/by_hand { ByHand }
 import ./views/draw { Draw }
+import ./views/envelopes
 import ./views/masthead { Masthead }
 import ./views/overview { Overview }
 import ./views/past_years { PastYears }
 import ./views/people { People }
+import ./views/printing
+import ./views/sheets
 import ./views/verdict { Verdict }
 import ./views/welcome { SampleWreath, Welcome }
 import ./views/years { NewYearReminder }
@@ -17,6 +22,16 @@ import ./views/years { NewYearReminder }
 // The whole draw is never shown unless someone has just said yes to that.
 claim before secrets.reveal_all() { dialog.confirm returned true }
 claim before state.start_next_year() { dialog.confirm returned true }
+claim never uses Sealed.open_all except [secrets.reveal_all]
+claim never uses Exchange.start_next_year except [state.start_next_year]
+
+// Otherwise a drawn name is read only for Open my slip, and for the sheets that go to the printer.
+claim never uses Sealed.open_one except [secrets.open_slip, sheets.Sheets]
+claim never uses secrets.open_slip except [envelopes.Opening]
+claim never uses sheets.Sheets except [printing.PrintDialog]
+
+// No view can seal a guess of its own, to compare with the draw.
+claim never uses Sealed.new except [Exchange.finished_draw]
 
 table Step   | title: Str {
   people     | "People"

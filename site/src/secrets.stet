@@ -1,19 +1,29 @@
-// Whether the whole draw is on show. This is never saved, so a reload hides it.
-import ./rules/draws { Gifts }
+// The two ways to put a drawn name on the screen. Neither is saved, so a reload hides it again.
+import ./rules/draws { Gifts, PersonId }
+import ./rules/exchange { Exchange }
+import ./rules/sealed { Sealed }
 import ./state
 
-var agreed_to_see: Gifts? = none
+var agreed_to_see: Sealed? = none
+var opened: Gifts? = none
 
 // A yes covers only the draw that it was given for.
-pub live revealed: Gifts? = if @agreed_to_see == state.finished_draw {
-  @agreed_to_see
-} else {
-  none
+pub live revealed: Gifts? = if @agreed_to_see == state.finished_draw { @opened } else { none }
+
+pub fn reveal_all() {
+  @agreed_to_see = state.finished_draw
+  @opened = state.finished_draw?.open_all()
 }
 
-pub fn reveal_all() { @agreed_to_see = state.finished_draw }
+pub fn hide_all() { @opened = none }
 
-pub fn hide_all() { @agreed_to_see = none }
+// This changes the exchange, so no markup or live value can call it, and a slip that's been read is
+// always marked as handed out.
+pub fn open_slip(giver: PersonId) -> PersonId? {
+  draw = copy try state.finished_draw
+  state.change_slips([giver], Exchange.hand_out)
+  draw.open_one(giver)
+}
 
 // Without this, undoing a new draw would put the old one back on show.
 task hide_when_the_draw_changes {

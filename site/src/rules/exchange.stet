@@ -8,6 +8,7 @@ import ./plan { Plan, Year }
 import ./promises {
   are_options_of, can_finish, is_finished_draw, may_draw, may_give, options_say_it_all,
 }
+import ./sealed { Sealed }
 import ./search { Outcome, is_right }
 
 part decoys
@@ -96,11 +97,11 @@ proof fn stands_by_the_plan_alone(exchange: Exchange) {
 }
 
 // The page gets the drawn names only from here, so it can't show or print a draw that's broken.
-pub fn Exchange.finished_draw(self) -> Gifts? {
+pub fn Exchange.finished_draw(self) -> Sealed? {
   claim (result is not none) == (@stage() == :finished)
-  claim if result is some(gifts) { is_finished_draw(@plan, gifts) }
+  claim if result is some(draw) { draw.holds(@gifts) and is_finished_draw(@plan, @gifts) }
 
-  if @stage() == :finished { @gifts } else { none }
+  if @stage() == :finished { Sealed(@gifts) } else { none }
 }
 
 pub fn Exchange.draw(edit self, seed: u64) {

@@ -38,7 +38,7 @@ test "if someone comes back before new slips go out, the old ones are right agai
     exchange.mend(seed)
   }
 
-  expect exchange.finished_draw() == before
+  expect exchange.finished_draw()?.open_all() == before
   expect exchange.givers_whose_slip_is(:outdated).is_empty()
 }
 
@@ -49,7 +49,7 @@ test "a draw that can't be mended is kept until it can" {
   exchange.mend(2)
   expect exchange.stage() == :needs_mending
   set_taking_part(edit exchange, "Dev", true)
-  expect exchange.finished_draw() == before
+  expect exchange.finished_draw()?.open_all() == before
 }
 
 test "drawing again outdates every slip, even if the names come out the same" {

@@ -2,7 +2,7 @@
 import icons { Icon }
 import widgets/dialog
 import widgets/toasts
-import ../rules/draws { Gifts }
+import ../rules/sealed { Sealed }
 import ../secrets
 import ../state
 import ./envelopes { Envelopes }
@@ -53,7 +53,7 @@ view OnHold() {
   </div>
 }
 
-view Finished(gifts: Gifts) {
+view Finished(gifts: Sealed) {
   var is_printing = false
   var is_dropping_out = false
 

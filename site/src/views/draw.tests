@@ -1,6 +1,7 @@
 import test_tabs { css, open_tab }
 import ../steps {
-  draw_names, go_to, open_drawn_trio, open_slip, open_with, read_slip, reveal_all, verdict,
+  choose_dropouts, draw_names, go_to, open_drawn_trio, open_slip, open_with, read_slip, reveal_all,
+  verdict,
 }
 
 with test_tabs
@@ -69,4 +70,17 @@ test "names can't be drawn for nobody, or when someone is stuck" {
   tab = if each(true, false) { open_tab("/") } else { open_with("Ada, Ben\nCleo") }
   go_to(tab, "Draw")
   expect tab.is_disabled("Draw the names")
+}
+
+test "an open slip folds up if another tab changes it, and stays so if that's undone" {
+  tab = open_drawn_trio()
+  open_slip(tab, "Ben")
+  expect tab.texts(css(".recipient")) == ["Cleo"]
+
+  other = open_tab("/")
+  choose_dropouts(other, ["Cleo"])
+  other.click("Drop out and mend")
+  expect tab.count(css(".recipient")) == 0 and tab.is_visible("Open my slip")
+  other.click("Undo")
+  expect tab.count(css(".recipient")) == 0
 }

@@ -1,7 +1,9 @@
 // A sealed envelope for each giver, which they can open on the screen.
 import widgets/dialog
-import ../rules/draws { Gifts, PersonId }
-import ../rules/exchange { Exchange, SlipState }
+import ../rules/draws { PersonId }
+import ../rules/exchange { SlipState }
+import ../rules/sealed { Sealed }
+import ../secrets
 import ../state
 import ./colors { color_in }
 
@@ -13,7 +15,7 @@ table caption(slip: SlipState) -> Str {
   :outdated   => "needs a new slip"
 }
 
-pub view Envelopes(gifts: Gifts) {
+pub view Envelopes(gifts: Sealed) {
   var chosen: PersonId? = none
 
   <div class="envelopes">
@@ -30,20 +32,30 @@ pub view Envelopes(gifts: Gifts) {
       </button>
     }
   </div>
-  if @chosen is some(giver) and gifts.get(giver) is some(recipient) {
-    <Opening key={recipient} giver={giver} recipient={recipient} on.close={@chosen = none}/>
+  if @chosen is some(giver) and gifts.givers().has(giver) {
+    <Opening key={giver} giver={giver} slip={gifts.slips_for([giver])} on.close={@chosen = none}/>
   }
 }
 
-view Opening(giver: PersonId, recipient: PersonId, on.close) {
+view Opening(giver: PersonId, slip: Sealed, on.close) {
   var can_open = false
-  var is_open = false
+  var opened: Sealed? = none
+  var recipient: PersonId? = none
+
+  // If another tab changes this slip, it has to be opened afresh.
+  live is_open = @opened == slip
   live name = state.family.name(giver)
 
   // The button may appear right under the second half of a double click.
   task wait_out_double_click {
     await sleep(double_click_time)
     @can_open = true
+  }
+
+  task fold_when_changed {
+    run while @opened is not none and not @is_open
+
+    @opened = none
   }
 
   // Whoever next picks up the device mustn't find a slip left open.
@@ -53,14 +65,14 @@ view Opening(giver: PersonId, recipient: PersonId, on.close) {
   }
 
   fn open() {
-    @is_open = true
-    state.change_slips([giver], Exchange.hand_out)
+    @opened = slip
+    @recipient = secrets.open_slip(giver)
   }
 
   <dialog.Dialog aria-label="The slip for {@name}" on.close={on.close()}>
     <div class="letter" tabindex="-1">
       <div aria-live="polite">
-        if @is_open {
+        if @is_open and @recipient is some(recipient) {
           <p>"{@name}, you’re giving to"</p>
           <strong class="recipient">{state.family.name(recipient)}</strong>
           <p>{state.current.note}</p>

@@ -1,26 +1,29 @@
 // Chooses the slips to print, and finds out afterward whether they came out.
 import icons { Icon }
 import widgets/dialog
-import ../rules/draws { Gifts, PersonId }
 import ../rules/exchange { Exchange }
+import ../rules/sealed { Sealed }
 import ../state
 import ./sheets { PracticeSlip, Sheets }
 
-pub view PrintDialog(gifts: Gifts, on.close) {
+pub view PrintDialog(gifts: Sealed, on.close) {
   var is_for_everyone = false
-  var sent: Gifts? = none
+  var sent: Sealed? = none
   live lacking = state.participants.filter(id => state.current.slip_state(id) != :handed_out)
-  live batch =
-    gifts.filter((giver, _) => @is_for_everyone or @lacking.is_empty() or @lacking.has(giver))
+  live batch = if @is_for_everyone or @lacking.is_empty() {
+    gifts
+  } else {
+    gifts.slips_for(@lacking)
+  }
 
   fn print() {
     @sent = @batch
-    state.change_slips(@batch.keys(), Exchange.send_to_printer)
+    state.change_slips(@batch.givers(), Exchange.send_to_printer)
     Window.print()
   }
 
   fn finish() {
-    state.change_slips(@batch.keys(), Exchange.hand_out)
+    state.change_slips(@batch.givers(), Exchange.hand_out)
     on.close()
   }
 
@@ -36,7 +39,7 @@ pub view PrintDialog(gifts: Gifts, on.close) {
         </div>
       } else {
         <HowToPrint/>
-        if 0 < @lacking.size < gifts.size {
+        if 0 < @lacking.size < gifts.size() {
           <label>
             <input type="checkbox" checked={edit @is_for_everyone}/>
             "Include those who already have their slip"
@@ -45,7 +48,7 @@ pub view PrintDialog(gifts: Gifts, on.close) {
         <div class="row buttons">
           <button on.click={on.close()}>"Cancel"</button>
           <button class="primary" on.click={print()}>
-            <Icon name={icons.printer}/>"Print {@batch.size.with_noun("slip", "slips")}"
+            <Icon name={icons.printer}/>"Print {@batch.size().with_noun("slip", "slips")}"
           </button>
         </div>
       }

@@ -1,5 +1,5 @@
 // What goes on paper: a cover, and then a strip for each giver.
-import ../rules/draws { Gifts }
+import ../rules/sealed { Sealed }
 import ../state
 
 // As in a bank's envelope, a pattern makes the name hard to read through the paper. CSS gradients
@@ -8,13 +8,13 @@ const crosshatch =
   List.filled_by(101, line => "M{line * 5 - 100} 0l100 100m0 -100l-100 100").join("")
 
 // sheets.css keeps all of this off the screen.
-pub view Sheets(gifts: Gifts) {
+pub view Sheets(gifts: Sealed) {
   <div class="sheets">
-    <Cover count={gifts.size}/>
+    <Cover count={gifts.size()}/>
     <div class="real-slips">
       <p class="stop">"Stop here. The drawn names are below."</p>
       for giver in state.participants {
-        recipient = gifts.get(giver) else continue
+        recipient = gifts.open_one(giver) else continue
         <Slip giver={state.family.name(giver)} recipient={state.family.name(recipient)}/>
       }
     </div>
