@@ -33,6 +33,9 @@ claim never uses sheets.Sheets except [printing.PrintDialog]
 // No view can seal a guess of its own, to compare with the draw.
 claim never uses Sealed.new except [Exchange.finished_draw]
 
+// Start over erases the family's past years too, so it also needs a yes.
+claim before state.start_over() { dialog.confirm returned true }
+
 table Step   | title: Str {
   people     | "People"
   past_years | "Past years"

@@ -64,3 +64,12 @@ test "slips aren't counted as printed if another tab has changed the draw meanwh
   other.click("Drop out and mend")
   expect not tab.is_visible("Yes, they printed") and tab.is_visible("Print 2 slips")
 }
+
+test "Undo stops once slips have gone to the printer" {
+  tab = open_drawn_trio()
+  expect not tab.is_disabled("Undo")
+  tab.click("Print slips")
+  tab.click("Print 3 slips")
+  tab.press("escape")
+  expect tab.is_disabled("Undo")
+}
