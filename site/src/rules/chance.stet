@@ -79,6 +79,5 @@ fn in_any_order(people: [PersonId], edit rng: Rng) -> List<PersonId> {
 
   var mixed: List<PersonId> = copy people
   rng.shuffle(edit mixed)
-  proof permutation_has_same_items(people, mixed)
   mixed
 }

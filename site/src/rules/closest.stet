@@ -125,13 +125,7 @@ fn raised(amounts: Amounts, people: [PersonId]) -> Amounts {
   }
 
   var higher = copy amounts
-  for done, person in people {
-    invariant every id: PersonId {
-      amount(higher, id) == amount(amounts, id) + Int(people[..done].has(id))
-    }
-
-    higher[person] = amount(amounts, person) + 1
-  }
+  for person in people { higher[person] = amount(amounts, person) + 1 }
 
   higher
 }

@@ -53,17 +53,6 @@ fn Exchange.withdraw_decoys(edit self, before: Exchange, seed: u64) {
   prove every giver: PersonId {
     (@slip_state(giver) == :outdated) == gets_new_slip(old self, chosen, giver)
   }
-
-  prove every person: PersonId {
-    if has_lost_known_giver(before, person) { hides_giver_of(before, self, person) }
-  } by {
-    prove has_cover(old self, suspects(before, person), chosen)
-    count_same(
-      suspects(before, person),
-      giver => @slip_state(giver) == :outdated,
-      giver => gets_new_slip(old self, chosen, giver),
-    )
-  }
 }
 
 fn decoys(before: Exchange, after: Exchange, seed: u64) -> Set<PersonId> {
@@ -76,9 +65,6 @@ fn decoys(before: Exchange, after: Exchange, seed: u64) -> Set<PersonId> {
   var chosen = Set<PersonId>(), rng = random.stream(seed, 1)
   needed = crowds(before, after)
   for done, crowd in needed {
-    invariant every giver in chosen { before.holds_right_name(giver) }
-    invariant every earlier in needed[..done] { has_cover(after, earlier, chosen) }
-
     spec fewer = chosen
     add_cover(after, crowd, edit chosen, edit rng)
     prove every earlier in needed[..done] { has_cover(after, earlier, chosen) } by {

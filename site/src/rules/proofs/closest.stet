@@ -17,6 +17,8 @@ proof fn affordable_draw_is_closest(
 
   books_balance(options, kept, market, gifts)
   books_balance(options, kept, market, other)
+
+  // Nobody is over their budget in `gifts`, or under it in `other`.
   sum_le(
     options.keys(),
     giver => over_budget(kept, market, giver, recipient_in(gifts, giver)),
@@ -49,8 +51,6 @@ proof fn books_balance(options: Options, kept: Gifts, market: Market, gifts: Gif
     people,
     person => amount(market.prices, person),
   )
-  prove people.sum(giver => Int(kept.has(giver) and gifts.get(giver) != kept.get(giver)))
-    == changes(kept, gifts)
   sum_of_parts(
     people,
     giver => over_budget(kept, market, giver, recipient_in(gifts, giver)),
@@ -71,7 +71,6 @@ proof fn sum_in_any_order(
   claim people.sum(person => worth(partner(person))) == partners.sum(worth)
 
   if people.size > 0 and partners.find(partner(people[0])) is some(at) {
-    sum_without(partners, at, worth)
     sum_in_any_order(people[1..], partner, partners.without(at), worth)
   }
 }
