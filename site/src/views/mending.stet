@@ -45,7 +45,9 @@ pub view DropOut(on.close) {
     <form class="stack" on.submit={finish()}>
       <hgroup>
         <h2>"Who’s dropping out?"</h2>
-        <p>"As few people as possible will get a new name, and the rest keep their slips."</p>
+        <p>
+          "As few people as possible will get a new name. A few more may get a new slip, if that keeps a pairing secret."
+        </p>
       </hgroup>
       <combobox.MultiSelect
         aria-label="Dropping out"
