@@ -217,3 +217,26 @@ test "the number of new slips doesn't say whether the latecomer's giver had one"
   exchange.mend(seed)
   expect exchange.givers_whose_slip_is(:outdated).size == min(3, holders)
 }
+
+test "a dropout that's undone leaves their giver as one of three" {
+  seed = u64(each(0..12))
+  undone = thirty_handed_out(seed)
+  ada = id_of(undone.plan, "Ada")
+  var exchange = copy undone
+  exchange.plan.drop_out([ada])
+  exchange.mend(seed)
+  options = undone.plan.options()
+  expect exchange.givers_whose_slip_is(:outdated).count(giver => options[giver].has(ada)) >= 3
+}
+
+test "someone who comes back without their old giver gets one of three" {
+  seed = u64(each(0..12))
+  var exchange = thirty_handed_out(seed)
+  ada = id_of(exchange.plan, "Ada")
+  exchange.plan.drop_out([ada, giver_of(exchange.gifts, ada)])
+  exchange.mend(seed)
+  for giver in exchange.plan.family.participants() { exchange.hand_out(giver) }
+  set_taking_part(edit exchange, "Ada", true)
+  exchange.mend(seed)
+  expect suspects_for(exchange, ada).size >= 3
+}
