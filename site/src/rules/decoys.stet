@@ -30,6 +30,34 @@ spec fn suspects(before: Exchange, person: PersonId) -> [PersonId] {
     .filter(giver => before.holds_right_name(giver) and may_draw(before.plan, giver, person))
 }
 
+// This person's giver isn't set by hand, and had them neither in the old draw nor on a slip.
+spec fn has_new_giver(before: Exchange, gifts: Gifts, person: PersonId) -> Bool {
+  any giver, recipient in gifts {
+    recipient == person
+      and not before.plan.by_hand.has(giver)
+      and before.gifts.get(giver) != person
+      and before.name_held(giver) != person
+  }
+}
+
+spec fn has_left(before: Exchange, person: PersonId) -> Bool {
+  before.gifts.has(person) and not before.plan.family.takes_part(person)
+}
+
+// Those who stay, had a good slip, and could have drawn this person last time.
+spec fn former_suspects(before: Exchange, person: PersonId) -> [PersonId] {
+  before.plan.family.people.keys().filter(giver => {
+    before.holds_right_name(giver)
+      and before.plan.family.takes_part(giver)
+      and allows(before.drawn_from, giver, person)
+  })
+}
+
+// Three of these need a new slip, or else all do.
+spec fn hides_among(after: Exchange, crowd: [PersonId]) -> Bool {
+  crowd.count(giver => after.slip_state(giver) == :outdated) >= min(3, crowd.size)
+}
+
 spec fn is_mend_of(before: Exchange, after: Exchange) -> Bool {
   identical(after.plan, before.plan)
     and is_finished_draw(before.plan, after.gifts)

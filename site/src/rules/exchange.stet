@@ -149,6 +149,20 @@ pub fn Exchange.mend(edit self, seed: u64) -> ignorable Int {
     }
   }
 
+  // Whatever the change was, the new slips don't single out anyone's new giver, or the one who had
+  // somebody that has left.
+  claim every person: PersonId {
+    if can_finish(@plan) and has_new_giver(old self, @gifts, person) {
+      hides_among(self, suspects(old self, person))
+    }
+  }
+
+  claim every person: PersonId {
+    if can_finish(@plan) and has_left(old self, person) {
+      hides_among(self, former_suspects(old self, person))
+    }
+  }
+
   options = @plan.options()
   expected = @expected_gifts()
   before = copy self
