@@ -1,6 +1,6 @@
-// If the organizer can tell that someone has a new giver, and one person needs a new slip, then
-// she knows that pairing. So a few others who might be the giver get a new slip too, with the same
-// name as before.
+// If one person needed a new slip, the organizer would know that they had the dropout, and now have
+// the dropout's recipient or the latecomer. So a few others who might be that giver get a new slip
+// too, with the same name as before.
 part of exchange
 
 const crowd_size = 3
@@ -8,23 +8,7 @@ const crowd_size = 3
 // Givers whose slips were good before a mend, and among whom nobody should stand out after it.
 type Crowd = List<PersonId>
 
-// The giver that was set by hand for this person has left, and no other has been set.
-spec fn has_lost_known_giver(before: Exchange, person: PersonId) -> Bool {
-  family = before.plan.family
-  family.takes_part(person)
-    and before.gifts.has(person)
-    and (every _, recipient in before.plan.by_hand { recipient != person })
-    and any giver in before.once_paired {
-      before.gifts.get(giver) == person and not family.takes_part(giver)
-    }
-}
-
-// Of those who had a good slip and may give to this person, three need a new one, or else all do.
-spec fn hides_giver_of(before: Exchange, after: Exchange, person: PersonId) -> Bool {
-  crowd = suspects(before, person)
-  crowd.count(giver => after.slip_state(giver) == :outdated) >= min(3, crowd.size)
-}
-
+// Those who had a good slip, and may give to this person now.
 spec fn suspects(before: Exchange, person: PersonId) -> [PersonId] {
   before.plan.family.people.keys()
     .filter(giver => before.holds_right_name(giver) and may_draw(before.plan, giver, person))
@@ -73,7 +57,11 @@ fn Exchange.withdraw_decoys(edit self, before: Exchange, seed: u64) {
   }
 
   claim every person: PersonId {
-    if has_lost_known_giver(before, person) { hides_giver_of(before, self, person) }
+    if has_new_giver(before, @gifts, person) { hides_among(self, suspects(before, person)) }
+  }
+
+  claim every person: PersonId {
+    if has_left(before, person) { hides_among(self, former_suspects(before, person)) }
   }
 
   chosen = decoys(before, self, seed)
@@ -87,7 +75,13 @@ fn decoys(before: Exchange, after: Exchange, seed: u64) -> Set<PersonId> {
   proved require is_mend_of(before, after)
   claim every giver in result { before.holds_right_name(giver) }
   claim every person: PersonId {
-    if has_lost_known_giver(before, person) { has_cover(after, suspects(before, person), result) }
+    if has_new_giver(before, after.gifts, person) {
+      has_cover(after, suspects(before, person), result)
+    }
+  }
+
+  claim every person: PersonId {
+    if has_left(before, person) { has_cover(after, former_suspects(before, person), result) }
   }
 
   var chosen = Set<PersonId>(), rng = random.stream(seed, 1)
@@ -110,72 +104,85 @@ fn crowds(before: Exchange, after: Exchange) -> List<Crowd> {
   }
 
   claim every person: PersonId {
-    if has_lost_known_giver(before, person) {
+    if has_new_giver(before, after.gifts, person) {
       any crowd in result { crowd == suspects(before, person) }
     }
   }
 
+  claim every person: PersonId {
+    if has_left(before, person) {
+      any crowd in result { crowd == former_suspects(before, person) }
+    }
+  }
+
+  expected = before.expected_gifts()
+  new_gifts = after.gifts.filter((giver, recipient) => {
+    not before.plan.by_hand.has(giver)
+      and before.gifts.get(giver) != recipient
+      and expected.get(giver) != recipient
+  })
+
+  leavers = before.gifts.keys().filter(person => not before.plan.family.takes_part(person))
+  alike = new_gifts.map((giver, recipient) => lookalikes(before, after, giver, recipient))
+  new_givers = new_gifts.map((_, recipient) => possible_givers(before, after, recipient))
+  old_givers = leavers.map(person => possible_old_givers(before, person))
+
+  // Those who are most like a real giver go first, since they're the hardest to rule out.
+  alike + new_givers + old_givers + late_pairing_crowds(before)
+}
+
+// Those who could have had this giver's old recipient and been given the new one, for all that the
+// organizer knows.
+fn lookalikes(before: Exchange, after: Exchange, giver: PersonId, recipient: PersonId) -> Crowd {
+  proved require is_mend_of(before, after)
+  claim every other in result { before.holds_right_name(other) }
+
+  has_lost = may_have_had_dropout(before, after, giver)
+  crowd = possible_givers(before, after, recipient)
+    .filter(other => may_have_had_dropout(before, after, other) == has_lost)
+  former = before.gifts.get(giver) else return crowd
+  crowd.filter(other => allows(before.drawn_from, other, former))
+}
+
+// A new pairing by hand costs its slips even if it's the one that was drawn.
+fn late_pairing_crowds(before: Exchange) -> List<Crowd> {
+  claim every crowd in result {
+    every giver in crowd { before.holds_right_name(giver) }
+  }
+
   var found = List<Crowd>()
-  for person, _ in after.gifts {
-    invariant every crowd in found {
-      every holder in crowd { before.holds_right_name(holder) }
-    }
-
-    invariant every done: PersonId {
-      if has_lost_known_giver(before, done) and not _rest.has(done) {
-        any crowd in found { crowd == suspects(before, done) }
-      }
-    }
-
-    giver = giver_of(after.gifts, person)
-    if is_exposed(before, after, person) {
-      // Those who are most like the real giver go first, since they're the hardest to rule out.
-      crowd = possible_givers(before, after.drawn_from, person)
-      proof filter_same(
-        before.plan.family.people.keys(),
-        other => before.has_good_slip(other) and allows(after.drawn_from, other, person),
-        other => before.holds_right_name(other) and may_draw(before.plan, other, person),
-      )
-      prove crowd == suspects(before, person)
-      has_lost = may_have_had_dropout(before, after, giver)
-      found.push(crowd.filter(other => may_have_had_dropout(before, after, other) == has_lost))
-      found.push(crowd)
-    }
-
-    // A new pairing by hand costs its slips even if it's the one that was drawn.
+  for giver, recipient in before.plan.by_hand {
     was_unknown = before.drawn_from.get(giver) is some(choices) and choices.size > 1
-    if after.plan.by_hand.has(giver) and was_unknown {
-      if before.has_good_slip(giver) { found.push([giver]) }
-      found.push(possible_givers(before, before.drawn_from, person).filter(other => other != giver))
-    }
+    if not was_unknown { continue }
+    if before.has_good_slip(giver) { found.push([giver]) }
+    found.push(possible_old_givers(before, recipient).filter(other => other != giver))
   }
 
   found
 }
 
-// Whether the organizer can tell that this person has been given a new giver by chance. They've
-// just joined, or their old giver was set by hand, or a new rule bars that gift.
-fn is_exposed(before: Exchange, after: Exchange, person: PersonId) -> Bool {
+fn possible_givers(before: Exchange, after: Exchange, person: PersonId) -> Crowd {
   proved require is_mend_of(before, after)
-  claim if has_lost_known_giver(before, person) { result }
+  claim result == suspects(before, person)
 
-  if after.plan.by_hand.any((_, recipient) => recipient == person) { return false }
-  if not before.gifts.has(person) { return not before.expected_gifts().values().has(person) }
-  before.gifts.any((giver, recipient) => {
-    is_barred = after.gifts.has(giver) and after.plan.objection(giver, person) is not none
-    recipient == person
-      and after.gifts.get(giver) != person
-      and (before.once_paired.has(giver) or is_barred)
-  })
+  people = before.plan.family.people.keys()
+  proof filter_same(
+    people,
+    giver => before.has_good_slip(giver) and allows(after.drawn_from, giver, person),
+    giver => before.holds_right_name(giver) and may_draw(before.plan, giver, person),
+  )
+  people.filter(giver => before.has_good_slip(giver) and allows(after.drawn_from, giver, person))
 }
 
-fn giver_of(gifts: Gifts, person: PersonId) -> PersonId {
-  gifts.keys().first_where(giver => gifts[giver] == person) else panic("everyone has a giver")
-}
+fn possible_old_givers(before: Exchange, person: PersonId) -> Crowd {
+  claim result == former_suspects(before, person)
 
-fn possible_givers(before: Exchange, options: Options, person: PersonId) -> Crowd {
-  before.plan.family.people.keys()
-    .filter(giver => before.has_good_slip(giver) and allows(options, giver, person))
+  family = before.plan.family
+  family.people.keys().filter(
+    giver => before.has_good_slip(giver)
+      and family.takes_part(giver)
+      and allows(before.drawn_from, giver, person)
+  )
 }
 
 fn Exchange.has_good_slip(self, giver: PersonId) -> Bool {

@@ -30,14 +30,14 @@ pub type Exchange {
   slips: Map<PersonId, HeldSlip> = Map(),
   // What the plan allowed at the last draw or mend, which is no secret.
   drawn_from: Options = Map(),
-  // The givers who have been paired by hand in this draw. The organizer will remember whom they
-  // had, even once the pairing has gone from the plan.
-  once_paired: Set<PersonId> = Set(),
 }
   // allow(slow-guard): a family is small, and `stage` makes the same test after every change.
   claim @drawn_from.is_empty() or is_complete(@drawn_from, @gifts)
 
-pub Exchange is Json { is_saved = true }
+pub Exchange is Json {
+  is_saved = true
+  removed = ["once_paired"]
+}
 
 pub fn Exchange.new(take plan: Plan) -> Exchange { Exchange { plan } }
 
@@ -46,10 +46,7 @@ pub fn Exchange.read(text: Str) -> Exchange? {
   var exchange = try json.try_decode<Exchange>(text)
   if exchange.drawn_from.is_empty() {
     options = exchange.plan.options()
-    if check_complete(options, exchange.gifts) {
-      exchange.drawn_from = options
-      exchange.once_paired = Set.of(exchange.plan.by_hand.keys())
-    }
+    if check_complete(options, exchange.gifts) { exchange.drawn_from = options }
   }
 
   exchange
@@ -112,13 +109,8 @@ pub fn Exchange.draw(edit self, seed: u64) {
     }
   }
 
-  claim if can_finish(@plan) {
-    every giver, _ in @plan.by_hand { @once_paired.has(giver) }
-  }
-
   options = @plan.options()
   if not @adopt(options, chance.random_draw(options, seed)) { return }
-  @once_paired = Set.of(@plan.by_hand.keys())
 
   // Even a slip that happens to be right again is replaced, or the old draw would give it away.
   for _, edit slip in @slips { slip = :withdrawn }
@@ -136,18 +128,6 @@ pub fn Exchange.mend(edit self, seed: u64) -> ignorable Int {
 
   // No slip is forgotten, so whoever holds a name that's now wrong is asked to take a new one.
   claim every giver: PersonId { keeps_track_of_slip(old self, self, giver) }
-
-  // When a giver who was paired by hand leaves, the new slips don't single out who takes over.
-  claim every giver in old @once_paired { @once_paired.has(giver) }
-  claim if can_finish(@plan) {
-    every giver, _ in @plan.by_hand { @once_paired.has(giver) }
-  }
-
-  claim every person: PersonId {
-    if can_finish(@plan) and has_lost_known_giver(old self, person) {
-      hides_giver_of(old self, self, person)
-    }
-  }
 
   // Whatever the change was, the new slips don't single out anyone's new giver, or the one who had
   // somebody that has left.
@@ -167,7 +147,6 @@ pub fn Exchange.mend(edit self, seed: u64) -> ignorable Int {
   expected = @expected_gifts()
   before = copy self
   if not @adopt(options, chance.mended_draw(options, expected, seed)) { return 0 }
-  for giver, _ in @plan.by_hand { @once_paired.add(giver) }
   @withdraw_decoys(before, seed)
   @gifts.count((giver, recipient) => expected.get(giver) is some(name) and name != recipient)
 }
