@@ -245,3 +245,14 @@ test "someone who comes back without their old giver gets one of three" {
   exchange.mend(seed)
   expect suspects_for(exchange, ada).size >= 3
 }
+
+test "if a dropout comes straight back, their giver doesn't vanish from the list of new slips" {
+  seed = u64(each(0..12))
+  var exchange = thirty_handed_out(seed)
+  exchange.plan.drop_out([id_of(exchange.plan, "Ada")])
+  exchange.mend(seed)
+  listed = exchange.givers_whose_slip_is(:outdated)
+  set_taking_part(edit exchange, "Ada", true)
+  exchange.mend(seed)
+  expect exchange.givers_whose_slip_is(:outdated) == listed
+}
