@@ -143,6 +143,11 @@ pub fn Exchange.mend(edit self, seed: u64) -> ignorable Int {
     }
   }
 
+  // Nobody leaves the list of new slips, since only a real giver could, and never a decoy.
+  claim every giver, _ in old @gifts {
+    if old @slip_state(giver) == :outdated { @slip_state(giver) == :outdated }
+  }
+
   options = @plan.options()
   expected = @expected_gifts()
   before = copy self
