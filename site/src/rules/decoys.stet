@@ -48,6 +48,32 @@ spec fn is_mend_of(before: Exchange, after: Exchange) -> Bool {
     and are_options_of(before.plan, after.drawn_from)
 }
 
+// A slip that has come right again is still replaced, or its holder would stand out from the
+// decoys.
+fn Exchange.keep_listed(edit self, before: Exchange) {
+  proved require identical(@slips, before.slips)
+  claim identical(self, Exchange { ..old self, slips: @slips })
+  claim every giver: PersonId { keeps_track_of_slip(before, self, giver) }
+  claim every giver, _ in before.gifts {
+    if before.slip_state(giver) == :outdated { @slip_state(giver) == :outdated }
+  }
+
+  righted = before.gifts.keys()
+    .filter(giver => before.slip_state(giver) == :outdated and @has_good_slip(giver))
+  for done, giver in righted {
+    invariant identical(self, Exchange { ..old self, slips: @slips })
+    invariant every id: PersonId {
+      if righted[..done].has(id) {
+        @slips.get(id) == :withdrawn
+      } else {
+        @slips.get(id) == before.slips.get(id)
+      }
+    }
+
+    @slips[giver] = :withdrawn
+  }
+}
+
 fn Exchange.withdraw_decoys(edit self, before: Exchange, seed: u64) {
   proved require is_mend_of(before, self)
   claim identical(self, Exchange { ..old self, slips: @slips })

@@ -152,13 +152,16 @@ pub fn Exchange.mend(edit self, seed: u64) -> ignorable Int {
   expected = @expected_gifts()
   before = copy self
   if not @adopt(options, chance.mended_draw(options, expected, seed)) { return 0 }
+  @keep_listed(before)
   @withdraw_decoys(before, seed)
   @gifts.count((giver, recipient) => expected.get(giver) is some(name) and name != recipient)
 }
 
 spec fn keeps_track_of_slip(before: Exchange, after: Exchange, giver: PersonId) -> Bool {
   after.slips.get(giver) == before.slips.get(giver)
-    or (before.holds_right_name(giver) and after.slips.get(giver) == :withdrawn)
+    or (before.slips.has(giver)
+      and before.gifts.has(giver)
+      and after.slips.get(giver) == :withdrawn)
 }
 
 // If the plan allows any draw, there's now a finished one. Otherwise nothing has changed.
