@@ -73,13 +73,18 @@ test "someone who joins late is mended in" {
   expect recipients[0] == "Ben" and recipients.sorted() == everyone
 }
 
-test "when Lucy's giver by hand drops out of thirty, three are named and not one" {
-  set_time_limit(120s)
+fn open_thirty_printed() -> BrowserTab {
   tab = open_tab("/")
   tab.click("Try a sample family")
   draw_names(tab)
   for button in ["Print slips", "Print 30 slips", "Yes, they printed"] { tab.click(button) }
   tab.reload()
+  tab
+}
+
+test "when Lucy's giver by hand drops out of thirty, three are named and not one" {
+  set_time_limit(120s)
+  tab = open_thirty_printed()
   choose_dropouts(tab, ["Nana Rose"])
   tab.click("Drop out and mend")
 
@@ -88,4 +93,17 @@ test "when Lucy's giver by hand drops out of thirty, three are named and not one
   named = tab.texts(css(".slip-outdated b"))
   expect named.count(name => not ruled_out.has(name)) == 3
   expect named.all(name => verdict(tab)[2].contains(name))
+}
+
+test "a dropout that's undone and then entered again names the same people" {
+  set_time_limit(120s)
+  tab = open_thirty_printed()
+  choose_dropouts(tab, ["Nana Rose"])
+  tab.click("Drop out and mend")
+  named = tab.texts(css(".slip-outdated b"))
+  tab.click("Undo")
+  tab.reload()
+  choose_dropouts(tab, ["Nana Rose"])
+  tab.click("Drop out and mend")
+  expect named.size >= 3 and tab.texts(css(".slip-outdated b")) == named
 }
