@@ -33,6 +33,10 @@ claim never uses sheets.Sheets except [printing.PrintDialog]
 // No view can seal a guess of its own, to compare with the draw.
 claim never uses Sealed.new except [Exchange.finished_draw]
 
+// Only a new draw is left to chance. If anything else could be undone and tried again for another
+// outcome, what the two had in common would give the draw away.
+claim never uses Random except [state.draw_names]
+
 // Start over erases the family's past years too, so it also needs a yes.
 claim before state.start_over() { dialog.confirm returned true }
 
