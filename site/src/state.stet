@@ -43,7 +43,7 @@ pub fn start_over() { change(it => it = Exchange(Plan { year: @calendar_year }))
 pub fn start_next_year() { change(it => it.start_next_year()) }
 
 pub fn draw_names() {
-  seed = new_seed()
+  seed = Random.bytes(8).load_le64(0)
   change(it => it.draw(seed))
 }
 
@@ -51,12 +51,10 @@ pub fn draw_names() {
 pub fn mend(dropouts: [PersonId]) -> Int {
   var next = copy @current
   next.plan.drop_out(dropouts)
-  disturbed = next.mend(new_seed())
+  disturbed = next.mend()
   change(it => it = copy next)
   disturbed
 }
-
-fn new_seed() -> u64 { Random.bytes(8).load_le64(0) }
 
 // Undo can't take a slip back out of someone's hand, so it stops at a change to the slips.
 pub fn change_slips(givers: [PersonId], make_change: fn(edit Exchange, PersonId)) {

@@ -1,6 +1,7 @@
 // One year's exchange: its plan, its secret draw, and the slips that have gone out.
 import json { Json }
 import random
+import xxh
 import ./chance
 import ./closest { changes }
 import ./draws { Gifts, Options, PersonId, allows, check_complete, is_complete, shortage_rules_out }
@@ -117,7 +118,7 @@ pub fn Exchange.draw(edit self, seed: u64) {
 }
 
 // Returns how many people have had their recipient changed.
-pub fn Exchange.mend(edit self, seed: u64) -> ignorable Int {
+pub fn Exchange.mend(edit self) -> ignorable Int {
   claim has_settled(old self, self)
 
   // No draw that keeps the rules would have disturbed fewer.
@@ -150,11 +151,24 @@ pub fn Exchange.mend(edit self, seed: u64) -> ignorable Int {
 
   options = @plan.options()
   expected = @expected_gifts()
+  seed = mend_seed(@gifts, options)
   before = copy self
   if not @adopt(options, chance.mended_draw(options, expected, seed)) { return 0 }
   @keep_listed(before)
   @withdraw_decoys(before, seed)
   @gifts.count((giver, recipient) => expected.get(giver) is some(name) and name != recipient)
+}
+
+// A mend that's undone and made again has to come out the same, or the real giver would be the name
+// on both lists. So its chance comes from the secret draw, and from the change that it's for.
+fn mend_seed(gifts: Gifts, options: Options) -> u64 {
+  var hash = xxh.Xxh64()
+  for giver, recipient in gifts { hash.add("{giver}>{recipient} ") }
+  for giver, allowed in options {
+    for recipient in allowed { hash.add("{giver}?{recipient} ") }
+  }
+
+  hash.digest()
 }
 
 spec fn keeps_track_of_slip(before: Exchange, after: Exchange, giver: PersonId) -> Bool {

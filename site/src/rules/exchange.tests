@@ -27,7 +27,7 @@ test "after a mend, those whose recipient changed need a new slip" (seed: u64) {
   set_taking_part(edit exchange, "Finn", false)
   expect exchange.stage() == :needs_mending and exchange.finished_draw() is none
 
-  exchange.mend(seed)
+  exchange.mend()
   expect exchange.stage() == :finished
   changed = exchange.gifts.filter((giver, recipient) => before[giver] != recipient).keys()
   outdated = exchange.givers_whose_slip_is(:outdated)
@@ -40,7 +40,7 @@ test "if someone comes back before new slips go out, the old draw is restored" (
   before = copy exchange.gifts
   for is_taking_part in [false, true] {
     set_taking_part(edit exchange, "Finn", is_taking_part)
-    exchange.mend(seed)
+    exchange.mend()
   }
 
   expect exchange.finished_draw()?.open_all() == before
@@ -51,7 +51,7 @@ test "a draw that can't be mended is kept until it can" {
   var exchange = drawn_and_handed_out("Ada, Ben\nCleo, Dev", 1)
   before = copy exchange.gifts
   set_taking_part(edit exchange, "Dev", false)
-  exchange.mend(2)
+  exchange.mend()
   expect exchange.stage() == :needs_mending
   set_taking_part(edit exchange, "Dev", true)
   expect exchange.finished_draw()?.open_all() == before
@@ -81,7 +81,7 @@ test "an exchange reads back as it was saved" {
 test "a latecomer's giver is one of three who get a new slip" (seed: u64) {
   var exchange = drawn_and_handed_out(six, seed)
   roster.add_households(edit exchange.plan.family, "Gus")
-  expect exchange.mend(seed) == 1
+  expect exchange.mend() == 1
   outdated = exchange.givers_whose_slip_is(:outdated)
   expect outdated.size == 3
   expect outdated.any(giver => exchange.gifts[giver] == id_of(exchange.plan, "Gus"))
@@ -92,7 +92,7 @@ test "the mended draw is the one that's filed, and earlier years stay" (seed: u6
   (ada, finn) = (id_of(exchange.plan, "Ada"), id_of(exchange.plan, "Finn"))
   exchange.plan.set_past_gift(2020, ada, finn)
   exchange.plan.drop_out([finn])
-  exchange.mend(seed)
+  exchange.mend()
   mended = copy exchange.gifts
   exchange.start_next_year()
   expect exchange.plan.past[2027] == mended and mended.size == 5
@@ -167,12 +167,12 @@ test "when Lucy's giver by hand leaves, her new one is one of three" {
     :is_removed => exchange.plan.remove_person(nana)
     :is_unpaired_first => {
       exchange.plan.unpair(nana)
-      expect exchange.mend(seed) == 0
+      expect exchange.mend() == 0
       exchange.plan.drop_out([nana])
     }
   }
 
-  disturbed = exchange.mend(seed)
+  disturbed = exchange.mend()
   suspects = suspects_for(exchange, lucy)
   expect suspects.size == 3 and suspects.any(giver => exchange.gifts[giver] == lucy)
   expect exchange.givers_whose_slip_is(:outdated).size <= disturbed + 2
@@ -192,7 +192,7 @@ test "a changed pairing or a newly barred gift doesn't show who takes its recipi
     exchange.plan.set_past_gift(2026, giver, freed)
   }
 
-  exchange.mend(seed)
+  exchange.mend()
   expect suspects_for(exchange, freed).size == 3
 }
 
@@ -200,7 +200,7 @@ test "a late pairing by hand costs four slips, even if it's the one that was dra
   var exchange = thirty_handed_out(u64(each(0..12)))
   ada = id_of(exchange.plan, "Ada")
   exchange.plan.pair_by_hand(ada, exchange.gifts[ada])
-  expect exchange.mend(1) == 0
+  expect exchange.mend() == 0
   outdated = exchange.givers_whose_slip_is(:outdated)
   expect outdated.size == 4 and outdated.has(ada)
 }
@@ -209,7 +209,7 @@ test "an ordinary dropout among thirty costs at most three slips for each name t
   seed = u64(each(0..12))
   var exchange = thirty_handed_out(seed)
   exchange.plan.drop_out([id_of(exchange.plan, each("Ada", "Lucy"))])
-  disturbed = exchange.mend(seed)
+  disturbed = exchange.mend()
   expect 1 <= disturbed <= 2 and exchange.givers_whose_slip_is(:outdated).size <= 3 * disturbed
 }
 
@@ -219,7 +219,7 @@ test "the number of new slips doesn't say whether the latecomer's giver had one"
   holders = each(0..=6)
   for giver in exchange.plan.family.participants()[..holders] { exchange.hand_out(giver) }
   roster.add_households(edit exchange.plan.family, "Gus")
-  exchange.mend(seed)
+  exchange.mend()
   expect exchange.givers_whose_slip_is(:outdated).size == min(3, holders)
 }
 
@@ -229,7 +229,7 @@ test "a dropout that's undone leaves their giver as one of three" {
   ada = id_of(undone.plan, "Ada")
   var exchange = copy undone
   exchange.plan.drop_out([ada])
-  exchange.mend(seed)
+  exchange.mend()
   options = undone.plan.options()
   expect exchange.givers_whose_slip_is(:outdated).count(giver => options[giver].has(ada)) >= 3
 }
@@ -239,10 +239,10 @@ test "someone who comes back without their old giver gets one of three" {
   var exchange = thirty_handed_out(seed)
   ada = id_of(exchange.plan, "Ada")
   exchange.plan.drop_out([ada, giver_of(exchange.gifts, ada)])
-  exchange.mend(seed)
+  exchange.mend()
   for giver in exchange.plan.family.participants() { exchange.hand_out(giver) }
   set_taking_part(edit exchange, "Ada", true)
-  exchange.mend(seed)
+  exchange.mend()
   expect suspects_for(exchange, ada).size >= 3
 }
 
@@ -250,9 +250,9 @@ test "if a dropout comes straight back, their giver doesn't vanish from the list
   seed = u64(each(0..12))
   var exchange = thirty_handed_out(seed)
   exchange.plan.drop_out([id_of(exchange.plan, "Ada")])
-  exchange.mend(seed)
+  exchange.mend()
   listed = exchange.givers_whose_slip_is(:outdated)
   set_taking_part(edit exchange, "Ada", true)
-  exchange.mend(seed)
+  exchange.mend()
   expect exchange.givers_whose_slip_is(:outdated) == listed
 }

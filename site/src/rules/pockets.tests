@@ -21,20 +21,19 @@ test "nobody is left with the wrong name in their pocket" (steps: Steps, seed: u
   ids = exchange.plan.family.participants()
   exchange.draw(seed)
   for count, step in steps {
-    next_seed = u64(seed) + u64(count)
     match step {
       :toggle_and_mend(member) => {
         person = exchange.plan.family.people[ids[member]]
         toggled = Person { ..person, is_taking_part: not person.is_taking_part }
         exchange.plan.update_person(ids[member], toggled)
-        exchange.mend(next_seed)
+        exchange.mend()
       }
       :pair_and_mend(giver, recipient) => {
         exchange.plan.pair_by_hand(ids[giver], ids[recipient])
-        exchange.mend(next_seed)
+        exchange.mend()
       }
       :unpair(giver) => exchange.plan.unpair(ids[giver])
-      :draw_again => exchange.draw(next_seed)
+      :draw_again => exchange.draw(u64(seed) + u64(count))
       :hand_out(member) => if recipient_of(exchange, ids[member]) is some(recipient) {
         exchange.hand_out(ids[member])
         pockets[ids[member]] = recipient
