@@ -62,3 +62,17 @@ test "a draw that the first version saved still stands, and can't be guessed by 
   pair_by_hand(tab, "Ben", "Cleo")
   expect verdict(tab)[0] == "The draw needs mending"
 }
+
+test "a draw that the first version left on hold can't be guessed by hand either" {
+  tab = open_tab("/")
+  cleo_is_out = from_first_version.replace(`5,"is_taking_part":true`, `5,"is_taking_part":false`)
+  tab.store(:local, "exchange", cleo_is_out)
+  tab.reload()
+  go_to(tab, "People")
+  steps.toggle_taking_part(tab, "Cleo")
+  pair_by_hand(tab, "Ben", "Cleo")
+  expect verdict(tab)[0] == "The draw needs mending"
+  tab.click("Mend the draw")
+  go_to(tab, "Draw")
+  expect read_slip(tab, "Cleo") == "Ada"
+}
