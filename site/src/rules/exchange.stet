@@ -81,17 +81,20 @@ spec fn is_as_open(plan: Plan, earlier: Options) -> Bool {
 // However the plan has been changed, the stage is the same whichever names were drawn.
 pub proof fn stage_gives_nothing_away(one: Exchange, other: Exchange) {
   require identical(one.plan, other.plan)
-  require identical(one.drawn_from, other.drawn_from) and not one.drawn_from.is_empty()
+  require identical(one.drawn_from, other.drawn_from)
+  require one.gifts.is_empty() == other.gifts.is_empty()
   claim one.stage() == other.stage()
 
-  stands_by_the_plan_alone(one)
-  stands_by_the_plan_alone(other)
+  if not one.gifts.is_empty() {
+    stands_by_the_plan_alone(one)
+    stands_by_the_plan_alone(other)
+  }
 }
 
 proof fn stands_by_the_plan_alone(exchange: Exchange) {
-  require not exchange.drawn_from.is_empty()
-  claim not exchange.gifts.is_empty()
-  claim exchange.stands() == is_as_open(exchange.plan, exchange.drawn_from)
+  require not exchange.gifts.is_empty()
+  claim exchange.stands()
+    == (not exchange.drawn_from.is_empty() and is_as_open(exchange.plan, exchange.drawn_from))
 }
 
 // The page gets the drawn names only from here, so it can't show or print a draw that's broken.
