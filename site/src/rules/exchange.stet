@@ -58,6 +58,9 @@ pub fn Exchange.stage(self) -> Stage {
   claim (result == :finished) == (not @gifts.is_empty() and @stands())
 
   if @gifts.is_empty() { return :planning }
+
+  // The first version left this draw on hold, with no record of what might have been drawn.
+  if @drawn_from.is_empty() { return :needs_mending }
   options = @plan.options()
   all_remain = @drawn_from.all((giver, allowed) => allowed.all(id => allows(options, giver, id)))
   if all_remain and check_complete(options, @gifts) { :finished } else { :needs_mending }
@@ -65,7 +68,7 @@ pub fn Exchange.stage(self) -> Stage {
 
 // The draw keeps every rule, and so would any other gift that might have been drawn.
 spec fn Exchange.stands(self) -> Bool {
-  is_finished_draw(@plan, @gifts) and (@drawn_from.is_empty() or is_as_open(@plan, @drawn_from))
+  is_finished_draw(@plan, @gifts) and is_as_open(@plan, @drawn_from)
 }
 
 // Nobody has joined, and no gift has been ruled out.
