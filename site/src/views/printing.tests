@@ -3,7 +3,7 @@ import ../steps { choose_dropouts, open_drawn_trio }
 
 with test_tabs
 
-// Each slip's giver and then its recipient, as they'd be on paper.
+// Prints as Ctrl+P does, and gives each slip's giver and then its recipient.
 fn names_on_paper(tab: BrowserTab) -> List<Text> {
   tab.set_printing(true)
   names = tab.texts(css(".real-slips strong"))
@@ -72,4 +72,14 @@ test "Undo stops once slips have gone to the printer" {
   tab.click("Print 3 slips")
   tab.press("escape")
   expect tab.is_disabled("Undo")
+}
+
+test "slips that are printed from the browser's menu are flagged by a mend too" {
+  tab = open_drawn_trio()
+  tab.click("Print slips")
+  expect names_on_paper(tab) == ["Ada", "Ben", "Ben", "Cleo", "Cleo", "Ada"]
+  tab.press("escape")
+  choose_dropouts(tab, ["Cleo"])
+  tab.click("Drop out and mend")
+  expect tab.texts(css(".envelope")) == ["Ada no slip yet", "Ben needs a new slip"]
 }
