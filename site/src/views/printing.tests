@@ -83,3 +83,23 @@ test "slips that are printed from the browser's menu are flagged by a mend too" 
   tab.click("Drop out and mend")
   expect tab.texts(css(".envelope")) == ["Ada no slip yet", "Ben needs a new slip"]
 }
+
+test "whenever drawn names reach paper, the page asks about them and Undo stops" {
+  set_time_limit(120s)
+  tab = open_drawn_trio()
+  if each(false, true) {
+    _ = steps.read_slip(tab, "Ben")
+    choose_dropouts(tab, ["Cleo"])
+    tab.click("Drop out and mend")
+  }
+
+  expect names_on_paper(tab).is_empty() and not tab.is_disabled("Undo")
+  tab.click("Print slips")
+  for _ in 0..2 {
+    expect not names_on_paper(tab).is_empty() and tab.is_visible("Did they print?")
+    tab.click("Not yet")
+  }
+
+  tab.click("Cancel")
+  expect names_on_paper(tab).is_empty() and tab.is_disabled("Undo")
+}
