@@ -16,10 +16,22 @@ pub view PrintDialog(gifts: Sealed, on.close) {
     gifts.slips_for(@lacking)
   }
 
-  fn print() {
+  fn mark_as_sent() {
     @sent = @batch
     state.change_slips(@batch.givers(), Exchange.send_to_printer)
+  }
+
+  fn print() {
+    mark_as_sent()
     Window.print()
+  }
+
+  // Ctrl+P and the browser's own menu print the same sheets.
+  task notice_other_printing {
+    loop {
+      await Window.wait_for(["beforeprint"])
+      mark_as_sent()
+    }
   }
 
   fn finish() {

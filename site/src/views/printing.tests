@@ -34,6 +34,7 @@ test "after a mend, only the slip that changed is printed, unless she asks for a
   tab.set_printing(true)
   expect tab.has_text(css(".cover"), "This cover hides 1 slip for")
   tab.set_printing(false)
+  tab.click("Not yet")
   tab.click("Include those who already have their slip")
   expect names_on_paper(tab) == ["Ada", "Ben", "Ben", "Ada"]
 }
