@@ -20,7 +20,7 @@ fn open_drawn(recipients: Str, browser: Str) -> BrowserTab {
   }
 
   tab = open_tab("/", browser: browser)
-  tab.store(:local, "exchange", json.encode(exchange))
+  tab.store(:unsent, "exchange", json.encode(exchange))
   tab.reload()
   go_to(tab, "Draw")
   tab

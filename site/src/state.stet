@@ -10,15 +10,24 @@ import ./rules/plan { Plan, Year }
 pub var calendar_year: Year = time.date(Clock.now()).year
 var history = History<Exchange>.new(max_steps: 100)
 
+// Earlier versions of the page saved here. That stands in until the first change.
+live saved_earlier =
+  storage.slot("exchange", Exchange(Plan { year: @calendar_year }), from_text: Exchange.read)
+
+// In any other area, a browser that's killed can lose a draw whose slips have been printed.
 live saved = storage.slot(
   "exchange",
-  Exchange(Plan { year: @calendar_year }),
+  @saved_earlier.value,
   from_text: Exchange.read,
+  area: :unsent,
   on.outside_change: @history.clear(),
 )
 
 pub live current = @saved.value
-pub live is_unreadable = @saved.is_unreadable
+
+pub live is_unreadable =
+  @saved.is_unreadable or (@saved.found is none and @saved_earlier.is_unreadable)
+
 pub live family = @current.plan.family
 pub live households = @family.households()
 pub live participants = @family.in_order(@family.participants())
@@ -35,7 +44,14 @@ pub fn change<E>(make_change: fn(edit Exchange) fails E) fails E {
   make_change(edit next)
   if next == @current { return }
   @history.record(@current)
-  @saved.set(next)
+  save(next)
+}
+
+fn save(exchange: Exchange) {
+  @saved.set(exchange)
+  if @saved_earlier.found is not none and not @saved.has_failed {
+    _ = Storage.set(:local, "exchange", none)
+  }
 }
 
 pub fn start_over() { change(it => it = Exchange(Plan { year: @calendar_year })) }
@@ -67,10 +83,10 @@ pub fn change_slips(givers: [PersonId], make_change: fn(edit Exchange, PersonId)
 
 pub fn undo() {
   var earlier = copy @current
-  if @history.undo(edit earlier) { @saved.set(earlier) }
+  if @history.undo(edit earlier) { save(earlier) }
 }
 
 pub fn redo() {
   var later = copy @current
-  if @history.redo(edit later) { @saved.set(later) }
+  if @history.redo(edit later) { save(later) }
 }

@@ -1,4 +1,4 @@
-import test_tabs { BrowserTab, css, open_tab }
+import test_tabs { BrowserTab, TabStorageArea, css, open_tab }
 import ../steps { go_to, open_drawn_trio, open_with, pair_by_hand, read_slip, verdict }
 
 with test_tabs
@@ -34,8 +34,9 @@ test "a file that isn't a backup changes nothing" {
 }
 
 test "the page says so if what it saved can't be read" {
-  tab = open_with("Ada")
-  tab.store(:local, "exchange", "damaged")
+  area = each(TabStorageArea.unsent, TabStorageArea.local)
+  tab = if area == :unsent { open_with("Ada") } else { open_tab("/") }
+  tab.store(area, "exchange", "damaged")
   tab.reload()
   expect tab.has_text(css(".alert"), "couldn’t be read")
 }
