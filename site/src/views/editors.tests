@@ -1,4 +1,4 @@
-import test_tabs { css, role }
+import test_tabs { css, open_tab, role }
 import ../steps { open_with, toggle_taking_part }
 
 with test_tabs

@@ -1,4 +1,4 @@
-import test_tabs { css }
+import test_tabs { css, open_tab }
 import ../steps {
   add_households, draw_names, go_to, open_drawn_trio, open_slip, open_with, this_year,
 }
@@ -36,4 +36,15 @@ test "the year and the note go on the slips, and an old draw brings a reminder" 
   tab.click("Fold it up")
   tab.click("Print slips")
   expect tab.texts(css(".outside small")) == ["Gift exchange 1999, only for", "Under $20"]
+}
+
+test "a yes to filing one year doesn't reveal the next, which another tab has drawn meanwhile" {
+  tab = open_drawn_trio()
+  year = this_year(tab)
+  for button in ["More", "Start next year"] { tab.click(button) }
+  other = open_tab("/")
+  for button in ["More", "Start next year", "Reveal and move on"] { other.click(button) }
+  draw_names(other)
+  tab.click("Reveal and move on")
+  expect this_year(tab) == year + 1 and tab.is_visible("The names are drawn")
 }
