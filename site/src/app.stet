@@ -14,6 +14,7 @@ import ./views/overview { Overview }
 import ./views/past_years { PastYears }
 import ./views/people { People }
 import ./views/printing
+import ./views/questions
 import ./views/sheets
 import ./views/verdict { Verdict }
 import ./views/welcome { SampleWreath, Welcome }
@@ -39,6 +40,9 @@ claim never uses Random except [state.draw_names]
 
 // Start over erases the family's past years too, so it also needs a yes.
 claim before state.start_over() { dialog.confirm returned true }
+
+// Every yes is checked to be about the exchange as it now stands.
+claim never uses dialog.confirm except [questions.confirm]
 
 table Step   | title: Str {
   people     | "People"
