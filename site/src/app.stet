@@ -21,8 +21,8 @@ import ./views/welcome { SampleWreath, Welcome }
 import ./views/years { NewYearReminder }
 
 // The whole draw is never shown unless someone has just said yes to that.
-claim before secrets.reveal_all() { dialog.confirm returned true }
-claim before state.start_next_year() { dialog.confirm returned true }
+claim before secrets.reveal_all() { questions.confirm returned true }
+claim before state.start_next_year() { questions.confirm returned true }
 claim never uses Sealed.open_all except [secrets.reveal_all]
 claim never uses Exchange.start_next_year except [state.start_next_year]
 
@@ -39,7 +39,7 @@ claim never uses Sealed.new except [Exchange.finished_draw]
 claim never uses Random except [state.draw_names]
 
 // Start over erases the family's past years too, so it also needs a yes.
-claim before state.start_over() { dialog.confirm returned true }
+claim before state.start_over() { questions.confirm returned true }
 
 // Every yes is checked to be about the exchange as it now stands.
 claim never uses dialog.confirm except [questions.confirm]

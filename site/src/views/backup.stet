@@ -8,6 +8,7 @@ import widgets/toasts
 import ../rules/exchange { Exchange }
 import ../state
 import ./editors { Problem }
+import ./questions
 
 pub view Backup(on.close) {
   var problem = ""
@@ -59,5 +60,5 @@ fn may_replace(restored: Exchange) -> Bool {
   if state.households.is_empty() { return true }
   people = restored.plan.family.people.size.with_noun("person", "people")
   detail = "The copy is for {restored.plan.year}, and has {people}."
-  await dialog.confirm("Replace what’s here?", detail, accept: "Replace it", is_destructive: true)
+  await questions.confirm("Replace what’s here?", detail, accept: "Replace it")
 }

@@ -1,11 +1,11 @@
 // The step in which the organizer fixes a few pairings herself.
 import icons { Icon }
-import widgets/dialog
 import ../rules/advice
 import ../rules/draws { PersonId }
 import ../rules/outlook { Outlook, outlook }
 import ../state
 import ./colors { color_in }
+import ./questions
 
 var picked_giver: PersonId? = none
 
@@ -95,12 +95,11 @@ action pair(giver: PersonId, recipient: PersonId, ahead: Outlook) {
   if ahead is :dead_end(group) {
     title = "That would leave no way to finish the draw"
     detail = advice.describe_shortage(state.family, group)
-    if not await dialog.confirm(
+    if not await questions.confirm(
       title,
       detail,
       accept: "Set it anyway",
       decline: "Choose again",
-      is_destructive: true,
     ) {
       return
     }

@@ -1,6 +1,5 @@
 // The step in which the names are drawn and handed out.
 import icons { Icon }
-import widgets/dialog
 import widgets/toasts
 import ../rules/sealed { Sealed }
 import ../secrets
@@ -9,6 +8,7 @@ import ./envelopes { Envelopes }
 import ./mending { DropOut }
 import ./pairings { Pairings }
 import ./printing { PrintDialog }
+import ./questions
 
 pub view Draw() {
   <section id="draw" class="stack" tabindex="-1">
@@ -99,12 +99,11 @@ action ask_to_reveal() {
   skip if running
 
   detail = "You’ll see who gives to whom, including who has drawn you."
-  if await dialog.confirm(
+  if await questions.confirm(
     "Reveal the whole draw?",
     detail,
     accept: "Show me everything",
     decline: "Keep it secret",
-    is_destructive: true,
   ) {
     secrets.reveal_all()
   }
@@ -114,12 +113,7 @@ action ask_to_draw_again() {
   skip if running
 
   detail = "The pairings that you set by hand will stay. Anyone who has a slip will need a new one."
-  if await dialog.confirm(
-    "Throw this draw away?",
-    detail,
-    accept: "Draw new names",
-    is_destructive: true,
-  ) {
+  if await questions.confirm("Throw this draw away?", detail, accept: "Draw new names") {
     state.draw_names()
     toasts.show("The names have been drawn again.", kind: :success)
   }

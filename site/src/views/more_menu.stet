@@ -1,10 +1,10 @@
 // The things that are done to the exchange as a whole.
 import icons { Icon }
-import widgets/dialog
 import widgets/menus
 import ../state
 import ./backup { Backup }
 import ./years { DetailsEditor }
+import ./questions
 
 pub view MoreMenu() {
   var is_editing_details = false
@@ -35,7 +35,7 @@ action ask_to_start_over() {
   skip if running
 
   detail = "This erases the family, its past years and this year’s draw."
-  if await dialog.confirm("Start over?", detail, accept: "Erase everything", is_destructive: true) {
+  if await questions.confirm("Start over?", detail, accept: "Erase everything") {
     state.start_over()
   }
 }

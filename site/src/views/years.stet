@@ -2,6 +2,7 @@
 import widgets/dialog
 import ../rules/plan { Year }
 import ../state
+import ./questions
 
 pub view DetailsEditor(on.close) {
   var year: Year? = state.current.plan.year
@@ -53,11 +54,10 @@ pub action ask_to_start_next_year() {
 
   year = state.current.plan.year
   detail = "Do this once the gifts have been given. The draw for {year} will be on show under Past years, and won’t be repeated."
-  if await dialog.confirm(
+  if await questions.confirm(
     "Start the exchange for {year + 1}?",
     detail,
     accept: "Reveal and move on",
-    is_destructive: true,
   ) {
     state.start_next_year()
   }
