@@ -51,3 +51,12 @@ test "a household is named and takes in more people" {
   expect tab.texts(css(".household h3")) == ["The Okafors"]
   expect tab.texts(css(".person")) == ["Ada", "Ben", "Chidi"]
 }
+
+test "respelling a name doesn't bring back someone who has dropped out in another tab" {
+  tab = open_with("Ada")
+  tab.click("Ada")
+  toggle_taking_part(open_tab("/"), "Ada")
+  tab.type("Name", "Adah")
+  tab.click("Save")
+  expect tab.texts(css(".person")) == ["Adah (sitting out)"]
+}

@@ -48,3 +48,14 @@ test "a yes to filing one year doesn't reveal the next, which another tab has dr
   tab.click("Reveal and move on")
   expect this_year(tab) == year + 1 and tab.is_visible("The names are drawn")
 }
+
+test "saving a note doesn't turn the year back, after another tab has moved on" {
+  tab = open_drawn_trio()
+  year = this_year(tab)
+  for button in ["More", "Year and note"] { tab.click(button) }
+  other = open_tab("/")
+  for button in ["More", "Start next year", "Reveal and move on"] { other.click(button) }
+  tab.type("A note for every slip", "Under $20")
+  tab.click("Save")
+  expect this_year(tab) == year + 1
+}
