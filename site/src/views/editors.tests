@@ -60,3 +60,25 @@ test "respelling a name doesn't bring back someone who has dropped out in anothe
   tab.click("Save")
   expect tab.texts(css(".person")) == ["Adah (sitting out)"]
 }
+
+table Field | editor: Str     | label: Str              | typed: Str {
+  name      | "Ada"           | "Name"                  | "Adah"
+  title     | "Edit Home"     | "Household name"        | "The Farm"
+  year      | "Year and note" | "Year"                  | "2050"
+  note      | "Year and note" | "A note for every slip" | "Under $20"
+}
+
+test "no editor saves a field as it was before another tab changed it" {
+  field = Field.all[each(0..Field.all.size)]
+  (tab, other) = (open_with("Home: Ada"), open_tab("/"))
+  for each_tab in [tab, other] {
+    if field is :year | :note { each_tab.click("More") }
+    each_tab.click(field.editor)
+  }
+
+  other.type(field.label, field.typed)
+  other.click("Save")
+  saved = other.stored(:unsent, "exchange") else panic("it should be saved")
+  tab.click("Save")
+  expect saved.contains(field.typed) and tab.stored(:unsent, "exchange") == saved
+}
