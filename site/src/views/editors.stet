@@ -1,4 +1,5 @@
 // The dialogs for changing one person or one household. Neither changes anything until Save.
+// Each needs a key that follows its fields, so that it starts afresh if another tab changes one.
 import widgets/dialog
 import widgets/toasts
 import ../rules/draws { PersonId }

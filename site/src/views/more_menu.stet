@@ -28,7 +28,10 @@ pub view MoreMenu() {
     </menus.MenuItem>
   </menus.Menu>
   if @is_backing_up { <Backup on.close={@is_backing_up = false}/> }
-  if @is_editing_details { <DetailsEditor on.close={@is_editing_details = false}/> }
+  if @is_editing_details {
+    // The key starts it afresh if another tab changes what it shows.
+    <DetailsEditor key="{state.current.plan.year} {state.stage == :planning} {state.current.note}" on.close={@is_editing_details = false}/>
+  }
 }
 
 action ask_to_start_over() {

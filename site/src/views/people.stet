@@ -54,7 +54,7 @@ view HouseholdCard(household: Household) {
       }
     </ul>
     if @is_editing {
-      <HouseholdEditor household={household} on.close={@is_editing = false}/>
+      <HouseholdEditor key={household.title} household={household} on.close={@is_editing = false}/>
     }
   </article>
 }
@@ -72,7 +72,7 @@ view Member(id: PersonId, person: Person) {
       if not person.is_taking_part { " (sitting out)" }
     </button>
     if @is_editing {
-      <PersonEditor id={id} person={person} on.close={@is_editing = false}/>
+      <PersonEditor key="{person.name} {person.is_taking_part}" id={id} person={person} on.close={@is_editing = false}/>
     }
   </li>
 }
