@@ -72,7 +72,12 @@ view Member(id: PersonId, person: Person) {
       if not person.is_taking_part { " (sitting out)" }
     </button>
     if @is_editing {
-      <PersonEditor key="{person.name} {person.is_taking_part}" id={id} person={person} on.close={@is_editing = false}/>
+      <PersonEditor
+        key="{person.name} {person.is_taking_part}"
+        id={id}
+        person={person}
+        on.close={@is_editing = false}
+      />
     }
   </li>
 }

@@ -1,5 +1,5 @@
 import test_tabs { css, role }
-import ../steps { add_households, open_with }
+import ../steps { add_households, go_to, open_with }
 
 with test_tabs
 
@@ -18,4 +18,12 @@ test "a name that's taken is refused, and the typing is kept to be corrected" {
   expect tab.texts(css(".person")) == ["Ada"] and tab.value("New households") == "Ben, ada"
   add_households(tab, "Ben, Ada B.")
   expect tab.count(css("form .alert")) == 0 and tab.count(css(".person")) == 3
+}
+
+test "a list that's typed but not yet added is still there after Next" {
+  tab = open_with("Ada")
+  tab.type("New households", "Ben\nCleo")
+  tab.click("Next: Past years")
+  go_to(tab, "People")
+  expect tab.value("New households") == "Ben\nCleo"
 }
