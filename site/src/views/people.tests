@@ -1,4 +1,4 @@
-import test_tabs { css, role }
+import test_tabs { css, open_tab, role }
 import ../steps { add_households, go_to, open_with }
 
 with test_tabs
@@ -26,4 +26,24 @@ test "a list that's typed but not yet added is still there after Next" {
   tab.click("Next: Past years")
   go_to(tab, "People")
   expect tab.value("New households") == "Ben\nCleo"
+}
+
+type Detour = another_step | reload | closed_tab | start_over
+
+test "typed households are kept until they're added, or everything is erased" {
+  var tab = open_tab("/")
+  tab.type("New households", "Ben\nCleo")
+  detour = Detour.all[each(0..Detour.all.size)]
+  match detour {
+    :another_step => go_to(tab, each("Past years", "By hand", "Draw"))
+    :reload => tab.reload()
+    :closed_tab => {
+      tab.close()
+      tab = open_tab("/")
+    }
+    :start_over => for button in ["More", "Start over", "Erase everything"] { tab.click(button) }
+  }
+
+  go_to(tab, "People")
+  expect tab.value("New households") == if detour == :start_over { "" } else { "Ben\nCleo" }
 }
