@@ -23,6 +23,9 @@ live saved = storage.slot(
   on.outside_change: @history.clear(),
 )
 
+live draft = storage.slot<Text>("typed-households", "")
+
+pub live typed_households = @draft.value
 pub live current = @saved.value
 
 pub live is_unreadable =
@@ -54,7 +57,12 @@ fn save(exchange: Exchange) {
   }
 }
 
-pub fn start_over() { change(it => it = Exchange(Plan { year: @calendar_year })) }
+pub fn set_typed_households(typed: Str) { @draft.set(typed) }
+
+pub fn start_over() {
+  change(it => it = Exchange(Plan { year: @calendar_year }))
+  set_typed_households("")
+}
 
 pub fn start_next_year() { change(it => it.start_next_year()) }
 

@@ -83,16 +83,15 @@ view Member(id: PersonId, person: Person) {
 }
 
 view NewHouseholds() {
-  var typed = ""
   var problem = ""
 
   fn add() {
-    state.change(it => roster.add_households(edit it.plan.family, @typed)) catch e {
+    state.change(it => roster.add_households(edit it.plan.family, state.typed_households)) catch e {
       @problem = e.advice()
       return
     }
 
-    @typed = ""
+    state.set_typed_households("")
   }
 
   <form class="stack" on.submit={add()}>
@@ -101,8 +100,11 @@ view NewHouseholds() {
       <textarea
         rows="3"
         placeholder={"The Okafors: Ada, Ben, Chidi\nGrandma Rose, Grandpa Joe"}
-        value={edit @typed}
-        on.input={@problem = ""}
+        value={state.typed_households}
+        on.input={
+          state.set_typed_households(value)
+          @problem = ""
+        }
       ></textarea>
     </label>
     <Problem text={@problem}/>
