@@ -34,3 +34,10 @@ test "a household needs someone in it" {
   var family = Family()
   expect add_households(edit family, each("", " \n", "The Okafors:", ", ,")) fails NameProblem.blank
 }
+
+test "a no-break space, as pasted from an e-mail, is a space" {
+  var family = Family()
+  add_households(edit family, "Mary Jo\u{a0}and Sandy")
+  expect listing(family) == ["Mary Jo’s household: Mary Jo/Sandy"]
+  expect add_households(edit family, "Mary\u{a0}Jo") fails NameProblem.taken("Mary Jo")
+}
