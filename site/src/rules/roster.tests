@@ -1,3 +1,5 @@
+import unicode
+
 fn listing(family: Family) -> List<Text> {
   family.households()
     .map(household => "{household.title}: {household.members.map(id => family.name(id)).join("/")}")
@@ -40,4 +42,17 @@ test "a no-break space, as pasted from an e-mail, is a space" {
   add_households(edit family, "Mary Jo\u{a0}and Sandy")
   expect listing(family) == ["Mary Jo’s household: Mary Jo/Sandy"]
   expect add_households(edit family, "Mary\u{a0}Jo") fails NameProblem.taken("Mary Jo")
+}
+
+test "no space or invisible character makes a second person of the same name" {
+  var family = Family()
+  add_households(edit family, "Mary Jo")
+  for code in 0x80..0x10000 {
+    char = Char.of(code) else continue
+    if char.is_space() or unicode.is_default_ignorable(char) {
+      for name in ["Mary {char}Jo", "{char} Mary Jo{char}"] {
+        expect add_households(edit family, name) fails NameProblem.taken("Mary Jo")
+      }
+    }
+  }
 }
