@@ -139,14 +139,17 @@ pub spec fn changes_only(before: Family, after: Family, id: PersonId) -> Bool {
 fn Family.free_name(self, typed: Str, owner: PersonId) -> Text {
   name = tidy(typed)
   if name.is_empty() { fail NameProblem.blank }
-  name_key = unicode.name_key(name)
+  name_key = as_read(name)
   for id, person in @people {
-    if id != owner and unicode.name_key(person.name) == name_key {
-      fail NameProblem.taken(person.name)
-    }
+    if id != owner and as_read(person.name) == name_key { fail NameProblem.taken(person.name) }
   }
 
   name
 }
 
-fn tidy(typed: Str) -> Text { unicode.trim(typed).words().list().join(" ") }
+// Pasted text can have characters that don't show, and those don't tell two names apart.
+fn as_read(name: Str) -> Text {
+  unicode.name_key(tidy(unicode.split_where(name, unicode.is_default_ignorable).join("")))
+}
+
+pub fn tidy(typed: Str) -> Text { unicode.words(unicode.trim(typed)).join(" ") }

@@ -1,5 +1,5 @@
 // Reads households as they're typed, one to a line, as in "The Okafors: Ada, Ben & Chidi".
-import ./family { Family, NameProblem }
+import ./family { Family, NameProblem, tidy }
 
 // Adds all of the households, or none of them if there's a problem with any name.
 pub fn add_households(edit family: Family, typed: Str) {
@@ -28,7 +28,7 @@ fn add_line(edit family: Family, line: Str) {
 
 // Tabs count too, since they part the cells of a row that's pasted from a spreadsheet.
 pub fn split_names(typed: Str) -> List<Text> {
-  var with_commas = Text(typed)
-  for separator in [";", "\t", "&", " and "] { with_commas = with_commas.replace(separator, ",") }
+  var with_commas = tidy(typed.replace("\t", ","))
+  for separator in [";", "&", " and "] { with_commas = with_commas.replace(separator, ",") }
   with_commas.split(',').list().filter(name => not name.is_blank()).map(name => Text(name))
 }
