@@ -59,6 +59,10 @@ fn download() {
 fn may_replace(restored: Exchange) -> Bool {
   if state.households.is_empty() { return true }
   people = restored.plan.family.people.size.with_noun("person", "people")
-  detail = "The copy is for {restored.plan.year}, and has {people}."
+  var detail = "The copy is for {restored.plan.year}, and has {people}."
+  if state.stage != :planning {
+    detail += " It replaces the draw too. If any slip has gone out since it was saved, print everyone’s again."
+  }
+
   await questions.confirm("Replace what’s here?", detail, accept: "Replace it")
 }

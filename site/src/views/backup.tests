@@ -77,3 +77,17 @@ test "a draw that the first version left on hold can't be guessed by hand either
   go_to(tab, "Draw")
   expect read_slip(tab, "Cleo") == "Ada"
 }
+
+test "she's warned that a copy doesn't know of slips that went out after it was saved" {
+  has_draw = each(false, true)
+  tab = if has_draw { open_drawn_trio() } else { open_with("Ada") }
+  open_copy(tab, from_first_version.bytes)
+  expect tab.has_text(css("dialog.confirm"), "print everyone’s again") == has_draw
+}
+
+test "a copy whose draw breaks the rules is refused" {
+  tab = open_drawn_trio()
+  saved = tab.stored(:unsent, "exchange") else panic("it should be saved")
+  open_copy(tab, saved.replace("[4,6],[6,2]", each("[4,2],[6,6]", "[4,2],[6,2]", "[4,6]")).bytes)
+  expect tab.has_text(css("dialog .alert"), "isn’t a backup")
+}
