@@ -187,6 +187,7 @@ spec fn keeps_track_of_slip(before: Exchange, after: Exchange, giver: PersonId) 
 // If the plan allows any draw, there's now a finished one. Otherwise nothing has changed.
 spec fn has_settled(before: Exchange, after: Exchange) -> Bool {
   identical(after.plan, before.plan)
+    and after.note == before.note
     and if can_finish(before.plan) {
       after.stands() and are_options_of(after.plan, after.drawn_from)
     } else {

@@ -256,3 +256,33 @@ test "if a dropout comes straight back, their giver doesn't vanish from the list
   exchange.mend()
   expect exchange.givers_whose_slip_is(:outdated) == listed
 }
+
+test "a mend with nothing to do changes nothing, whether or not new slips are due" (seed: u64) {
+  var exchange = drawn_and_handed_out(six, seed)
+  if each(false, true) {
+    exchange.plan.drop_out([id_of(exchange.plan, "Finn")])
+    exchange.mend()
+  }
+
+  before = copy exchange
+  exchange.mend()
+  expect exchange == before
+}
+
+test "a backup with a damaged digit is refused, or else can be mended and filed" {
+  set_time_limit(120s)
+  var original = drawn_and_handed_out(six, 1)
+  original.plan.pair_by_hand(id_of(original.plan, "Ada"), id_of(original.plan, "Eve"))
+  original.plan.set_past_gift(2026, id_of(original.plan, "Ben"), id_of(original.plan, "Dev"))
+  saved = json.encode(original)
+  for at in 0..saved.size {
+    if not saved[at].is_digit() { continue }
+    for digit in 0..10 {
+      var exchange = Exchange.read("{saved[..at]}{digit}{saved[at + 1..]}") else continue
+      exchange.mend()
+      expect (exchange.stage() == :finished) == (exchange.plan.shortage() is none)
+      exchange.start_next_year()
+      expect exchange.stage() == :planning
+    }
+  }
+}

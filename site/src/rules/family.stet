@@ -101,6 +101,8 @@ pub fn Family.rename_household(edit self, id: HouseholdId, name: Str) {
 }
 
 pub fn Family.add_person(edit self, name: Str, household: HouseholdId) {
+  claim every id, person in old @people { @people.get(id) == person }
+
   @people[@next_id] = Person { name: @free_name(name, @next_id), household }
   @next_id += 1
 }
