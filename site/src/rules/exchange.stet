@@ -3,8 +3,10 @@ import json { Json }
 import random
 import xxh
 import ./chance
-import ./closest { changes }
-import ./draws { Gifts, Options, PersonId, allows, check_complete, is_complete, shortage_rules_out }
+import ./closest { changes, is_closest }
+import ./draws {
+  Gifts, Options, PersonId, allows, check_complete, is_closed, is_complete, shortage_rules_out,
+}
 import ./plan { Plan, Year }
 import ./promises {
   are_options_of, can_finish, is_finished_draw, may_draw, may_give, options_say_it_all,
@@ -159,10 +161,33 @@ pub fn Exchange.mend(edit self) -> ignorable Int {
   expected = @expected_gifts()
   seed = mend_seed(@gifts, options)
   before = copy self
-  if not @adopt(options, chance.mended_draw(options, expected, seed)) { return 0 }
+  if not @adopt(options, @least_upheaval(options, expected, seed)) { return 0 }
   @keep_listed(before)
   @withdraw_decoys(before, seed)
-  @gifts.count((giver, recipient) => expected.get(giver) is some(name) and name != recipient)
+  count_changes(expected, @gifts)
+}
+
+// Changes the fewest of the names that people expect. If it can, it also lets an earlier mend stand
+// whose slips haven't gone out yet, and so doesn't draw in others for nothing.
+fn Exchange.least_upheaval(self, options: Options, expected: Gifts, seed: u64) -> Outcome {
+  proved require is_closed(options)
+  claim is_right(options, result)
+  claim if result is :complete(gifts) { is_closest(options, expected, gifts) }
+
+  best = chance.mended_draw(options, expected, seed)
+  :complete(fewest) = best else return best
+  if chance.mended_draw(options, @gifts, seed) is :complete(near)
+      and count_changes(expected, near) <= count_changes(expected, fewest) {
+    return :complete(near)
+  }
+
+  best
+}
+
+fn count_changes(expected: Gifts, gifts: Gifts) -> Int {
+  claim result == changes(expected, gifts)
+
+  gifts.count((giver, recipient) => expected.get(giver) is some(name) and name != recipient)
 }
 
 // A mend that's undone and made again has to come out the same, or the real giver would be the name
