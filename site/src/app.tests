@@ -1,4 +1,4 @@
-import test_tabs { BrowserTab, css, open_tab }
+import test_tabs { BrowserTab, css, open_tab, wait }
 import ./steps { add_households, draw_names, go_to, open_drawn_trio, open_with, reveal_all }
 
 with test_tabs
@@ -86,4 +86,32 @@ test "clicking about at random breaks nothing" {
   tab = open_drawn_trio()
   go_to(tab, each("People", "By hand", "Draw"))
   tab.run_random_steps(60)
+}
+
+// Goes there by Tab, and presses Enter.
+fn enter(tab: BrowserTab, target: Str) {
+  for _ in 0..80 {
+    if tab.is_focused(target) { break }
+    tab.press("tab")
+  }
+
+  expect tab.is_focused(target)
+  tab.press("enter")
+}
+
+test "a past gift, a pairing, the draw and a slip all work by keyboard" {
+  set_time_limit(120s)
+  tab = open_with("Ada\nBen\nCleo")
+  enter(tab, "Next: Past years")
+  enter(tab, "Ada in {steps.this_year(tab) - 1}")
+  for key in ["down", "enter"] { tab.press(key) }
+  enter(tab, "Next: By hand")
+  tab.type("Giver", "Ada")
+  expect tab.is_disabled(css(".candidate", showing: "Ben"))
+  enter(tab, css(".candidate", showing: "Cleo"))
+  for target in ["Next: Draw", "Draw the names"] { enter(tab, target) }
+  enter(tab, css(".envelope", showing: "Ben"))
+  wait(1s)
+  enter(tab, "Open my slip")
+  expect tab.texts(css(".recipient")) == ["Ada"]
 }
