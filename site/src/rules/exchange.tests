@@ -286,3 +286,19 @@ test "a backup with a damaged digit is refused, or else can be mended and filed"
     }
   }
 }
+
+// Mends the draw, and hands out the new slips. Returns who got one.
+fn mend_and_reprint(edit exchange: Exchange) -> List<PersonId> {
+  exchange.mend()
+  listed = exchange.givers_whose_slip_is(:outdated)
+  for giver in listed { exchange.hand_out(giver) }
+  listed
+}
+
+test "if a dropout comes back after the reprint, the same three get new slips again" {
+  var exchange = thirty_handed_out(0)
+  set_taking_part(edit exchange, "Ada", false)
+  listed = mend_and_reprint(edit exchange)
+  set_taking_part(edit exchange, "Ada", true)
+  expect listed.size == 3 and mend_and_reprint(edit exchange) == listed
+}
