@@ -302,3 +302,18 @@ test "if a dropout comes back after the reprint, the same three get new slips ag
   set_taking_part(edit exchange, "Ada", true)
   expect listed.size == 3 and mend_and_reprint(edit exchange) == listed
 }
+
+test "whoever leaves and comes back, their giver isn't the only name on both lists" {
+  set_time_limit(120s)
+  var exchange = thirty_handed_out(u64(each(0..4)))
+  person = exchange.plan.family.participants()[each(0..30)]
+  is_secret = not exchange.plan.by_hand.values().has(person)
+  var lists = List<List<PersonId>>()
+  for is_taking_part in [false, true] {
+    set_taking_part(edit exchange, exchange.plan.family.name(person), is_taking_part)
+    lists.push(mend_and_reprint(edit exchange))
+  }
+
+  on_both = lists[0].filter(giver => lists[1].has(giver))
+  if is_secret { expect on_both != [giver_of(exchange.gifts, person)] }
+}
