@@ -74,6 +74,13 @@ fn Exchange.keep_listed(edit self, before: Exchange) {
   }
 }
 
+fn Exchange.remember_list(edit self, before: Exchange) {
+  claim identical(self, Exchange { ..old self, earlier_lists: @earlier_lists })
+
+  listed = @gifts.keys().filter(giver => before.has_good_slip(giver) and not @has_good_slip(giver))
+  if not listed.is_empty() { @earlier_lists.push(listed.sorted()) }
+}
+
 fn Exchange.withdraw_decoys(edit self, before: Exchange, seed: u64) {
   proved require is_mend_of(before, self)
   claim identical(self, Exchange { ..old self, slips: @slips })
@@ -154,7 +161,27 @@ fn crowds(before: Exchange, after: Exchange) -> List<Crowd> {
   old_givers = leavers.map(person => possible_old_givers(before, person))
 
   // Those who are most like a real giver go first, since they're the hardest to rule out.
-  alike + new_givers + old_givers + late_pairing_crowds(before)
+  old_company(before, after, new_gifts) + alike + new_givers + old_givers + late_pairing_crowds(before)
+}
+
+// A giver who has been listed before is listed with the same people, as when a dropout comes back.
+// Otherwise they'd be the one name on both lists.
+fn old_company(before: Exchange, after: Exchange, new_gifts: Gifts) -> List<Crowd> {
+  proved require is_mend_of(before, after)
+  claim every crowd in result {
+    every giver in crowd { before.holds_right_name(giver) }
+  }
+
+  var found = List<Crowd>()
+  for giver, recipient in new_gifts {
+    for list in before.earlier_lists {
+      if list.has(giver) {
+        found.push(possible_givers(before, after, recipient).filter(other => list.has(other)))
+      }
+    }
+  }
+
+  found
 }
 
 // Those who could have had this giver's old recipient and been given the new one, for all that the

@@ -33,6 +33,8 @@ pub type Exchange {
   slips: Map<PersonId, HeldSlip> = Map(),
   // What the plan allowed at the last draw or mend, which is no secret.
   drawn_from: Options = Map(),
+  // Those whom each mend of this draw has asked to take a new slip, which is no secret either.
+  earlier_lists: List<List<PersonId>> = [],
 }
   // allow(slow-guard): a family is small, and `stage` makes the same test after every change.
   claim @drawn_from.is_empty() or is_complete(@drawn_from, @gifts)
@@ -123,6 +125,7 @@ pub fn Exchange.draw(edit self, seed: u64) {
 
   // Even a slip that happens to be right again is replaced, or the old draw would give it away.
   for _, edit slip in @slips { slip = :withdrawn }
+  @earlier_lists.clear()
 }
 
 // Returns how many people have had their recipient changed.
@@ -164,6 +167,7 @@ pub fn Exchange.mend(edit self) -> ignorable Int {
   if not @adopt(options, @least_upheaval(options, expected, seed)) { return 0 }
   @keep_listed(before)
   @withdraw_decoys(before, seed)
+  @remember_list(before)
   count_changes(expected, @gifts)
 }
 

@@ -317,3 +317,22 @@ test "whoever leaves and comes back, their giver isn't the only name on both lis
   on_both = lists[0].filter(giver => lists[1].has(giver))
   if is_secret { expect on_both != [giver_of(exchange.gifts, person)] }
 }
+
+test "the real giver is as often first, second or third on the list, and anyone may be a decoy" {
+  set_time_limit(120s)
+  var places = Map<Int, Int>(), decoyed = Map<PersonId, Int>()
+  for seed in 0..300 {
+    var exchange = thirty_handed_out(u64(seed))
+    roster.add_households(edit exchange.plan.family, "Gus")
+    for place, giver in mend_and_reprint(edit exchange) {
+      if exchange.gifts[giver] == id_of(exchange.plan, "Gus") {
+        places.increment(place)
+      } else {
+        decoyed.increment(giver)
+      }
+    }
+  }
+
+  expect places.size == 3 and places.all((_, times) => 70 <= times <= 130)
+  expect decoyed.size == 28 and decoyed.all((_, times) => times <= 45)
+}
