@@ -161,7 +161,11 @@ fn crowds(before: Exchange, after: Exchange) -> List<Crowd> {
   old_givers = leavers.map(person => possible_old_givers(before, person))
 
   // Those who are most like a real giver go first, since they're the hardest to rule out.
-  old_company(before, after, new_gifts) + alike + new_givers + old_givers + late_pairing_crowds(before)
+  old_company(before, after, new_gifts)
+    + alike
+    + new_givers
+    + old_givers
+    + late_pairing_crowds(before)
 }
 
 // A giver who has been listed before is listed with the same people, as when a dropout comes back.
@@ -218,13 +222,8 @@ fn possible_givers(before: Exchange, after: Exchange, person: PersonId) -> Crowd
   proved require is_mend_of(before, after)
   claim result == suspects(before, person)
 
-  people = before.plan.family.people.keys()
-  proof filter_same(
-    people,
-    giver => before.has_good_slip(giver) and allows(after.drawn_from, giver, person),
-    giver => before.holds_right_name(giver) and may_draw(before.plan, giver, person),
-  )
-  people.filter(giver => before.has_good_slip(giver) and allows(after.drawn_from, giver, person))
+  before.plan.family.people.keys()
+    .filter(giver => before.has_good_slip(giver) and allows(after.drawn_from, giver, person))
 }
 
 fn possible_old_givers(before: Exchange, person: PersonId) -> Crowd {

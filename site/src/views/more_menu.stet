@@ -30,7 +30,10 @@ pub view MoreMenu() {
   if @is_backing_up { <Backup on.close={@is_backing_up = false}/> }
   if @is_editing_details {
     // The key starts it afresh if another tab changes what it shows.
-    <DetailsEditor key="{state.current.plan.year} {state.stage == :planning} {state.current.note}" on.close={@is_editing_details = false}/>
+    <DetailsEditor
+      key="{state.current.plan.year} {state.stage == :planning} {state.current.note}"
+      on.close={@is_editing_details = false}
+    />
   }
 }
 

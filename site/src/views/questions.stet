@@ -8,7 +8,13 @@ pub fn confirm(title: Str, detail: Str, accept: Str = "Yes", decline: Str? = non
   claim if result { dialog.confirm returned true }
 
   asked_about = copy state.current
-  if not await dialog.confirm(title, detail, accept: accept, decline: decline, is_destructive: true) {
+  if not await dialog.confirm(
+    title,
+    detail,
+    accept: accept,
+    decline: decline,
+    is_destructive: true,
+  ) {
     return false
   }
 
