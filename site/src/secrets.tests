@@ -1,6 +1,5 @@
 // Takes the same steps with two different draws, and expects the page to read the same with both.
-import json
-import test_tabs { BrowserTab, css, open_tab, wait }
+import test_tabs { BrowserTab, css, wait }
 import ./rules/examples { plan_of }
 import ./steps {
   add_households, choose_dropouts, go_to, pair_by_hand, read_slip, record_past_gift, verdict,
@@ -19,9 +18,7 @@ fn open_drawn(recipients: Str, browser: Str) -> BrowserTab {
     seed += 1
   }
 
-  tab = open_tab("/", browser: browser)
-  tab.store(:unsent, "exchange", json.encode(exchange))
-  tab.reload()
+  tab = steps.open_saved(exchange, browser: browser)
   go_to(tab, "Draw")
   tab
 }

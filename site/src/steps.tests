@@ -1,9 +1,19 @@
 // What the page tests do over and over.
+import json
 import test_tabs { BrowserTab, css, open_tab, role, wait }
+import ./rules/examples { drawn_in_a_ring, id_of, plan_of }
+import ./rules/exchange { Exchange }
 
 pub fn open_with(households: Str) -> BrowserTab {
   tab = open_tab("/")
   add_households(tab, households)
+  tab
+}
+
+pub fn open_saved(exchange: Exchange, browser: Str = "tab") -> BrowserTab {
+  tab = open_tab("/", browser: browser)
+  tab.store(:unsent, "exchange", json.encode(exchange))
+  tab.reload()
   tab
 }
 
@@ -69,6 +79,20 @@ pub fn open_drawn_trio() -> BrowserTab {
   tab = open_with("Ada\nBen\nCleo")
   pair_by_hand(tab, "Ada", "Ben")
   draw_names(tab)
+  tab
+}
+
+pub fn print_slips(tab: BrowserTab, count: Int) {
+  for button in ["Print slips", "Print {count} slips", "Yes, they printed"] { tab.click(button) }
+}
+
+// Each has drawn the next, and Hal has Ada. Cleo gave to Ben in 2026.
+pub fn open_eight_printed() -> BrowserTab {
+  var plan = plan_of("Ada\nBen\nCleo\nDev\nEve\nFinn\nGus\nHal")
+  plan.set_past_gift(2026, id_of(plan, "Cleo"), id_of(plan, "Ben"))
+  tab = open_saved(drawn_in_a_ring(plan))
+  go_to(tab, "Draw")
+  print_slips(tab, 8)
   tab
 }
 

@@ -1,5 +1,7 @@
 // Small plans for tests, which speak of people by name.
+import json
 import ./draws { PersonId }
+import ./exchange { Exchange }
 import ./plan { Plan }
 import ./roster
 
@@ -16,4 +18,12 @@ pub fn id_of(plan: Plan, name: Str) -> PersonId {
 
 pub fn names_of(plan: Plan, ids: [PersonId]) -> Text {
   ids.map(id => plan.family.name(id)).sorted().join(" ")
+}
+
+// Each person has drawn the next, and the last has the first. No pairing is set by hand.
+pub fn drawn_in_a_ring(plan: Plan) -> Exchange {
+  ids = plan.family.participants()
+  gifts = List.filled_by(ids.size, i => "[{ids[i]},{ids[(i + 1) % ids.size]}]").join(",")
+  saved = json.encode(Exchange(plan)).replace(`"gifts":[]`, "\"gifts\":[{gifts}]")
+  Exchange.read(saved) else panic("it should read back")
 }
