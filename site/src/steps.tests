@@ -87,11 +87,16 @@ pub fn print_slips(tab: BrowserTab, count: Int) {
 }
 
 // Each has drawn the next, and Hal has Ada. Cleo gave to Ben in 2026.
-pub fn open_eight_printed() -> BrowserTab {
+pub fn open_eight_drawn() -> BrowserTab {
   var plan = plan_of("Ada\nBen\nCleo\nDev\nEve\nFinn\nGus\nHal")
   plan.set_past_gift(2026, id_of(plan, "Cleo"), id_of(plan, "Ben"))
   tab = open_saved(drawn_in_a_ring(plan))
   go_to(tab, "Draw")
+  tab
+}
+
+pub fn open_eight_printed() -> BrowserTab {
+  tab = open_eight_drawn()
   print_slips(tab, 8)
   tab
 }

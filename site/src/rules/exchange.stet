@@ -289,6 +289,9 @@ pub fn Exchange.slip_state(self, giver: PersonId) -> SlipState {
   }
 }
 
+// A slip counts even if it's out of date, its holder has left, or it may not have printed.
+pub fn Exchange.has_slips_out(self) -> Bool { not @slips.is_empty() }
+
 pub fn Exchange.givers_whose_slip_is(self, state: SlipState) -> List<PersonId> {
   claim every giver: PersonId {
     result.has(giver) == (@plan.family.takes_part(giver) and @slip_state(giver) == state)

@@ -102,6 +102,7 @@ pub fn Family.rename_household(edit self, id: HouseholdId, name: Str) {
 
 pub fn Family.add_person(edit self, name: Str, household: HouseholdId) {
   claim every id, person in old @people { @people.get(id) == person }
+  claim if fails { identical(self, old self) } else { gains_one(old self, self, household) }
 
   @people[@next_id] = Person { name: @free_name(name, @next_id), household }
   @next_id += 1
@@ -135,6 +136,21 @@ pub spec fn changes_only(before: Family, after: Family, id: PersonId) -> Bool {
   every other: PersonId {
     other == id or after.people.get(other) == before.people.get(other)
   }
+}
+
+// Just one person is new, and they take part from this household.
+pub spec fn gains_one(before: Family, after: Family, household: HouseholdId) -> Bool {
+  newcomer = before.next_id
+  after.takes_part(newcomer)
+    and after.people.get(newcomer)?.household == household
+    and every id: PersonId {
+      (after.people.has(id) and not before.people.has(id)) == (id == newcomer)
+    }
+}
+
+// Whether this reads as another name than the person's own. It fails if they couldn't be given it.
+pub fn Family.is_new_name(self, id: PersonId, typed: Str) -> Bool {
+  as_read(@free_name(typed, id)) != as_read(@name(id))
 }
 
 // A slip has only a name on it, so no two people may share one.

@@ -1,7 +1,7 @@
 // All that the organizer decides before a draw, and what that leaves open to each giver.
 import json { Json }
 import ./draws { Gifts, Options, PersonId, Shortage, allows, shortage_rules_out }
-import ./family { Family, Person, changes_only }
+import ./family { Family, HouseholdId, Person, changes_only, gains_one }
 import ./promises {
   adds_pairing, are_options_of, can_finish, is_finished_draw, is_stuck, may_draw, may_give,
   options_say_it_all,
@@ -158,6 +158,29 @@ spec fn has_dropped_out(before: Plan, after: Plan, ids: [PersonId]) -> Bool {
         is_taking_part: person.is_taking_part and not ids.has(id),
       })
     }
+}
+
+// The stand-in is a new person, so nothing that was drawn, printed or recorded is taken for theirs.
+pub fn Plan.bring_in_stand_in(edit self, leaver: PersonId, name: Str, household: HouseholdId) {
+  require @family.people.has(leaver)
+  claim identical(self, Plan { ..old self, family: @family, by_hand: @by_hand })
+  claim if fails { identical(self, old self) }
+  claim if succeeds {
+    gains_one(old @family, @family, household)
+      and forgets(old @by_hand, @by_hand, [leaver])
+      and every id, person in old @family.people {
+        @family.people.get(id)
+          == Person { ..person, is_taking_part: person.is_taking_part and id != leaver }
+      }
+  }
+
+  // A draw that was made without the stand-in never passes for one that has a gift for them.
+  claim every gifts: Gifts {
+    if succeeds and is_finished_draw(old self, gifts) { not is_finished_draw(self, gifts) }
+  }
+
+  @family.add_person(name, household)
+  @drop_out([leaver])
 }
 
 // Only this person's gifts are forgotten, so everyone else's still can't be repeated.

@@ -3,24 +3,39 @@
 import widgets/dialog
 import widgets/toasts
 import ../rules/draws { PersonId }
-import ../rules/family { Household, HouseholdId, Person }
+import ../rules/family { Household, HouseholdId, Person, tidy }
 import ../rules/roster
 import ../state
+import ./stand_ins { NewName, NewNameQuestion }
 
 pub view PersonEditor(id: PersonId, person: Person, on.close) {
   var name = copy person.name
   var household: HouseholdId? = person.household
   var is_taking_part = person.is_taking_part
   var problem = ""
+  var is_asking = false
 
   fn save() {
+    is_new_name = state.family.is_new_name(id, @name) catch e {
+      @problem = e.advice()
+      return
+    }
+
+    @is_asking = is_new_name and @is_taking_part and state.current.has_slips_out()
+    if not @is_asking { save_as(:same_person) }
+  }
+
+  fn save_as(who: NewName) {
     state.change(it => {
       home = @household else it.plan.family.add_household("")
-      it.plan.update_person(id, Person {
-        name: @name,
-        household: home,
-        is_taking_part: @is_taking_part,
-      })
+      match who {
+        :same_person => it.plan.update_person(id, Person {
+          name: @name,
+          household: home,
+          is_taking_part: @is_taking_part,
+        })
+        :someone_else => it.plan.bring_in_stand_in(id, @name, home)
+      }
     }) catch e {
       @problem = e.advice()
       return
@@ -58,6 +73,14 @@ pub view PersonEditor(id: PersonId, person: Person, on.close) {
       </footer>
     </form>
   </dialog.Dialog>
+  if @is_asking {
+    <NewNameQuestion
+      old_name={person.name}
+      new_name={tidy(@name)}
+      on.answer={save_as(value)}
+      on.close={@is_asking = false}
+    />
+  }
 }
 
 // Relatives often share a surname, so a household's name alone may not say which one it is.
