@@ -24,6 +24,20 @@ spec fn has_new_giver(before: Exchange, gifts: Gifts, person: PersonId) -> Bool 
   }
 }
 
+// That goes for a stand-in or a latecomer, whom no pairing, old gift or slip names.
+pub proof fn newcomer_has_new_giver(before: Exchange, gifts: Gifts, person: PersonId) {
+  require is_finished_draw(before.plan, gifts) and before.plan.family.takes_part(person)
+  require every giver: PersonId {
+    before.plan.by_hand.get(giver) != person
+      and before.gifts.get(giver) != person
+      and before.name_held(giver) != person
+  }
+
+  claim has_new_giver(before, gifts, person)
+
+  promises.nobody_is_left_out(before.plan, gifts, person)
+}
+
 spec fn has_left(before: Exchange, person: PersonId) -> Bool {
   before.gifts.has(person) and not before.plan.family.takes_part(person)
 }

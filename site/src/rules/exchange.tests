@@ -336,3 +336,27 @@ test "the real giver is as often first, second or third on the list, and anyone 
   expect places.size == 3 and places.all((_, times) => 70 <= times <= 130)
   expect decoyed.size == 28 and decoyed.all((_, times) => times <= 45)
 }
+
+test "whoever a stand-in replaces, and wherever they live, their giver is one of three" {
+  set_time_limit(120s)
+  var exchange = thirty_handed_out(u64(each(0..3)))
+  before = copy exchange
+  leaver = before.plan.family.participants()[each(0..30)]
+  housemate = each(leaver, giver_of(before.gifts, leaver), before.gifts[leaver])
+  exchange.plan.bring_in_stand_in(leaver, "Zed", before.plan.family.people[housemate].household)
+  zed = id_of(exchange.plan, "Zed")
+  disturbed = exchange.mend()
+  giver = giver_of(exchange.gifts, zed)
+  suspects = suspects_for(exchange, zed)
+  expect suspects.size >= 3 and suspects.has(giver)
+
+  // The stand-in's own gift is new too, and has its own decoys.
+  expect exchange.givers_whose_slip_is(:outdated).size <= 3 * (disturbed + 1)
+
+  // She may well guess that it's whoever had the leaver. Unless she set that, it still leaves
+  // three.
+  if before.gifts[giver] == leaver and not before.plan.by_hand.has(giver) {
+    options = before.plan.options()
+    expect suspects.count(other => options[other].has(leaver)) >= 3
+  }
+}

@@ -1,13 +1,14 @@
 // Follows the paper that's really in each pocket, which the exchange can only infer.
 import ./brute_force { Member }
 import ./draws { Gifts, PersonId }
-import ./examples { plan_of }
+import ./examples { id_of, plan_of }
 import ./exchange { Exchange }
 import ./family { Person }
 
 type Step =
   | toggle_and_mend(Member)
   | pair_and_mend(Member, Member)
+  | replace_and_mend(Member)
   | unpair(Member)
   | draw_again
   | hand_out(Member)
@@ -18,7 +19,7 @@ type Steps = List<Step> where it.size <= 20
 test "nobody is left with the wrong name in their pocket" (steps: Steps, seed: u32) {
   var exchange = Exchange(plan_of("Ada, Ben\nCleo\nDev\nEve\nFinn"))
   var pockets = Gifts(), served = Set<PersonId>()
-  ids = exchange.plan.family.participants()
+  var ids = exchange.plan.family.participants()
   exchange.draw(seed)
   for count, step in steps {
     match step {
@@ -30,6 +31,12 @@ test "nobody is left with the wrong name in their pocket" (steps: Steps, seed: u
       }
       :pair_and_mend(giver, recipient) => {
         exchange.plan.pair_by_hand(ids[giver], ids[recipient])
+        exchange.mend()
+      }
+      :replace_and_mend(member) => {
+        household = exchange.plan.family.people[ids[member]].household
+        exchange.plan.bring_in_stand_in(ids[member], "Zed {count}", household)
+        ids[member] = id_of(exchange.plan, "Zed {count}")
         exchange.mend()
       }
       :unpair(giver) => exchange.plan.unpair(ids[giver])
