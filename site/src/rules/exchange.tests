@@ -360,3 +360,12 @@ test "whoever a stand-in replaces, and wherever they live, their giver is one of
     expect suspects.count(other => options[other].has(leaver)) >= 3
   }
 }
+
+test "a dropout that's undone for a stand-in names their giver with the same two others" {
+  var dropped = thirty_handed_out(0), replaced = thirty_handed_out(0)
+  ada = id_of(dropped.plan, "Ada")
+  dropped.plan.drop_out([ada])
+  replaced.plan.bring_in_stand_in(ada, "Zed", replaced.plan.family.people[ada].household)
+  (first, second) = (mend_and_reprint(edit dropped), mend_and_reprint(edit replaced))
+  expect first.count(giver => second.has(giver)) == 3
+}
