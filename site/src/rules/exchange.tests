@@ -369,3 +369,31 @@ test "a dropout that's undone for a stand-in names their giver with the same two
   (first, second) = (mend_and_reprint(edit dropped), mend_and_reprint(edit replaced))
   expect first.count(giver => second.has(giver)) == 3
 }
+
+type FirstTry = drop_out | remove | stand_in_from_elsewhere
+
+// It can still happen, if neither decoy could have been the giver in the other mend.
+test "whatever was tried and undone before a stand-in, their giver is seldom alone on both lists" {
+  set_time_limit(120s)
+  first_try = FirstTry.all[each(0..FirstTry.all.size)]
+  var unmasked = 0
+  for seed in 0..120 {
+    var exchange = thirty_handed_out(u64(seed)), undone = copy exchange
+    leaver = exchange.plan.family.participants()[seed % 30]
+    match first_try {
+      :drop_out => undone.plan.drop_out([leaver])
+      :remove => undone.plan.remove_person(leaver)
+      :stand_in_from_elsewhere => {
+        elsewhere = undone.plan.family.add_household("")
+        undone.plan.bring_in_stand_in(leaver, "Zed", elsewhere)
+      }
+    }
+
+    exchange.plan.bring_in_stand_in(leaver, "Zed", exchange.plan.family.people[leaver].household)
+    (first, second) = (mend_and_reprint(edit undone), mend_and_reprint(edit exchange))
+    giver = giver_of(exchange.gifts, id_of(exchange.plan, "Zed"))
+    if first.filter(id => second.has(id)) == [giver] { unmasked += 1 }
+  }
+
+  expect unmasked <= 6
+}
