@@ -7,6 +7,7 @@ import ./closest { changes, is_closest }
 import ./draws {
   Gifts, Options, PersonId, allows, check_complete, is_closed, is_complete, shortage_rules_out,
 }
+import ./family { HouseholdId }
 import ./plan { Plan, Year }
 import ./promises {
   are_options_of, can_finish, is_finished_draw, may_draw, may_give, options_say_it_all,
@@ -33,7 +34,7 @@ pub type Exchange {
   slips: Map<PersonId, HeldSlip> = Map(),
   // What the plan allowed at the last draw or mend, which is no secret.
   drawn_from: Options = Map(),
-  // Those whom each mend of this draw has asked to take a new slip, which is no secret either.
+  // Those whom each mend of this draw has asked to take a new slip, or may have before an Undo.
   earlier_lists: List<List<PersonId>> = [],
 }
   // allow(slow-guard): a family is small, and `stage` makes the same test after every change.
@@ -126,6 +127,20 @@ pub fn Exchange.draw(edit self, seed: u64) {
   // Even a slip that happens to be right again is replaced, or the old draw would give it away.
   for _, edit slip in @slips { slip = :withdrawn }
   @earlier_lists.clear()
+}
+
+pub fn Exchange.bring_in_stand_in(edit self, leaver: PersonId, name: Str, household: HouseholdId) {
+  require @plan.family.people.has(leaver)
+  claim identical(self, Exchange { ..old self, plan: @plan, earlier_lists: @earlier_lists })
+  claim identical(@plan.past, old @plan.past)
+
+  // She may have mended this as a dropout first, and undone that. So its list counts as seen, or
+  // the stand-in's giver would be the one name on both.
+  var as_dropout = copy self
+  as_dropout.plan.drop_out([leaver])
+  as_dropout.mend()
+  @plan.add_stand_in(leaver, name, household)
+  @earlier_lists = as_dropout.earlier_lists
 }
 
 // Returns how many people have had their recipient changed.

@@ -343,7 +343,7 @@ test "whoever a stand-in replaces, and wherever they live, their giver is one of
   before = copy exchange
   leaver = before.plan.family.participants()[each(0..30)]
   housemate = each(leaver, giver_of(before.gifts, leaver), before.gifts[leaver])
-  exchange.plan.bring_in_stand_in(leaver, "Zed", before.plan.family.people[housemate].household)
+  exchange.bring_in_stand_in(leaver, "Zed", before.plan.family.people[housemate].household)
   zed = id_of(exchange.plan, "Zed")
   disturbed = exchange.mend()
   giver = giver_of(exchange.gifts, zed)
@@ -365,15 +365,14 @@ test "a dropout that's undone for a stand-in names their giver with the same two
   var dropped = thirty_handed_out(0), replaced = thirty_handed_out(0)
   ada = id_of(dropped.plan, "Ada")
   dropped.plan.drop_out([ada])
-  replaced.plan.bring_in_stand_in(ada, "Zed", replaced.plan.family.people[ada].household)
+  replaced.bring_in_stand_in(ada, "Zed", replaced.plan.family.people[ada].household)
   (first, second) = (mend_and_reprint(edit dropped), mend_and_reprint(edit replaced))
   expect first.count(giver => second.has(giver)) == 3
 }
 
 type FirstTry = drop_out | remove | stand_in_from_elsewhere
 
-// It can still happen, if neither decoy could have been the giver in the other mend.
-test "whatever was tried and undone before a stand-in, their giver is seldom alone on both lists" {
+test "whatever was tried and undone before a stand-in, their giver isn't alone on both lists" {
   set_time_limit(120s)
   first_try = FirstTry.all[each(0..FirstTry.all.size)]
   var unmasked = 0
@@ -385,15 +384,15 @@ test "whatever was tried and undone before a stand-in, their giver is seldom alo
       :remove => undone.plan.remove_person(leaver)
       :stand_in_from_elsewhere => {
         elsewhere = undone.plan.family.add_household("")
-        undone.plan.bring_in_stand_in(leaver, "Zed", elsewhere)
+        undone.bring_in_stand_in(leaver, "Zed", elsewhere)
       }
     }
 
-    exchange.plan.bring_in_stand_in(leaver, "Zed", exchange.plan.family.people[leaver].household)
+    exchange.bring_in_stand_in(leaver, "Zed", exchange.plan.family.people[leaver].household)
     (first, second) = (mend_and_reprint(edit undone), mend_and_reprint(edit exchange))
     giver = giver_of(exchange.gifts, id_of(exchange.plan, "Zed"))
     if first.filter(id => second.has(id)) == [giver] { unmasked += 1 }
   }
 
-  expect unmasked <= 6
+  expect unmasked == 0
 }

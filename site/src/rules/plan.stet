@@ -161,7 +161,7 @@ spec fn has_dropped_out(before: Plan, after: Plan, ids: [PersonId]) -> Bool {
 }
 
 // The stand-in is a new person, so nothing that was drawn, printed or recorded is taken for theirs.
-pub fn Plan.bring_in_stand_in(edit self, leaver: PersonId, name: Str, household: HouseholdId) {
+pub fn Plan.add_stand_in(edit self, leaver: PersonId, name: Str, household: HouseholdId) {
   require @family.people.has(leaver)
   claim identical(self, Plan { ..old self, family: @family, by_hand: @by_hand })
   claim if fails { identical(self, old self) }

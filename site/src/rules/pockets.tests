@@ -35,7 +35,7 @@ test "nobody is left with the wrong name in their pocket" (steps: Steps, seed: u
       }
       :replace_and_mend(member) => {
         household = exchange.plan.family.people[ids[member]].household
-        exchange.plan.bring_in_stand_in(ids[member], "Zed {count}", household)
+        exchange.bring_in_stand_in(ids[member], "Zed {count}", household)
         ids[member] = id_of(exchange.plan, "Zed {count}")
         exchange.mend()
       }

@@ -34,7 +34,7 @@ pub view PersonEditor(id: PersonId, person: Person, on.close) {
           household: home,
           is_taking_part: @is_taking_part,
         })
-        :someone_else => it.plan.bring_in_stand_in(id, @name, home)
+        :someone_else => it.bring_in_stand_in(id, @name, home)
       }
     }) catch e {
       @problem = e.advice()
