@@ -1,6 +1,10 @@
-import test_tabs { css, open_tab }
+import test_tabs { BrowserTab, css, open_tab }
+import ../rules/examples { plan_of }
+import ../rules/exchange { Exchange }
+import ../rules/plan { Plan, Year }
 import ../steps {
-  add_households, draw_names, go_to, open_drawn_trio, open_slip, open_with, this_year,
+  add_households, draw_names, go_to, open_drawn_trio, open_saved, open_slip, open_with, read_slip,
+  this_year,
 }
 
 with test_tabs
@@ -58,4 +62,33 @@ test "saving a note doesn't turn the year back, after another tab has moved on" 
   tab.type("A note for every slip", "Under $20")
   tab.click("Save")
   expect this_year(tab) == year + 1
+}
+
+// Ada → Ben, Ben → Cleo and Cleo → Ada are on record for one year.
+fn trio(year: Year, on_record: Int) -> Plan {
+  var plan = Plan { ..plan_of("Ada\nBen\nCleo"), year, years_back: 3 }
+  ids = plan.family.participants()
+  for i, giver in ids { plan.set_past_gift(on_record, giver, ids[(i + 1) % 3]) }
+  plan
+}
+
+fn set_year(tab: BrowserTab, year: Int) {
+  for button in ["More", "Year and note"] { tab.click(button) }
+  tab.type("Year", "{year}")
+  tab.click("Save")
+}
+
+// Draws, and gives the recipients of Ada, Ben and Cleo.
+fn draw_trio(tab: BrowserTab) -> List<Text> {
+  draw_names(tab)
+  ["Ada", "Ben", "Cleo"].map(giver => read_slip(tab, giver))
+}
+
+test "a year that has gifts on record is refused, so the draw can't repeat them" {
+  tab = open_saved(Exchange(trio(2027, 2026)))
+  set_year(tab, 2026)
+  expect this_year(tab) == 2027
+  expect tab.has_text(css("dialog .alert"), "2026 already has gifts on record")
+  tab.click("Cancel")
+  expect draw_trio(tab) == ["Cleo", "Ada", "Ben"]
 }
