@@ -1,5 +1,5 @@
 import test_tabs { BrowserTab, css, open_tab }
-import ../rules/examples { plan_of }
+import ../rules/examples { id_of, plan_of }
 import ../rules/exchange { Exchange }
 import ../rules/plan { Plan, Year }
 import ../steps {
@@ -91,4 +91,38 @@ test "a year that has gifts on record is refused, so the draw can't repeat them"
   expect tab.has_text(css("dialog .alert"), "2026 already has gifts on record")
   tab.click("Cancel")
   expect draw_trio(tab) == ["Cleo", "Ada", "Ben"]
+}
+
+fn saved_plan(tab: BrowserTab) -> Plan {
+  Exchange.read(tab.stored(:unsent, "exchange") else "")?.plan else panic("it should be saved")
+}
+
+test "however a year is reached, its recorded gifts go just when a question has named it" {
+  set_time_limit(120s)
+  var plan = Plan { ..plan_of("Ada, Ben\nCleo, Dev"), year: each(2025..=2027), years_back: 0 }
+
+  // No draw can have this gift, so it's gone if its year is replaced.
+  plan.set_past_gift(each(2026, 2028), id_of(plan, "Ada"), id_of(plan, "Ben"))
+  tab = open_saved(Exchange(plan))
+  set_year(tab, each(2025..=2028))
+  tab.reload()
+  expect saved_plan(tab).past == plan.past
+  for _ in 0..2 {
+    before = saved_plan(tab)
+    draw_names(tab)
+    if before.year < 2027 {
+      tab.click("Move on to {before.year + 1}")
+    } else {
+      for button in ["More", "Start next year"] { tab.click(button) }
+    }
+
+    question = tab.texts(css("dialog.confirm"))[0]
+    tab.click("Reveal and move on")
+    after = saved_plan(tab)
+    expect after.year == before.year + 1
+    for year in 2025..=2029 {
+      is_lost = before.past.has(year) and after.past.get(year) != before.past.get(year)
+      expect question.contains("on record for {year} will be replaced") == is_lost
+    }
+  }
 }
