@@ -17,6 +17,13 @@ pub fn open_saved(exchange: Exchange, browser: Str = "tab") -> BrowserTab {
   tab
 }
 
+pub fn open_copy(tab: BrowserTab, contents: [u8]) {
+  tab.click("More")
+  tab.click("Backups")
+  tab.add_file("copy.json", "application/json", contents)
+  tab.type(css("input[type=file]"), "copy.json")
+}
+
 pub fn add_households(tab: BrowserTab, households: Str) {
   tab.type("New households", households)
   tab.click("Add households")

@@ -344,12 +344,27 @@ pub fn Exchange.send_to_printer(edit self, giver: PersonId) {
   }
 }
 
+// The year whose recorded gifts Start next year would replace. It doesn't compare them with the
+// draw, which is still secret.
+pub fn Exchange.year_to_be_replaced(self) -> Int? {
+  if @plan.is_on_record(@plan.year) { @plan.year } else { none }
+}
+
 // Files the draw under its year, so that the next one won't repeat it. It needn't fit the plan,
 // since the family may have changed after the gifts were given.
 pub fn Exchange.start_next_year(edit self) {
   spec before = old self
   spec moves_on = not before.gifts.is_empty() and before.plan.year < 9999
   claim if moves_on { is_year_after(before, self) } else { identical(self, before) }
+
+  // No recorded gift is lost, except in the year that the page warns of.
+  claim every year: Int {
+    every giver: PersonId {
+      if before.plan.past_recipient(year, giver) is some(recipient) {
+        @plan.past_recipient(year, giver) == recipient or before.year_to_be_replaced() == year
+      }
+    }
+  }
 
   // Nobody can be given this year's recipient again for as long as the page looks back that far.
   claim every later: Plan {

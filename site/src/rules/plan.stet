@@ -16,6 +16,12 @@ pub type YearsBack = Int where 0 <= it <= max_years_back
 // Why one person can't give to another, even by hand.
 pub type Objection = same_person | same_household | repeat(year: Int)
 
+pub type YearOnRecord { year: Year }
+
+pub fn YearOnRecord.advice(self) -> Text {
+  "{@year} already has gifts on record, and an exchange for that year would replace them."
+}
+
 pub data Plan {
   year: Year,
   family: Family = Family(),
@@ -34,6 +40,22 @@ pub fn Plan.recent_years(self) -> List<Int> {
 pub fn Plan.past_recipient(self, year: Int, giver: PersonId) -> PersonId? {
   gifts = try @past.get(year)
   gifts.get(giver)
+}
+
+// A year whose gifts have all been taken off again doesn't count.
+pub fn Plan.is_on_record(self, year: Int) -> Bool {
+  claim result == any giver: PersonId { @past_recipient(year, giver) is not none }
+
+  @past.get(year) is some(gifts) and not gifts.is_empty()
+}
+
+// The present year may be on record already, as in an old backup, and can stay as it is.
+pub fn Plan.set_year(edit self, year: Year) {
+  claim fails == (year != old @year and old @is_on_record(year))
+  claim identical(self, Plan { ..old self, year: if fails { old @year } else { year } })
+
+  if year != @year and @is_on_record(year) { fail YearOnRecord { year } }
+  @year = year
 }
 
 pub fn Plan.objection(self, giver: PersonId, recipient: PersonId) -> Objection? {

@@ -1,14 +1,7 @@
-import test_tabs { BrowserTab, TabStorageArea, css, open_tab }
-import ../steps { go_to, open_drawn_trio, open_with, pair_by_hand, read_slip, verdict }
+import test_tabs { TabStorageArea, css, open_tab }
+import ../steps { go_to, open_copy, open_drawn_trio, open_with, pair_by_hand, read_slip, verdict }
 
 with test_tabs
-
-fn open_copy(tab: BrowserTab, contents: [u8]) {
-  tab.click("More")
-  tab.click("Backups")
-  tab.add_file("copy.json", "application/json", contents)
-  tab.type(css("input[type=file]"), "copy.json")
-}
 
 test "a saved copy brings the draw to another device, once she agrees to replace what's there" {
   tab = open_drawn_trio()

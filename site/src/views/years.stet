@@ -2,18 +2,23 @@
 import widgets/dialog
 import ../rules/plan { Year }
 import ../state
+import ./editors { Problem }
 import ./questions
 
 pub view DetailsEditor(on.close) {
   var year: Year? = state.current.plan.year
   var note = copy state.current.note
+  var problem = ""
 
   fn save() {
     chosen_year = @year else return
     state.change(it => {
-      it.plan.year = chosen_year
+      it.plan.set_year(chosen_year)
       it.note = @note.trim()
-    })
+    }) catch e {
+      @problem = e.advice()
+      return
+    }
 
     on.close()
   }
@@ -23,12 +28,18 @@ pub view DetailsEditor(on.close) {
       <h2>"Year and note"</h2>
       <label>
         "Year"
-        <input inputmode="numeric" disabled={state.stage != :planning} value={edit @year}/>
+        <input
+          inputmode="numeric"
+          disabled={state.stage != :planning}
+          value={edit @year}
+          on.input={@problem = ""}
+        />
       </label>
       <label>
         "A note for every slip"
         <input maxlength="100" placeholder="A budget, a date or a place" value={edit @note}/>
       </label>
+      <Problem text={@problem}/>
       <footer>
         <button type="button" on.click={on.close()}>"Cancel"</button>
         <button class="primary" disabled={@year is none}>"Save"</button>
@@ -53,7 +64,11 @@ pub action ask_to_start_next_year() {
   skip if running
 
   year = state.current.plan.year
-  detail = "Do this once the gifts have been given. The draw for {year} will be on show under Past years, and won’t be repeated."
+  var detail = "Do this once the gifts have been given. The draw for {year} will be on show under Past years, and won’t be repeated."
+  if state.current.year_to_be_replaced() is some(replaced) {
+    detail = "The gifts already on record for {replaced} will be replaced by this draw. {detail}"
+  }
+
   if await questions.confirm(
     "Start the exchange for {year + 1}?",
     detail,

@@ -1,10 +1,11 @@
+import json
 import test_tabs { BrowserTab, css, open_tab }
-import ../rules/examples { id_of, plan_of }
+import ../rules/examples { drawn_in_a_ring, id_of, plan_of }
 import ../rules/exchange { Exchange }
 import ../rules/plan { Plan, Year }
 import ../steps {
-  add_households, draw_names, go_to, open_drawn_trio, open_saved, open_slip, open_with, read_slip,
-  this_year,
+  add_households, draw_names, go_to, open_copy, open_drawn_trio, open_saved, open_slip, open_with,
+  read_slip, this_year,
 }
 
 with test_tabs
@@ -91,6 +92,28 @@ test "a year that has gifts on record is refused, so the draw can't repeat them"
   expect tab.has_text(css("dialog .alert"), "2026 already has gifts on record")
   tab.click("Cancel")
   expect draw_trio(tab) == ["Cleo", "Ada", "Ben"]
+}
+
+test "one gift keeps a year on record, however far off, until it's taken off again" {
+  var plan = plan_of("Ada\nBen")
+  (year, is_taken_off) = (each(1999, 2050), each(false, true))
+  plan.set_past_gift(year, id_of(plan, "Ada"), id_of(plan, "Ben"))
+  if is_taken_off { plan.set_past_gift(year, id_of(plan, "Ada"), none) }
+  tab = open_saved(Exchange(plan))
+  set_year(tab, year)
+  expect this_year(tab) == if is_taken_off { year } else { 2027 }
+}
+
+test "a backup whose own year is on record opens and takes a note, and moving on brings a warning" {
+  plan = trio(2026, 2026)
+  tab = open_tab("/")
+  open_copy(tab, json.encode(drawn_in_a_ring(plan)).bytes)
+  for button in ["More", "Year and note"] { tab.click(button) }
+  tab.type("A note for every slip", "Under $20")
+  for button in ["Save", "More", "Start next year"] { tab.click(button) }
+  expect tab.has_text(css("dialog.confirm"), "gifts already on record for 2026 will be replaced")
+  for button in ["Cancel", "More", "Year and note"] { tab.click(button) }
+  expect tab.value("A note for every slip") == "Under $20" and saved_plan(tab) == plan
 }
 
 fn saved_plan(tab: BrowserTab) -> Plan {
