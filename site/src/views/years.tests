@@ -149,3 +149,14 @@ test "however a year is reached, its recorded gifts go just when a question has 
     }
   }
 }
+
+test "an old year is pointed out before the draw, and one press brings it up to date" {
+  plan = trio(2025, 2024)
+  tab = open_saved(Exchange(plan))
+  go_to(tab, "Draw")
+  expect tab.is_visible("This exchange is for 2025, but it’s now 2027.")
+  expect tab.is_enabled("Draw the names")
+  tab.click("Set the year to 2027")
+  expect this_year(tab) == 2027 and tab.count(css(".steps > .alert")) == 0
+  expect saved_plan(tab).past == plan.past and draw_trio(tab) == ["Cleo", "Ada", "Ben"]
+}
