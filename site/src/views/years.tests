@@ -1,7 +1,7 @@
 import json
 import test_tabs { BrowserTab, css, open_tab }
 import ../rules/examples { drawn_in_a_ring, id_of, plan_of }
-import ../rules/exchange { Exchange }
+import ../rules/exchange { Exchange, Stage }
 import ../rules/plan { Plan, Year }
 import ../steps {
   add_households, draw_names, go_to, open_copy, open_drawn_trio, open_saved, open_slip, open_with,
@@ -159,4 +159,15 @@ test "an old year is pointed out before the draw, and one press brings it up to 
   tab.click("Set the year to 2027")
   expect this_year(tab) == 2027 and tab.count(css(".steps > .alert")) == 0
   expect saved_plan(tab).past == plan.past and draw_trio(tab) == ["Cleo", "Ada", "Ben"]
+}
+
+test "at every stage, the page points out the year just when it's behind the calendar" {
+  set_time_limit(120s)
+  year = each(1999, 2026, 2027, 2028)
+  stage = Stage.all[each(0..Stage.all.size)]
+  plan = trio(year, 1900)
+  var exchange = if stage == :planning { Exchange(plan) } else { drawn_in_a_ring(plan) }
+  if stage == :needs_mending { exchange.plan.drop_out([id_of(plan, "Cleo")]) }
+  reminders = open_saved(exchange).texts(css(".steps > .alert"))
+  expect reminders.size == Int(year < 2027) and reminders.all(text => text.contains("for {year}"))
 }
