@@ -1,5 +1,6 @@
 // The details of this year's exchange, and moving on to the next.
 import widgets/dialog
+import widgets/toasts
 import ../rules/plan { Year }
 import ../state
 import ./editors { Problem }
@@ -49,14 +50,30 @@ pub view DetailsEditor(on.close) {
 }
 
 // Someone who comes back a year later should file the old draw, and not mend it or draw over it.
+// If there's none yet, they should hear of the old year before a draw locks it.
 pub view NewYearReminder() {
   year = state.current.plan.year
 
-  if state.stage != :planning and year < state.calendar_year {
+  if year < state.calendar_year {
     <div class="alert row">
-      <span>"This is the draw for {year}. Have the gifts been given?"</span>
-      <button class="small end" on.click={ask_to_start_next_year()}>"Move on to {year + 1}"</button>
+      if state.stage == :planning {
+        <span>"This exchange is for {year}, but it’s now {state.calendar_year}."</span>
+        <button class="small end" on.click={catch_up()}>
+          "Set the year to {state.calendar_year}"
+        </button>
+      } else {
+        <span>"This is the draw for {year}. Have the gifts been given?"</span>
+        <button class="small end" on.click={ask_to_start_next_year()}>
+          "Move on to {year + 1}"
+        </button>
+      }
     </div>
+  }
+}
+
+fn catch_up() {
+  state.change(it => it.plan.set_year(state.calendar_year)) catch e {
+    toasts.show(e.advice(), kind: :warning)
   }
 }
 

@@ -171,3 +171,10 @@ test "at every stage, the page points out the year just when it's behind the cal
   reminders = open_saved(exchange).texts(css(".steps > .alert"))
   expect reminders.size == Int(year < 2027) and reminders.all(text => text.contains("for {year}"))
 }
+
+test "the reminder's button is refused too if the calendar's year is on record" {
+  plan = trio(2025, 2027)
+  tab = open_saved(Exchange(plan))
+  tab.click("Set the year to 2027")
+  expect tab.screen().contains("2027 already has gifts on record") and saved_plan(tab) == plan
+}
