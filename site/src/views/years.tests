@@ -1,5 +1,6 @@
 import json
-import test_tabs { BrowserTab, css, open_tab }
+import test_tabs { BrowserTab, css, open_blank_tab, open_tab, wait }
+import time
 import ../rules/examples { drawn_in_a_ring, id_of, plan_of }
 import ../rules/exchange { Exchange, Stage }
 import ../rules/plan { Plan, Year }
@@ -177,4 +178,15 @@ test "the reminder's button is refused too if the calendar's year is on record" 
   tab = open_saved(Exchange(plan))
   tab.click("Set the year to 2027")
   expect tab.screen().contains("2027 already has gifts on record") and saved_plan(tab) == plan
+}
+
+test "the reminder goes by the organizer's own calendar on New Year's Eve" {
+  new_year = time.parse("2028-01-01T00:00:00Z") else panic("that's a moment")
+  (zone, offset, is_due) = each(("America/Los_Angeles", 2h, false), ("Asia/Tokyo", -2h, true))
+  tab = open_blank_tab()
+  tab.set_time_zone(zone)
+  wait(new_year + offset - Clock.now())
+  tab.visit("/")
+  set_year(tab, 2027)
+  expect tab.is_visible("Set the year to 2028") == is_due
 }
