@@ -1,4 +1,5 @@
 // The exchange that the page is working on, which is saved in the browser after every change.
+import locale
 import storage
 import time
 import unicode
@@ -7,7 +8,7 @@ import ./rules/draws { PersonId }
 import ./rules/exchange { Exchange }
 import ./rules/plan { Plan, Year }
 
-pub var calendar_year: Year = time.date(Clock.now()).year
+pub var calendar_year: Year = (locale.local_date(Clock.now()) else time.date(Clock.now())).year
 var history = History<Exchange>.new(max_steps: 100)
 
 // Earlier versions of the page saved here. That stands in until the first change.
