@@ -1,7 +1,7 @@
 import test_tabs { BrowserTab, css, open_tab }
 import ../steps {
-  add_households, choose_dropouts, draw_names, go_to, open_drawn_trio, open_with, pair_by_hand,
-  read_slip, toggle_taking_part, verdict,
+  add_households, choose_dropouts, draw_names, go_to, open_drawn_trio, open_eight_printed,
+  open_with, pair_by_hand, print_slips, read_slip, toggle_taking_part, verdict,
 }
 
 with test_tabs
@@ -106,4 +106,21 @@ test "a dropout that's undone and then entered again names the same people" {
   choose_dropouts(tab, ["Nana Rose"])
   tab.click("Drop out and mend")
   expect named.size >= 3 and tab.texts(css(".slip-outdated b")) == named
+}
+
+const explanation = "Some new slips may have the same name as before. That keeps the pairings secret, so all of them must be handed out."
+
+test "the extra slips are explained beside their list, until they've been printed" {
+  tab = open_eight_printed()
+  choose_dropouts(tab, ["Cleo"])
+  tab.click("Drop out and mend")
+  [a, b, c] = tab.texts(css(".slip-outdated b")) else panic("three should be listed")
+  expect [a, b, c].has("Ben")
+  for _ in 0..2 {
+    expect verdict(tab)[2..] == ["New slips are needed for {a}, {b} and {c}.", explanation]
+    tab.reload()
+  }
+
+  print_slips(tab, 3)
+  expect verdict(tab).size == 2 and read_slip(tab, "Ben") == "Dev"
 }
