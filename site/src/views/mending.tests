@@ -1,7 +1,8 @@
 import test_tabs { BrowserTab, css, open_tab }
+import ../rules/examples { drawn_in_a_ring, plan_of }
 import ../steps {
   add_households, choose_dropouts, draw_names, go_to, open_drawn_trio, open_eight_printed,
-  open_with, pair_by_hand, print_slips, read_slip, toggle_taking_part, verdict,
+  open_saved, open_with, pair_by_hand, print_slips, read_slip, toggle_taking_part, verdict,
 }
 
 with test_tabs
@@ -123,4 +124,38 @@ test "the extra slips are explained beside their list, until they've been printe
 
   print_slips(tab, 3)
   expect verdict(tab).size == 2 and read_slip(tab, "Ben") == "Dev"
+}
+
+type Cause = dropout | latecomer | late_pairing | new_draw
+
+test "whatever calls for new slips, the same words stay until the last one is handed out" {
+  set_time_limit(120s)
+  tab = open_saved(drawn_in_a_ring(plan_of("Ada\nBen\nCleo\nDev")))
+  go_to(tab, "Draw")
+  for giver in tab.texts(css(".envelope b")) { _ = read_slip(tab, giver) }
+  match Cause.all[each(0..Cause.all.size)] {
+    :dropout => {
+      choose_dropouts(tab, ["Cleo"])
+      tab.click("Drop out and mend")
+    }
+    :latecomer => {
+      go_to(tab, "People")
+      add_households(tab, "Eve")
+      tab.click("Mend the draw")
+    }
+    :late_pairing => {
+      pair_by_hand(tab, "Ada", each("Ben", "Cleo"))
+      tab.click("Mend the draw")
+    }
+    :new_draw => for button in ["Draw again", "Draw new names"] { tab.click(button) }
+  }
+
+  go_to(tab, "Draw")
+  listed = tab.texts(css(".slip-outdated b"))
+  for giver in listed {
+    expect verdict(tab)[3..] == [explanation]
+    _ = read_slip(tab, giver)
+  }
+
+  expect listed.size >= 3 and verdict(tab).size == 2
 }
