@@ -45,6 +45,11 @@ pub view Verdict() {
         } else if not @outdated.is_empty() {
           <p>"New slips are needed for " <b>{advice.list_names(state.family, @outdated)}</b> "."</p>
         }
+        if not @outdated.is_empty() {
+          <p>
+            "Some new slips may have the same name as before. That keeps the pairings secret, so all of them must be handed out."
+          </p>
+        }
       </div>
     } else {
       by_hand = state.current.plan.by_hand.size
