@@ -8,7 +8,7 @@ import ./draws {
   Gifts, Options, PersonId, allows, check_complete, is_closed, is_complete, shortage_rules_out,
 }
 import ./family { HouseholdId }
-import ./plan { Plan, Year }
+import ./plan { Plan, Year, has_stand_in }
 import ./promises {
   are_options_of, can_finish, is_finished_draw, may_draw, may_give, options_say_it_all,
 }
@@ -129,17 +129,24 @@ pub fn Exchange.draw(edit self, seed: u64) {
   @earlier_lists.clear()
 }
 
+// The stand-in is a new person, so nothing that was drawn, printed or recorded is taken for theirs.
 pub fn Exchange.bring_in_stand_in(edit self, leaver: PersonId, name: Str, household: HouseholdId) {
   require @plan.family.people.has(leaver)
   claim identical(self, Exchange { ..old self, plan: @plan, earlier_lists: @earlier_lists })
-  claim identical(@plan.past, old @plan.past)
+  claim if fails { identical(self, old self) }
+  claim if succeeds { has_stand_in(old @plan, @plan, leaver, household) }
+
+  // A draw that was made without the stand-in never passes for one that has a gift for them.
+  claim if succeeds and old @stage() == :finished { @stage() == :needs_mending }
 
   // She may have mended this as a dropout first, and undone that. So its list counts as seen, or
   // the stand-in's giver would be the one name on both.
   var as_dropout = copy self
   as_dropout.plan.drop_out([leaver])
   as_dropout.mend()
-  @plan.add_stand_in(leaver, name, household)
+
+  @plan.family.add_person(name, household)
+  @plan.drop_out([leaver])
   @earlier_lists = as_dropout.earlier_lists
 }
 

@@ -182,27 +182,20 @@ spec fn has_dropped_out(before: Plan, after: Plan, ids: [PersonId]) -> Bool {
     }
 }
 
-// The stand-in is a new person, so nothing that was drawn, printed or recorded is taken for theirs.
-pub fn Plan.add_stand_in(edit self, leaver: PersonId, name: Str, household: HouseholdId) {
-  require @family.people.has(leaver)
-  claim identical(self, Plan { ..old self, family: @family, by_hand: @by_hand })
-  claim if fails { identical(self, old self) }
-  claim if succeeds {
-    gains_one(old @family, @family, household)
-      and forgets(old @by_hand, @by_hand, [leaver])
-      and every id, person in old @family.people {
-        @family.people.get(id)
-          == Person { ..person, is_taking_part: person.is_taking_part and id != leaver }
-      }
-  }
-
-  // A draw that was made without the stand-in never passes for one that has a gift for them.
-  claim every gifts: Gifts {
-    if succeeds and is_finished_draw(old self, gifts) { not is_finished_draw(self, gifts) }
-  }
-
-  @family.add_person(name, household)
-  @drop_out([leaver])
+// One person has joined, and the leaver has dropped out. Every name and past gift is as it was.
+pub spec fn has_stand_in(
+  before: Plan,
+  after: Plan,
+  leaver: PersonId,
+  household: HouseholdId,
+) -> Bool {
+  identical(after, Plan { ..before, family: after.family, by_hand: after.by_hand })
+    and gains_one(before.family, after.family, household)
+    and forgets(before.by_hand, after.by_hand, [leaver])
+    and every id, person in before.family.people {
+      after.family.people.get(id)
+        == Person { ..person, is_taking_part: person.is_taking_part and id != leaver }
+    }
 }
 
 // Only this person's gifts are forgotten, so everyone else's still can't be repeated.
