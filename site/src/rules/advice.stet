@@ -68,6 +68,7 @@ pub fn describe_objection(objection: Objection) -> Text {
   match objection {
     :same_person => "same person"
     :same_household => "same household"
+    :kept_apart => "kept apart"
     :repeat(year) => "repeats {year}"
   }
 }

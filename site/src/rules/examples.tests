@@ -16,6 +16,12 @@ pub fn id_of(plan: Plan, name: Str) -> PersonId {
     else panic("no such person")
 }
 
+pub fn ids_of(plan: Plan, names: [Str]) -> List<PersonId> { names.map(name => id_of(plan, name)) }
+
+pub fn keep_apart(edit plan: Plan, name: Str, others: [Str]) {
+  plan.family.keep_apart(id_of(plan, name), ids_of(plan, others))
+}
+
 pub fn names_of(plan: Plan, ids: [PersonId]) -> Text {
   ids.map(id => plan.family.name(id)).sorted().join(" ")
 }

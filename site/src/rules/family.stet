@@ -3,6 +3,8 @@ import json { Json }
 import unicode
 import ./draws { PersonId }
 
+part apart
+
 pub type HouseholdId = Int
 
 // Someone who sits a year out stays in the family, so that their past gifts aren't forgotten.
@@ -22,10 +24,13 @@ pub fn NameProblem.advice(self) -> Text {
 pub type Family {
   pub readonly people: Map<PersonId, Person> = Map(),
   pub readonly household_names: Map<HouseholdId, Text> = Map(),
+  pub readonly apart: Set<Pair> = Set(),
   next_id: Int = 1,
 }
   // An id is never used twice, so a newcomer can't inherit someone else's gifts.
   claim every id, _ in @people { id < @next_id }
+  // Each pair is listed once, and is of two people who are still in the family.
+  claim every pair in @apart { pair.0 < pair.1 and @people.has(pair.0) and @people.has(pair.1) }
 
 pub Family is Json
 
@@ -128,7 +133,11 @@ pub fn Family.sit_out(edit self, id: PersonId) {
 
 pub fn Family.remove_person(edit self, id: PersonId) {
   claim changes_only(old self, self, id) and not @people.has(id)
+  claim every pair: Pair {
+    @apart.has(pair) == ((old @apart).has(pair) and pair.0 != id and pair.1 != id)
+  }
 
+  @apart.retain(pair => pair.0 != id and pair.1 != id)
   @people.retain((other, _) => other != id)
 }
 

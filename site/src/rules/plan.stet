@@ -14,7 +14,7 @@ pub type Year = Int where 1900 <= it <= 9999, "Enter a year with four digits."
 pub type YearsBack = Int where 0 <= it <= max_years_back
 
 // Why one person can't give to another, even by hand.
-pub type Objection = same_person | same_household | repeat(year: Int)
+pub type Objection = same_person | same_household | kept_apart | repeat(year: Int)
 
 pub type YearOnRecord { year: Year }
 
@@ -65,6 +65,7 @@ pub fn Plan.objection(self, giver: PersonId, recipient: PersonId) -> Objection? 
 
   if giver == recipient { return :same_person }
   if @family.live_together(giver, recipient) { return :same_household }
+  if @family.are_apart(giver, recipient) { return :kept_apart }
   for year in reverse @year - @years_back..@year {
     if @past_recipient(year, giver) == recipient { return :repeat(year) }
   }

@@ -1,4 +1,4 @@
-import ./examples { id_of, names_of, plan_of }
+import ./examples { id_of, keep_apart, names_of, plan_of }
 
 fn open_names(plan: Plan, giver: Str) -> Text { names_of(plan, plan.options()[id_of(plan, giver)]) }
 
@@ -72,4 +72,30 @@ test "dropouts and removals leave everyone else's pairings and past alone" {
   plan.remove_person(cleo)
   expect plan.by_hand == Map.of_pairs([(ada, ben)])
   expect plan.past[2026] == Map.of_pairs([(ben, ada), (ada, eve)])
+}
+
+test "a pair bars both ways, is listed once, and leaves the others free to give to each other" {
+  var plan = plan_of("Ada\nBen\nCleo\nDev")
+  keep_apart(edit plan, "Ben", ["Ada", "Cleo"])
+  keep_apart(edit plan, "Ada", ["Ben"])
+  [first, _] = plan.family.apart.keys() else panic("there are two pairs")
+  expect open_names(plan, "Ben") == "Dev"
+  expect open_names(plan, "Ada") == "Cleo Dev" and open_names(plan, "Cleo") == "Ada Dev"
+
+  plan.family.remove_pair(first)
+  expect open_names(plan, "Ben") == "Ada Dev"
+}
+
+test "a pair outlasts sitting out, a new name and a move, but not a removal" {
+  var plan = plan_of("Ada\nBen\nCleo\nDev")
+  [ada, ben, cleo, dev] = plan.family.participants() else panic("there are four")
+  plan.family.keep_apart(ben, [ada, cleo])
+  plan.family.keep_apart(dev, [cleo])
+  plan.drop_out([ben])
+  household = plan.family.add_household("")
+  plan.update_person(ben, Person { name: "Benji", household })
+  expect open_names(plan, "Benji") == "Dev"
+
+  plan.remove_person(ben)
+  expect plan.family.apart.keys() == [(cleo, dev)]
 }

@@ -3,7 +3,8 @@
 import ./draws { Gifts, Options, PersonId, Shortage, allows, is_complete, is_one_to_one }
 import ./plan { Plan }
 
-// Both take part, they live apart, and the gift isn't one from a recent year.
+// Both take part, they neither live together nor are kept apart, and the gift isn't one from a
+// recent year.
 pub spec fn may_give(plan: Plan, giver: PersonId, recipient: PersonId) -> Bool {
   from = plan.family.people.get(giver) else return false
   to = plan.family.people.get(recipient) else return false
@@ -11,6 +12,8 @@ pub spec fn may_give(plan: Plan, giver: PersonId, recipient: PersonId) -> Bool {
     and to.is_taking_part
     and giver != recipient
     and from.household != to.household
+    and not plan.family.apart.has((giver, recipient))
+    and not plan.family.apart.has((recipient, giver))
     and every year, gifts in plan.past {
       if 1 <= plan.year - year <= plan.years_back { gifts.get(giver) != recipient }
     }
