@@ -1,11 +1,10 @@
 // Closing the gap that's left when people drop out.
-import text_search
-import widgets/combobox
 import widgets/dialog
 import widgets/toasts
 import ../rules/advice
 import ../rules/draws { PersonId, Shortage }
 import ../state
+import ./people_picker { PeoplePicker }
 
 // This gives no count, which would say whether the change had touched a drawn pairing.
 pub fn mend_after_change() {
@@ -26,14 +25,7 @@ fn mend_without(dropouts: [PersonId]) {
 }
 
 pub view DropOut(on.close) {
-  var chosen = List<combobox.Option>()
-  var search = ""
-  live leaving = @chosen.filter_map(option => option.value.to_int())
-  live matches = state.alphabetical
-    .filter(
-      id => state.family.takes_part(id) and text_search.contains(state.family.name(id), @search)
-    )
-    .map(id => combobox.Option { value: "{id}", label: state.family.name(id) })
+  var leaving = List<PersonId>()
   live shortage = shortage_without(@leaving)
 
   fn finish() {
@@ -49,13 +41,11 @@ pub view DropOut(on.close) {
           "As few people as possible will get a new name. A few more may get a new slip, if that keeps a pairing secret."
         </p>
       </hgroup>
-      <combobox.MultiSelect
+      <PeoplePicker
         aria-label="Dropping out"
-        placeholder="Type a name"
-        chosen={@chosen}
-        options={@matches}
-        on.search={@search = value}
-        on.change={@chosen = value}
+        offered={state.alphabetical.filter(id => state.family.takes_part(id))}
+        chosen={@leaving}
+        on.choose={@leaving = value}
       />
       if @shortage is some(group) {
         <p class="alert danger" role="alert">
