@@ -9,6 +9,7 @@ import ./state
 import ./views/by_hand { ByHand }
 import ./views/draw { Draw }
 import ./views/envelopes
+import ./views/extra_rules { ExtraRules }
 import ./views/masthead { Masthead }
 import ./views/overview { Overview }
 import ./views/past_years { PastYears }
@@ -47,6 +48,7 @@ claim never uses dialog.confirm except [questions.confirm]
 table Step   | title: Str {
   people     | "People"
   past_years | "Past years"
+  rules      | "Rules"
   by_hand    | "By hand"
   draw       | "Draw"
 }
@@ -103,6 +105,7 @@ view Steps() {
       match @step {
         :people => <People/>
         :past_years => <PastYears/>
+        :rules => <ExtraRules/>
         :by_hand => <ByHand/>
         :draw => <Draw/>
       }

@@ -39,7 +39,7 @@ test "thirty slips give everyone one gift, with no repeats and none inside a hou
   }
 }
 
-const step_titles: List<Text> = ["People", "Past years", "By hand", "Draw"]
+const step_titles: List<Text> = ["People", "Past years", "Rules", "By hand", "Draw"]
 
 fn every_screen(tab: BrowserTab) -> List<Text> {
   step_titles.map(step => {
@@ -84,7 +84,7 @@ test "every step fits a phone" {
 test "clicking about at random breaks nothing" {
   set_time_limit(120s)
   tab = open_drawn_trio()
-  go_to(tab, each("People", "By hand", "Draw"))
+  go_to(tab, each("People", "Rules", "By hand", "Draw"))
   tab.run_random_steps(60)
 }
 
@@ -105,7 +105,7 @@ test "a past gift, a pairing, the draw and a slip all work by keyboard" {
   enter(tab, "Next: Past years")
   enter(tab, "Ada in {steps.this_year(tab) - 1}")
   for key in ["down", "enter"] { tab.press(key) }
-  enter(tab, "Next: By hand")
+  for target in ["Next: Rules", "Next: By hand"] { enter(tab, target) }
   tab.type("Giver", "Ada")
   expect tab.is_disabled(css(".candidate", showing: "Ben"))
   enter(tab, css(".candidate", showing: "Cleo"))

@@ -92,7 +92,7 @@ fn look_around(tab: BrowserTab) -> List<Text> {
 
   // This clears any toast, which might otherwise fade at a different moment in each tab.
   tab.reload()
-  for step in ["People", "Past years", "By hand", "Draw"] {
+  for step in ["People", "Past years", "Rules", "By hand", "Draw"] {
     go_to(tab, step)
     if step == "By hand" { tab.type("Giver", "Cleo") }
     sights.push(sight(tab))

@@ -111,8 +111,43 @@ pub fn open_eight_printed() -> BrowserTab {
 // Fills in the dialog for dropouts, and leaves it open.
 pub fn choose_dropouts(tab: BrowserTab, names: [Str]) {
   tab.click("Someone dropped out")
+  choose_people(tab, "Dropping out", names)
+}
+
+pub fn choose_people(tab: BrowserTab, field: Str, names: [Str]) {
   for name in names {
-    tab.type("Dropping out", name)
-    tab.click(role(:option, name))
+    tab.type(field, name)
+    tab.click(css("[role=option]", showing: name))
   }
+}
+
+pub fn keep_apart(tab: BrowserTab, name: Str, others: [Str]) {
+  go_to(tab, "Rules")
+  tab.type("Keep", name)
+  choose_people(tab, "Apart from", others)
+  tab.click("Keep them apart")
+}
+
+pub fn pairs(tab: BrowserTab) -> List<Text> {
+  go_to(tab, "Rules")
+  tab.texts(css(".pairs span"))
+}
+
+pub fn candidates_for(tab: BrowserTab, giver: Str) -> List<Text> {
+  go_to(tab, "By hand")
+  tab.type("Giver", giver)
+  tab.texts(css(".candidate"))
+}
+
+pub fn ways_out(tab: BrowserTab) -> List<Text> { tab.texts(css("#verdict button")) }
+
+pub fn remove_for_good(tab: BrowserTab, name: Str) {
+  go_to(tab, "People")
+  tab.click(css(".person", showing: name))
+  tab.click("Remove for good")
+}
+
+pub fn read_all_slips(tab: BrowserTab) -> Text {
+  go_to(tab, "Draw")
+  tab.texts(css(".envelope b")).map(giver => "{giver}>{read_slip(tab, giver)}").join(" ")
 }
