@@ -70,7 +70,7 @@ view Page() {
         if state.households.is_empty() {
           <SampleWreath/>
         } else {
-          <Verdict/>
+          <Verdict is_passed_round={@step == :draw}/>
           <Overview choosing_for={if @step == :by_hand { by_hand.choosing_for } else { none }}/>
         }
       </aside>

@@ -39,6 +39,17 @@ pub fn Remedy.label(self, family: Family) -> Text {
   }
 }
 
+// What to say when no single change is enough. It mustn't read as a hint to remove a pair.
+pub fn last_resort(family: Family) -> Text {
+  loosening = if family.apart.is_empty() {
+    "loosening several rules"
+  } else {
+    "making several changes to past years or pairings by hand"
+  }
+
+  "Try bringing in someone from another household, or {loosening}."
+}
+
 pub fn describe_shortage(family: Family, group: Shortage) -> Text {
   givers = list_names(family, group.givers)
   if group.recipients.is_empty() { return "{givers} has nobody to give to." }
@@ -62,6 +73,11 @@ pub fn clues(plan: Plan) -> List<Text> {
   }
 
   found
+}
+
+// Whether a clue, and perhaps a remedy, would show two people who are kept apart.
+pub fn would_name_a_pair(plan: Plan) -> Bool {
+  plan.by_hand.any((giver, recipient) => plan.objection(giver, recipient) == :kept_apart)
 }
 
 pub fn describe_objection(objection: Objection) -> Text {

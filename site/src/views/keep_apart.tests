@@ -1,7 +1,9 @@
 import test_tabs { BrowserTab, css, open_tab }
+import ../rules/examples { drawn_in_a_ring, plan_of }
 import ../steps {
-  candidates_for, choose_people, draw_names, go_to, keep_apart, open_with, pair_by_hand, pairs,
-  read_all_slips, remove_for_good, toggle_taking_part, verdict, ways_out,
+  candidates_for, choose_people, draw_names, go_to, keep_apart, open_drawn_trio, open_saved,
+  open_slip, open_with, pair_by_hand, pairs, read_all_slips, remove_for_good, toggle_taking_part,
+  verdict, ways_out,
 }
 
 with test_tabs
@@ -25,7 +27,13 @@ test "each pair is listed once, and bars a gift both by hand and in the draw" {
 test "pairs that leave no draw aren't offered for removal, and last until someone's removed" {
   tab = open_with_two_pairs()
   keep_apart(tab, "Ada", ["Dev"])
-  expect verdict(tab)[..2] == ["No draw is possible", "Ada has nobody to give to."]
+  expect verdict(tab) == [
+    "No draw is possible",
+    "Ada has nobody to give to.",
+    "Nobody is free to give to Ada.",
+    "Try bringing in someone from another household, or making several changes to past years or pairings by hand.",
+  ]
+
   expect ways_out(tab).is_empty()
 
   go_to(tab, "People")
@@ -70,4 +78,33 @@ test "nobody is kept from themselves, or from someone whom another tab has remov
   remove_for_good(open_tab("/"), "Ben")
   tab.click("Keep them apart")
   expect pairs(tab) == ["Ada and Cleo"]
+}
+
+test "the Draw step, an open slip and the printout read the same with a pair as without" {
+  set_time_limit(120s)
+  var plan = plan_of("Ada\nBen\nCleo\nDev"), seen = List<List<Text>>()
+  for browser in ["without", "with"] {
+    if browser == "with" { examples.keep_apart(edit plan, "Ada", ["Cleo"]) }
+    tab = open_saved(drawn_in_a_ring(plan), browser: browser)
+    for step in ["Rules", "Draw"] { go_to(tab, step) }
+    var sights: List<Text> = [tab.screen()]
+    open_slip(tab, "Ada")
+    sights.push(tab.screen())
+    for button in ["Fold it up", "Print slips"] { tab.click(button) }
+    tab.set_printing(true)
+    seen.push(sights + tab.texts(css(".sheets")))
+  }
+
+  expect seen[0].size == 3 and seen[0] == seen[1]
+}
+
+test "when a late pair bars a pairing by hand, the screen that's passed round doesn't say so" {
+  set_time_limit(120s)
+  tab = open_drawn_trio()
+  keep_apart(open_tab("/"), "Ben", ["Ada"])
+  expect verdict(tab)
+    == ["No draw is possible", "Ada has nobody to give to.", "Go to By hand to see why."]
+  expect ways_out(tab).is_empty() and not tab.screen().contains("apart")
+  go_to(tab, "By hand")
+  expect tab.screen().contains("kept apart")
 }

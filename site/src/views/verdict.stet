@@ -5,7 +5,7 @@ import ../rules/draws { Shortage }
 import ../state
 import ./mending { mend_after_change }
 
-pub view Verdict() {
+pub view Verdict(is_passed_round: Bool) {
   live outdated = state.current.givers_whose_slip_is(:outdated)
 
   <div
@@ -17,7 +17,15 @@ pub view Verdict() {
   >
     if state.shortage is some(group) {
       <Icon name={icons.triangle_alert}/>
-      <Stuck group={group}/>
+      <div>
+        <h2>"No draw is possible"</h2>
+        <p>{advice.describe_shortage(state.family, group)}</p>
+        if is_passed_round and advice.would_name_a_pair(state.current.plan) {
+          <p>"Go to By hand to see why."</p>
+        } else {
+          <CluesAndRemedies/>
+        }
+      </div>
     } else if state.participants.is_empty() {
       <Icon name={icons.gift}/>
       <div>
@@ -62,23 +70,19 @@ pub view Verdict() {
   </div>
 }
 
-view Stuck(group: Shortage) {
+view CluesAndRemedies() {
   live remedies = advice.remedies(state.current.plan)
 
-  <div>
-    <h2>"No draw is possible"</h2>
-    <p>{advice.describe_shortage(state.family, group)}</p>
-    for clue in advice.clues(state.current.plan) { <p>{clue}</p> }
-    if @remedies.is_empty() {
-      <p>"Try bringing in someone from another household, or loosening several rules."</p>
-    } else {
-      <div class="row">
-        for i, remedy in @remedies key i {
-          <button class="small" on.click={state.change(it => remedy.apply(edit it.plan))}>
-            {remedy.label(state.family)}
-          </button>
-        }
-      </div>
-    }
-  </div>
+  for clue in advice.clues(state.current.plan) { <p>{clue}</p> }
+  if @remedies.is_empty() {
+    <p>{advice.last_resort(state.family)}</p>
+  } else {
+    <div class="row">
+      for i, remedy in @remedies key i {
+        <button class="small" on.click={state.change(it => remedy.apply(edit it.plan))}>
+          {remedy.label(state.family)}
+        </button>
+      }
+    </div>
+  }
 }
