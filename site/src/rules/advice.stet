@@ -85,6 +85,7 @@ pub fn describe_objection(objection: Objection) -> Text {
     :same_person => "same person"
     :same_household => "same household"
     :kept_apart => "kept apart"
+    :different_circle => "different circle"
     :repeat(year) => "repeats {year}"
   }
 }

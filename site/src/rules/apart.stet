@@ -19,7 +19,9 @@ pub fn Family.keep_apart(edit self, person: PersonId, others: [PersonId]) {
   claim every a: PersonId {
     every b: PersonId {
       @are_apart(a, b)
-        == (old @are_apart(a, b) or (a == person and others.has(b)) or (b == person and others.has(a)))
+        == (old @are_apart(a, b)
+          or (a == person and others.has(b))
+          or (b == person and others.has(a)))
     }
   }
 
@@ -28,7 +30,9 @@ pub fn Family.keep_apart(edit self, person: PersonId, others: [PersonId]) {
 
 pub fn Family.remove_pair(edit self, removed: Pair) {
   claim identical(self, Family { ..old self, apart: @apart })
-  claim every pair: Pair { @apart.has(pair) == ((old @apart).has(pair) and pair != removed) }
+  claim every pair: Pair {
+    @apart.has(pair) == ((old @apart).has(pair) and pair != removed)
+  }
 
   @apart.retain(pair => pair != removed)
 }

@@ -22,6 +22,10 @@ pub fn keep_apart(edit plan: Plan, name: Str, others: [Str]) {
   plan.family.keep_apart(id_of(plan, name), ids_of(plan, others))
 }
 
+pub fn add_circle(edit plan: Plan, name: Str, members: [Str]) {
+  plan.family.add_circle(name, ids_of(plan, members)) catch _ { panic("the name should be free") }
+}
+
 pub fn names_of(plan: Plan, ids: [PersonId]) -> Text {
   ids.map(id => plan.family.name(id)).sorted().join(" ")
 }

@@ -4,6 +4,7 @@ import unicode
 import ./draws { PersonId }
 
 part apart
+part circles
 
 pub type HouseholdId = Int
 
@@ -12,12 +13,13 @@ pub data Person { name: Text, household: HouseholdId, is_taking_part: Bool = tru
 
 pub data Household { key id: HouseholdId, title: Text, members: List<PersonId> }
 
-pub type NameProblem = blank | taken(name: Text)
+pub type NameProblem = blank | taken(name: Text) | taken_by_circle(name: Text)
 
 pub fn NameProblem.advice(self) -> Text {
   match self {
     :blank => "Type a name first."
     :taken(name) => "There’s already someone called {name}. Add an initial or a nickname, so that their slips can’t be mixed up."
+    :taken_by_circle(name) => "There’s already a circle called {name}."
   }
 }
 
@@ -25,12 +27,19 @@ pub type Family {
   pub readonly people: Map<PersonId, Person> = Map(),
   pub readonly household_names: Map<HouseholdId, Text> = Map(),
   pub readonly apart: Set<Pair> = Set(),
+  pub readonly circle_names: Map<CircleId, Text> = Map(),
+  // Anyone who isn't listed here is in Everyone else.
+  pub readonly membership: Map<PersonId, CircleId> = Map(),
   next_id: Int = 1,
 }
   // An id is never used twice, so a newcomer can't inherit someone else's gifts.
   claim every id, _ in @people { id < @next_id }
+  claim every id, _ in @circle_names { id < @next_id }
+  claim every id, circle in @membership { @people.has(id) and @circle_names.has(circle) }
   // Each pair is listed once, and is of two people who are still in the family.
-  claim every pair in @apart { pair.0 < pair.1 and @people.has(pair.0) and @people.has(pair.1) }
+  claim every pair in @apart {
+    pair.0 < pair.1 and @people.has(pair.0) and @people.has(pair.1)
+  }
 
 pub Family is Json
 
@@ -138,6 +147,7 @@ pub fn Family.remove_person(edit self, id: PersonId) {
   }
 
   @apart.retain(pair => pair.0 != id and pair.1 != id)
+  @membership.swap_remove(id)
   @people.retain((other, _) => other != id)
 }
 

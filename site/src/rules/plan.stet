@@ -14,7 +14,12 @@ pub type Year = Int where 1900 <= it <= 9999, "Enter a year with four digits."
 pub type YearsBack = Int where 0 <= it <= max_years_back
 
 // Why one person can't give to another, even by hand.
-pub type Objection = same_person | same_household | kept_apart | repeat(year: Int)
+pub type Objection =
+  | same_person
+  | same_household
+  | kept_apart
+  | different_circle
+  | repeat(year: Int)
 
 pub type YearOnRecord { year: Year }
 
@@ -66,6 +71,7 @@ pub fn Plan.objection(self, giver: PersonId, recipient: PersonId) -> Objection? 
   if giver == recipient { return :same_person }
   if @family.live_together(giver, recipient) { return :same_household }
   if @family.are_apart(giver, recipient) { return :kept_apart }
+  if @family.circle_of(giver) != @family.circle_of(recipient) { return :different_circle }
   for year in reverse @year - @years_back..@year {
     if @past_recipient(year, giver) == recipient { return :repeat(year) }
   }

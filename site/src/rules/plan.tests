@@ -1,4 +1,4 @@
-import ./examples { id_of, keep_apart, names_of, plan_of }
+import ./examples { add_circle, id_of, keep_apart, names_of, plan_of }
 
 fn open_names(plan: Plan, giver: Str) -> Text { names_of(plan, plan.options()[id_of(plan, giver)]) }
 
@@ -98,4 +98,31 @@ test "a pair outlasts sitting out, a new name and a move, but not a removal" {
 
   plan.remove_person(ben)
   expect plan.family.apart.keys() == [(cleo, dev)]
+}
+
+test "gifts stay inside a circle, and one with nobody taking part is no obstacle" {
+  var plan = plan_of("Ada\nBen\nKit\nLou")
+  add_circle(edit plan, "Children", ["Kit", "Lou"])
+  add_circle(edit plan, "Teens", [])
+  expect open_names(plan, "Ada") == "Ben" and open_names(plan, "Kit") == "Lou"
+  plan.drop_out([id_of(plan, "Kit")])
+  expect plan.shortage() == Shortage { givers: [id_of(plan, "Lou")], recipients: [] }
+  plan.drop_out([id_of(plan, "Lou")])
+  expect plan.shortage() is none
+}
+
+test "the reason for a bar is the first that applies" {
+  var plan = plan_of("Ada, Kit")
+  [ada, kit] = plan.family.participants() else panic("there are two")
+  plan.family.keep_apart(kit, [ada])
+  plan.family.add_circle("Children", [kit])
+  plan.set_past_gift(2026, ada, kit)
+  expect plan.objection(ada, kit) == :same_household
+  household = plan.family.add_household("")
+  plan.update_person(kit, Person { name: "Kitty", household })
+  expect plan.objection(ada, kit) == :kept_apart
+  plan.family.remove_pair((ada, kit))
+  expect plan.objection(ada, kit) == :different_circle
+  plan.family.add_circle("Both", [ada, kit])
+  expect plan.objection(ada, kit) == :repeat(2026)
 }

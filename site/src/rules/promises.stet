@@ -3,8 +3,8 @@
 import ./draws { Gifts, Options, PersonId, Shortage, allows, is_complete, is_one_to_one }
 import ./plan { Plan }
 
-// Both take part, they neither live together nor are kept apart, and the gift isn't one from a
-// recent year.
+// Both take part in the same circle, they neither live together nor are kept apart, and the gift
+// isn't one from a recent year.
 pub spec fn may_give(plan: Plan, giver: PersonId, recipient: PersonId) -> Bool {
   from = plan.family.people.get(giver) else return false
   to = plan.family.people.get(recipient) else return false
@@ -14,6 +14,7 @@ pub spec fn may_give(plan: Plan, giver: PersonId, recipient: PersonId) -> Bool {
     and from.household != to.household
     and not plan.family.apart.has((giver, recipient))
     and not plan.family.apart.has((recipient, giver))
+    and plan.family.membership.get(giver) == plan.family.membership.get(recipient)
     and every year, gifts in plan.past {
       if 1 <= plan.year - year <= plan.years_back { gifts.get(giver) != recipient }
     }
