@@ -1,22 +1,42 @@
 // Chooses at random among the complete draws.
 import random { Rng }
 import ./closest { closest, is_closest }
-import ./draws { Gifts, Options, PersonId, allows, check_complete, is_closed }
+import ./draws { CircleId, Gifts, Membership, Options, PersonId, allows, check_complete, is_closed }
 import ./search { Outcome, is_right, search }
 
 // A family of thirty with two years of history needs a few hundred tries.
 const max_tries_from_the_hat = 10_000
 
-// The hat only proposes a draw, which is used if it passes the proved check.
-pub fn random_draw(options: Options, seed: u64) -> Outcome {
+// The hats only propose a draw, which is used if it passes the proved check.
+pub fn random_draw(options: Options, seed: u64, circles: Membership = Map()) -> Outcome {
   claim is_right(options, result)
 
-  var rng = random.new(seed)
-  if from_the_hat(options, edit rng) is some(gifts) and check_complete(options, gifts) {
-    return :complete(gifts)
+  var rng = random.new(seed), gifts = Gifts()
+  for circle in split_by(options, circles) {
+    :complete(drawn) = draw_within(circle, edit rng) else break
+    for giver, recipient in drawn { gifts[giver] = recipient }
   }
 
-  search(shuffled(options, edit rng))
+  if check_complete(options, gifts) {
+    :complete(gifts)
+  } else {
+    search(shuffled(options, edit rng))
+  }
+}
+
+// Each circle needs its own hat. From a shared one, someone would nearly always draw an outsider.
+fn split_by(options: Options, circles: Membership) -> List<Options> {
+  var parts = Map<CircleId?, Options>()
+  for giver, allowed in options {
+    parts.get_or_insert(circles.get(giver), Options())[giver] = allowed
+  }
+
+  parts.values()
+}
+
+fn draw_within(circle: Options, edit rng: Rng) -> Outcome {
+  if from_the_hat(circle, edit rng) is some(gifts) { return :complete(gifts) }
+  search(shuffled(circle, edit rng))
 }
 
 // A complete draw in which as many givers as possible keep the recipient that they have in `kept`.

@@ -1,9 +1,6 @@
 // Groups that draw among themselves, such as the children.
 part of family
 
-// Where a circle's id is optional, none stands for Everyone else.
-pub type CircleId = Int
-
 const everyone_else = "Everyone else"
 
 pub fn Family.circle_of(self, person: PersonId) -> CircleId? { @membership.get(person) }

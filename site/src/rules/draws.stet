@@ -9,6 +9,12 @@ pub type Gifts = Map<PersonId, PersonId>
 // Everyone who takes part, each with the people that they may give to.
 pub type Options = Map<PersonId, List<PersonId>>
 
+// Where a circle's id is optional, none stands for Everyone else.
+pub type CircleId = Int
+
+// The circle of each person who isn't in Everyone else.
+pub type Membership = Map<PersonId, CircleId>
+
 // Some givers, and the smaller number of people that they may give to between them.
 pub data Shortage { givers: List<PersonId>, recipients: List<PersonId> }
 

@@ -122,7 +122,8 @@ pub fn Exchange.draw(edit self, seed: u64) {
   }
 
   options = @plan.options()
-  if not @adopt(options, chance.random_draw(options, seed)) { return }
+  outcome = chance.random_draw(options, seed, circles: @plan.family.membership)
+  if not @adopt(options, outcome) { return }
 
   // Even a slip that happens to be right again is replaced, or the old draw would give it away.
   for _, edit slip in @slips { slip = :withdrawn }

@@ -1,7 +1,7 @@
 // The relatives, and the households that they live in.
 import json { Json }
 import unicode
-import ./draws { PersonId }
+import ./draws { CircleId, Membership, PersonId }
 
 part apart
 part circles
@@ -28,8 +28,7 @@ pub type Family {
   pub readonly household_names: Map<HouseholdId, Text> = Map(),
   pub readonly apart: Set<Pair> = Set(),
   pub readonly circle_names: Map<CircleId, Text> = Map(),
-  // Anyone who isn't listed here is in Everyone else.
-  pub readonly membership: Map<PersonId, CircleId> = Map(),
+  pub readonly membership: Membership = Map(),
   next_id: Int = 1,
 }
   // An id is never used twice, so a newcomer can't inherit someone else's gifts.
