@@ -133,6 +133,20 @@ pub fn pairs(tab: BrowserTab) -> List<Text> {
   tab.texts(css(".pairs span"))
 }
 
+pub fn add_circle(tab: BrowserTab, name: Str, members: [Str]) {
+  go_to(tab, "Rules")
+  tab.click("New circle")
+  tab.type("Circle name", name)
+  choose_people(tab, "Members", members)
+  tab.click("Save")
+}
+
+pub fn circles(tab: BrowserTab) -> List<Text> {
+  go_to(tab, "Rules")
+  (names, members) = (tab.texts(css(".circle h4")), tab.texts(css(".circle > p")))
+  List.filled_by(names.size, i => "{names[i]}: {members[i]}")
+}
+
 pub fn candidates_for(tab: BrowserTab, giver: Str) -> List<Text> {
   go_to(tab, "By hand")
   tab.type("Giver", giver)

@@ -1,4 +1,5 @@
 // The step for the rules that most families can skip.
+import ./circles { Circles }
 import ./keep_apart { KeepApart }
 
 pub view ExtraRules() {
@@ -8,5 +9,6 @@ pub view ExtraRules() {
       <p>"If households and past years are enough, skip this step."</p>
     </hgroup>
     <KeepApart/>
+    <Circles/>
   </section>
 }
