@@ -25,6 +25,9 @@ h3 { font-size: 1.15rem }
 
 .ledger { margin-inline: 0; border: 1px solid var(--border); border-radius: var(--radius); background: var(--background) }
 
+/* A field for several people, with its label. */
+.picker { display: grid; gap: 0.4rem }
+
 /* A household has the same color wherever it's shown. */
 .color-0 { --household: #ef6f6c }
 .color-1 { --household: #f2c14e }

@@ -41,4 +41,6 @@ aside { position: sticky; top: 1rem; display: grid; gap: 0.75rem }
 
 @media (max-width: 32rem) {
   .step-number { display: none }
+  .steps :global([role=tablist]) { justify-content: space-between; gap: 0 }
+  .steps :global([role=tab]) { font-size: 0.95rem }
 }

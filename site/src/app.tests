@@ -81,6 +81,32 @@ test "every step fits a phone" {
   }
 }
 
+test "pairs and circles can be set on a small phone without typing a name, and no step is cut off" {
+  set_time_limit(120s)
+  long = "Bartholomew-Maximilian-Featherstonehaugh-Cholmondeley"
+  tab = open_with("Ada, {long}\nCleo, Dev")
+  tab.resize(320, 640)
+  go_to(tab, "Rules")
+  tab.type("Keep", "Ada")
+  for (field, button) in [("Apart from", "Keep them apart"), ("Members", "Save")] {
+    if field == "Members" {
+      tab.click("New circle")
+      tab.type("Circle name", long)
+    }
+
+    for name in [long, "Cleo", "Dev"] {
+      tab.click(field)
+      tab.click(css("[role=option]", showing: name))
+    }
+
+    tab.click(button)
+  }
+
+  expect steps.pairs(tab).size == 3 and steps.circles(tab)[1] == "Everyone else: Ada"
+  expect not tab.overflows_horizontally(css("html"))
+  expect not tab.overflows_horizontally(css("[role=tablist]"))
+}
+
 test "clicking about at random breaks nothing" {
   set_time_limit(120s)
   tab = open_drawn_trio()
