@@ -1,13 +1,17 @@
 // Puts a shortage into words, and looks for ways out of it.
-import ./draws { PersonId, Shortage }
+import ./draws { CircleId, PersonId, Shortage }
 import ./family { Family }
 import ./plan { Objection, Plan, YearsBack }
 
-pub type Remedy = unpair(giver: PersonId, recipient: PersonId) | look_back(years: YearsBack)
+pub type Remedy =
+  | unpair(giver: PersonId, recipient: PersonId)
+  | delete_circle(CircleId)
+  | look_back(years: YearsBack)
 
 // The single changes that would make a draw possible.
 pub fn remedies(plan: Plan) -> List<Remedy> {
   var found = plan.by_hand.map((giver, recipient) => Remedy.unpair(giver, recipient))
+  found += plan.family.circle_names.keys().map(circle => Remedy.delete_circle(circle))
   found.retain(remedy => remedy.rescues(copy plan))
   for years in reverse 0..plan.years_back {
     if Remedy.look_back(years).rescues(copy plan) {
@@ -27,6 +31,7 @@ fn Remedy.rescues(self, take plan: Plan) -> Bool {
 pub fn Remedy.apply(self, edit plan: Plan) {
   match self {
     :unpair(giver, _) => plan.unpair(giver)
+    :delete_circle(circle) => plan.family.delete_circle(circle)
     :look_back(years) => plan.years_back = years
   }
 }
@@ -34,6 +39,7 @@ pub fn Remedy.apply(self, edit plan: Plan) {
 pub fn Remedy.label(self, family: Family) -> Text {
   match self {
     :unpair(giver, recipient) => "Unpair {family.name(giver)} → {family.name(recipient)}"
+    :delete_circle(circle) => "Delete the circle {family.circle_name(circle)}"
     :look_back(0) => "Allow repeats"
     :look_back(years) => "Look back only {years.with_noun("year", "years")}"
   }
@@ -44,14 +50,22 @@ pub fn last_resort(family: Family) -> Text {
   loosening = if family.apart.is_empty() {
     "loosening several rules"
   } else {
-    "making several changes to past years or pairings by hand"
+    "making several changes to past years, circles or pairings by hand"
   }
 
   "Try bringing in someone from another household, or {loosening}."
 }
 
+pub fn stuck_circle(family: Family, group: Shortage) -> CircleId? {
+  family.circle_of(group.givers[0])
+}
+
 pub fn describe_shortage(family: Family, group: Shortage) -> Text {
-  givers = list_names(family, group.givers)
+  var givers = list_names(family, group.givers)
+  if family.has_circles() {
+    givers = "In the circle {family.circle_name(stuck_circle(family, group))}, {givers}"
+  }
+
   if group.recipients.is_empty() { return "{givers} has nobody to give to." }
   few = group.recipients.size.with_noun("person", "people")
   "{givers} need {group.givers.size} recipients, but between them they may give to only {few}: "
@@ -59,20 +73,42 @@ pub fn describe_shortage(family: Family, group: Shortage) -> Text {
 }
 
 // Causes that the stuck group doesn't make plain. If nobody may give to one person, for instance,
-// that group can be the whole family.
-pub fn clues(plan: Plan) -> List<Text> {
+// that group can be its whole circle.
+pub fn clues(plan: Plan, circle: CircleId?) -> List<Text> {
   var found = plan.by_hand.filter_map((giver, recipient) => {
     objection = try plan.objection(giver, recipient)
     "{plan.family.name(giver)} → {plan.family.name(recipient)} is set by hand, but isn’t allowed ({describe_objection(objection)})."
   })
 
   options = plan.options()
-  unreached = options.keys().filter(id => not options.any((_, allowed) => allowed.has(id)))
+  unreached = plan.family.participants_in(circle)
+    .filter(id => not options.any((_, allowed) => allowed.has(id)))
   if found.is_empty() and not unreached.is_empty() {
     found.push("Nobody is free to give to {list_names(plan.family, unreached)}.")
   }
 
+  if majority_household(plan.family, circle) is some(members) {
+    found.push(describe_majority(plan.family, circle, members))
+  }
+
   found
+}
+
+// Those from one household, if they're more than half of all who take part in the circle.
+fn majority_household(family: Family, circle: CircleId?) -> List<PersonId>? {
+  everyone = family.participants_in(circle)
+  for person in everyone {
+    members = everyone.filter(other => family.live_together(person, other))
+    if 2 * members.size > everyone.size { return members }
+  }
+
+  none
+}
+
+fn describe_majority(family: Family, circle: CircleId?, members: [PersonId]) -> Text {
+  share = "{members.size} of the {family.participants_in(circle).size} taking part"
+  place: Text = if family.has_circles() { " in {family.circle_name(circle)}" } else { "" }
+  "One household ({list_names(family, members)}) is {share}{place}, which is more than half."
 }
 
 // Whether a clue, and perhaps a remedy, would show two people who are kept apart.

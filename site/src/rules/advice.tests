@@ -1,4 +1,4 @@
-import ./examples { id_of, plan_of }
+import ./examples { add_circle, id_of, keep_apart, plan_of }
 
 test "only the pairings that are in the way are offered for undoing" {
   var plan = plan_of("Ada, Ben\nCleo\nDev\nEve")
@@ -16,11 +16,33 @@ test "as few years as possible are given up" {
   plan.set_past_gift(2026, id_of(plan, "Ada"), id_of(plan, "Cleo"))
   plan.set_past_gift(2024, id_of(plan, "Ben"), id_of(plan, "Cleo"))
   expect remedies(plan) == [:look_back(2)]
-  expect clues(plan) == ["Nobody is free to give to Cleo."]
+  expect clues(plan, none) == ["Nobody is free to give to Cleo."]
 }
 
 test "a pairing by hand that breaks a rule is pointed out" {
   var plan = plan_of("Ada, Ben\nCleo, Dev")
   plan.pair_by_hand(id_of(plan, "Ada"), id_of(plan, "Ben"))
-  expect clues(plan) == ["Ada → Ben is set by hand, but isn’t allowed (same household)."]
+  expect clues(plan, none) == ["Ada → Ben is set by hand, but isn’t allowed (same household)."]
+}
+
+test "a circle is offered for deletion just when that's enough, even if it isn't the stuck one" {
+  var plan = plan_of("Ada, Kit, Lou\nMax\nNia\nOli\nPia")
+  add_circle(edit plan, "Children", ["Kit", "Lou", "Max", "Nia"])
+  add_circle(edit plan, "Teens", ["Oli", "Pia"])
+  add_circle(edit plan, "Empty", [])
+  expect remedies(plan).map(remedy => remedy.label(plan.family)) == ["Delete the circle Teens"]
+  keep_apart(edit plan, "Ada", ["Oli"])
+  expect remedies(plan).is_empty()
+}
+
+test "a household counts only those who take part in the circle, and half isn't too many" {
+  var plan = plan_of("Max\nAda, Ben, Kit, Lou, Nia\nOli")
+  add_circle(edit plan, "Children", ["Kit", "Lou", "Max", "Nia", "Oli"])
+  children = plan.family.circles()[0]
+  plan.drop_out([id_of(plan, "Nia")])
+  expect clues(plan, children).is_empty()
+  plan.drop_out([id_of(plan, "Oli")])
+  expect clues(plan, children) == [
+    "One household (Kit and Lou) is 2 of the 3 taking part in Children, which is more than half.",
+  ]
 }

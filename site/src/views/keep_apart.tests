@@ -31,7 +31,7 @@ test "pairs that leave no draw aren't offered for removal, and last until someon
     "No draw is possible",
     "Ada has nobody to give to.",
     "Nobody is free to give to Ada.",
-    "Try bringing in someone from another household, or making several changes to past years or pairings by hand.",
+    "Try bringing in someone from another household, or making several changes to past years, circles or pairings by hand.",
   ]
 
   expect ways_out(tab).is_empty()

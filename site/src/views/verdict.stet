@@ -1,7 +1,7 @@
 // Says whether a draw is possible, and if not, who's stuck and what would help.
 import icons { Icon }
 import ../rules/advice
-import ../rules/draws { Shortage }
+import ../rules/draws { CircleId }
 import ../state
 import ./mending { mend_after_change }
 
@@ -23,7 +23,7 @@ pub view Verdict(is_passed_round: Bool) {
         if is_passed_round and advice.would_name_a_pair(state.current.plan) {
           <p>"Go to By hand to see why."</p>
         } else {
-          <CluesAndRemedies/>
+          <CluesAndRemedies circle={advice.stuck_circle(state.family, group)}/>
         }
       </div>
     } else if state.participants.is_empty() {
@@ -70,10 +70,10 @@ pub view Verdict(is_passed_round: Bool) {
   </div>
 }
 
-view CluesAndRemedies() {
+view CluesAndRemedies(circle: CircleId?) {
   live remedies = advice.remedies(state.current.plan)
 
-  for clue in advice.clues(state.current.plan) { <p>{clue}</p> }
+  for clue in advice.clues(state.current.plan, circle) { <p>{clue}</p> }
   if @remedies.is_empty() {
     <p>{advice.last_resort(state.family)}</p>
   } else {
