@@ -116,6 +116,17 @@ pub fn would_name_a_pair(plan: Plan) -> Bool {
   plan.by_hand.any((giver, recipient) => plan.objection(giver, recipient) == :kept_apart)
 }
 
+// Among two or three, a person's own slip tells them who has them.
+pub fn small_circles(family: Family) -> List<CircleId?> {
+  if not family.has_circles() { return [] }
+  family.circles().filter(circle => family.participants_in(circle).size is 2 | 3)
+}
+
+pub fn describe_small_circle(family: Family, circle: CircleId?) -> Text {
+  size = family.participants_in(circle).size
+  "The circle {family.circle_name(circle)} has only {size} taking part, so they can work out who has them."
+}
+
 pub fn describe_objection(objection: Objection) -> Text {
   match objection {
     :same_person => "same person"

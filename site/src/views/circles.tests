@@ -115,3 +115,32 @@ test "an open editor doesn't undo a move or a removal in another tab" {
   for button in ["Edit Teens", "Delete circle"] { other.click(button) }
   expect tab.count(css("dialog")) == 0
 }
+
+fn small_circles(tab: BrowserTab) -> List<Text> { tab.texts(css(".small-circle")) }
+
+test "small circles are pointed out on every step, until the draw" {
+  tab = open_three_parents()
+  go_to(tab, each("Rules", "Draw"))
+  expect small_circles(tab) == [
+    "The circle Children has only 3 taking part, so they can work out who has them.",
+    "The circle Everyone else has only 3 taking part, so they can work out who has them.",
+  ]
+
+  draw_names(tab)
+  expect verdict(tab)[0] == "The names are drawn" and small_circles(tab).is_empty()
+}
+
+test "a circle is small with two or three taking part, once any has been made" {
+  tab = open_with("Ada\nBen\nCleo")
+  expect small_circles(tab).is_empty()
+  add_households(tab, "Dev")
+  add_circle(tab, "Children", [])
+  go_to(tab, "People")
+  var counts: List<Int> = [small_circles(tab).size]
+  for name in ["Ada", "Ben", "Cleo"] {
+    toggle_taking_part(tab, name)
+    counts.push(small_circles(tab).size)
+  }
+
+  expect counts == [0, 1, 1, 0]
+}

@@ -17,3 +17,12 @@ h2 { margin: 0; color: var(--tone); font-size: 1.25rem }
 p { margin: 0.2rem 0 0; font-size: 0.95rem }
 .row { --gap: 0.4rem; margin-top: 0.6rem }
 button { white-space: normal }
+
+.small-circle {
+  grid-column: 1 / -1;
+  padding: 0.45rem 0.7rem;
+  border-left: 4px solid var(--warning-mark);
+  border-radius: 6px;
+  background: var(--card);
+  font-size: 0.95rem;
+}

@@ -67,6 +67,11 @@ pub view Verdict(is_passed_round: Bool) {
         <p>"{by_hand} set by hand, and {state.participants.size - by_hand} left to chance."</p>
       </div>
     }
+    if state.stage == :planning {
+      for i, circle in advice.small_circles(state.family) key i {
+        <div class="small-circle">{advice.describe_small_circle(state.family, circle)}</div>
+      }
+    }
   </div>
 }
 
