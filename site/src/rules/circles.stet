@@ -7,6 +7,10 @@ pub fn Family.circle_of(self, person: PersonId) -> CircleId? { @membership.get(p
 
 pub fn Family.has_circles(self) -> Bool { not @circle_names.is_empty() }
 
+pub fn Family.is_circle(self, circle: CircleId?) -> Bool {
+  if circle is some(id) { @circle_names.has(id) } else { true }
+}
+
 // Those that have been made, in that order, and then Everyone else.
 pub fn Family.circles(self) -> List<CircleId?> { @circle_names.map((id, _) => some(id)) + [none] }
 

@@ -30,10 +30,13 @@ pub fn names_of(plan: Plan, ids: [PersonId]) -> Text {
   ids.map(id => plan.family.name(id)).sorted().join(" ")
 }
 
-// Each person has drawn the next, and the last has the first. No pairing is set by hand.
+// In each circle, each person has drawn the next, and the last has the first. No pairing is set by
+// hand.
 pub fn drawn_in_a_ring(plan: Plan) -> Exchange {
-  ids = plan.family.participants()
-  gifts = List.filled_by(ids.size, i => "[{ids[i]},{ids[(i + 1) % ids.size]}]").join(",")
+  rings = plan.family.circles().map(circle => plan.family.participants_in(circle))
+  gifts = rings
+    .flat_map(ids => List.filled_by(ids.size, i => "[{ids[i]},{ids[(i + 1) % ids.size]}]"))
+    .join(",")
   saved = json.encode(Exchange(plan)).replace(`"gifts":[]`, "\"gifts\":[{gifts}]")
   Exchange.read(saved) else panic("it should read back")
 }

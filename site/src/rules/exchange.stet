@@ -146,7 +146,7 @@ pub fn Exchange.bring_in_stand_in(edit self, leaver: PersonId, name: Str, househ
   as_dropout.plan.drop_out([leaver])
   as_dropout.mend()
 
-  @plan.family.add_person(name, household)
+  @plan.family.add_person(name, household, circle: @plan.family.circle_of(leaver))
   @plan.drop_out([leaver])
   @earlier_lists = as_dropout.earlier_lists
 }
