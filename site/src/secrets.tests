@@ -33,6 +33,8 @@ table Scene             | heading: Str {
   sent_to_printer       | "The names are drawn"
   paired_late           | "The draw needs mending"
   barred_by_past        | "The draw needs mending"
+  kept_apart            | "The draw needs mending"
+  put_in_a_circle       | "The draw needs mending"
   stuck                 | "No draw is possible"
   paired_and_mended     | "The names are drawn"
   paired_with_slips_out | "The names are drawn"
@@ -51,6 +53,8 @@ fn act_out(tab: BrowserTab, scene: Scene) {
     }
     :paired_late => pair_by_hand(tab, "Ada", "Ben")
     :barred_by_past => record_past_gift(tab, "Ada", "Ben")
+    :kept_apart => steps.keep_apart(tab, "Ada", ["Ben"])
+    :put_in_a_circle => steps.add_circle(tab, "Children", ["Ada", "Ben"])
     :stuck => {
       pair_by_hand(tab, "Ada", "Ben")
       record_past_gift(tab, "Ada", "Ben")

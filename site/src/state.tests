@@ -49,3 +49,25 @@ test "an earlier version's exchange stays where it is if there's no room to move
   tab.reload()
   expect read_slip(tab, "Ben") == "Cleo"
 }
+
+// As the last version without pairs or circles saved it, after Cleo had dropped out.
+const from_before_circles = `{"plan":{"year":2027,"family":{"people":[`
+  + `[2,{"name":"Ada","household":1,"is_taking_part":true}],`
+  + `[4,{"name":"Ben","household":3,"is_taking_part":true}],`
+  + `[6,{"name":"Cleo","household":5,"is_taking_part":false}],`
+  + `[8,{"name":"Dev","household":7,"is_taking_part":true}],`
+  + `[10,{"name":"Eve","household":9,"is_taking_part":true}]],`
+  + `"household_names":[],"next_id":11},"years_back":2,"past":[],"by_hand":[]},`
+  + `"note":"","gifts":[[10,2],[8,10],[4,8],[2,4]],`
+  + `"slips":[[2,"withdrawn"],[4,{"naming":6}],[6,{"naming":8}],[8,{"naming":10}],[10,"withdrawn"]],`
+  + `"drawn_from":[[2,[4,8,10]],[4,[2,8,10]],[8,[2,4,10]],[10,[2,4,8]]],"earlier_lists":[[2,4,10]]}`
+
+test "an exchange from before pairs and circles opens with none, and its draw and slips as they were" {
+  tab = open_tab("/")
+  tab.store(:unsent, "exchange", from_before_circles)
+  tab.reload()
+  expect verdict(tab)[2] == "New slips are needed for Ada, Ben and Eve."
+  expect tab.texts(css(".slip-handed_out b")) == ["Dev"]
+  expect steps.pairs(tab).is_empty() and steps.circles(tab).is_empty()
+  expect steps.read_all_slips(tab) == "Ada>Ben Ben>Dev Dev>Eve Eve>Ada"
+}

@@ -1,4 +1,4 @@
-import ./examples { id_of, plan_of }
+import ./examples { add_circle, id_of, keep_apart, plan_of }
 import ./family { Person }
 import ./roster
 import ./sample { sample_exchange }
@@ -274,6 +274,11 @@ test "a backup with a damaged digit is refused, or else can be mended and filed"
   var original = drawn_and_handed_out(six, 1)
   original.plan.pair_by_hand(id_of(original.plan, "Ada"), id_of(original.plan, "Eve"))
   original.plan.set_past_gift(2026, id_of(original.plan, "Ben"), id_of(original.plan, "Dev"))
+  if each(false, true) {
+    keep_apart(edit original.plan, "Ada", ["Dev"])
+    add_circle(edit original.plan, "Children", ["Dev", "Finn"])
+  }
+
   saved = json.encode(original)
   for at in 0..saved.size {
     if not saved[at].is_digit() { continue }

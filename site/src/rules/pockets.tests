@@ -9,6 +9,9 @@ type Step =
   | toggle_and_mend(Member)
   | pair_and_mend(Member, Member)
   | replace_and_mend(Member)
+  | part_and_mend(Member, Member)
+  | circle_and_mend(Member, Member)
+  | delete_circles
   | unpair(Member)
   | draw_again
   | hand_out(Member)
@@ -38,6 +41,17 @@ test "nobody is left with the wrong name in their pocket" (steps: Steps, seed: u
         exchange.bring_in_stand_in(ids[member], "Zed {count}", household)
         ids[member] = id_of(exchange.plan, "Zed {count}")
         exchange.mend()
+      }
+      :part_and_mend(a, b) => if a != b {
+        exchange.plan.family.keep_apart(ids[a], [ids[b]])
+        exchange.mend()
+      }
+      :circle_and_mend(a, b) => {
+        exchange.plan.family.add_circle("Circle {count}", [ids[a], ids[b]])
+        exchange.mend()
+      }
+      :delete_circles => for circle in exchange.plan.family.circle_names.keys() {
+        exchange.plan.family.delete_circle(circle)
       }
       :unpair(giver) => exchange.plan.unpair(ids[giver])
       :draw_again => exchange.draw(u64(seed) + u64(count))
