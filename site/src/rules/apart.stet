@@ -9,7 +9,7 @@ fn pair_of(a: PersonId, b: PersonId) -> Pair { (min(a, b), max(a, b)) }
 pub fn Family.are_apart(self, a: PersonId, b: PersonId) -> Bool {
   claim result == (@apart.has((a, b)) or @apart.has((b, a)))
 
-  @apart.has(pair_of(a, b))
+  not @apart.is_empty() and @apart.has(pair_of(a, b))
 }
 
 // Each of the others makes a pair with this person, and not with the rest.

@@ -82,14 +82,16 @@ pub fn Plan.objection(self, giver: PersonId, recipient: PersonId) -> Objection? 
 pub fn Plan.options(self) -> Options {
   claim are_options_of(self, result)
 
-  Map.of(@family.participants(), giver => (giver, @open_to(giver)))
+  everyone = @family.participants()
+  Map.of(everyone, giver => (giver, @open_to(giver, everyone)))
 }
 
-fn Plan.open_to(self, giver: PersonId) -> List<PersonId> {
+fn Plan.open_to(self, giver: PersonId, everyone: [PersonId]) -> List<PersonId> {
   proved require @family.takes_part(giver)
+  proved require every id: PersonId { everyone.has(id) == @family.takes_part(id) }
   claim every recipient: PersonId { result.has(recipient) == may_draw(self, giver, recipient) }
 
-  @family.participants().filter(
+  everyone.filter(
     recipient => @objection(giver, recipient) is none and @agrees_with_hand(giver, recipient)
   )
 }
