@@ -419,3 +419,54 @@ test "in a large family with circles, each of the children's nine draws comes up
   expect tally.size == 9
   expect tally.all((_, times) => 160 <= times <= 240)
 }
+
+// The sample with two circles and about a dozen pairs, all chosen at random.
+fn thirty_with_rules(seed: u64) -> Exchange {
+  var exchange = sample_exchange(2027), rng = random.new(seed)
+  var people = exchange.plan.family.participants()
+  people.retain(id => not exchange.plan.by_hand.any((from, to) => id == from or id == to))
+  rng.shuffle(edit people)
+  exchange.plan.family.add_circle("Children", people[..10])
+  exchange.plan.family.add_circle("Teens", people[10..19])
+  for _ in 0..6 {
+    rng.shuffle(edit people)
+    exchange.plan.family.keep_apart(people[0], people[1..3])
+  }
+
+  exchange.draw(seed)
+  for giver in exchange.plan.family.participants() { exchange.hand_out(giver) }
+  exchange
+}
+
+test "as one after another drops out or is replaced, no other circle's name or slip changes" {
+  set_time_limit(120s)
+  seed = each(0..30)
+  var exchange = thirty_with_rules(u64(seed))
+  for turn in 0..3 {
+    before = copy exchange
+    family = before.plan.family
+    leaver = family.participants()[(seed + 7 * turn) % 28]
+    match (seed + turn) % 3 {
+      0 => exchange.plan.drop_out([leaver])
+      1 => exchange.plan.remove_person(leaver)
+      else => exchange.bring_in_stand_in(leaver, "Zed", family.people[leaver].household)
+    }
+
+    listed = mend_and_reprint(edit exchange)
+    expect exchange.stage() == :finished
+    for other in family.participants() {
+      if family.circle_of(other) == family.circle_of(leaver) { continue }
+      expect exchange.gifts[other] == before.gifts[other] and not listed.has(other)
+    }
+  }
+}
+
+test "a late pair costs slips just when one of the two had drawn the other" {
+  var exchange = thirty_with_rules(u64(each(0..4)))
+  people = exchange.plan.family.participants()
+  (a, b) = (people[2], people[each(3..30)])
+  was_drawn = exchange.gifts[a] == b or exchange.gifts[b] == a
+  exchange.plan.family.keep_apart(a, [b])
+  expect mend_and_reprint(edit exchange).is_empty() != was_drawn
+  expect exchange.stage() == :finished and exchange.gifts[a] != b and exchange.gifts[b] != a
+}
