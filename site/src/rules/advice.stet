@@ -29,6 +29,9 @@ fn Remedy.rescues(self, take plan: Plan) -> Bool {
 }
 
 pub fn Remedy.apply(self, edit plan: Plan) {
+  // No way out removes a pair.
+  claim identical(plan.family.apart, (old plan).family.apart)
+
   match self {
     :unpair(giver, _) => plan.unpair(giver)
     :delete_circle(circle) => plan.family.delete_circle(circle)

@@ -29,6 +29,11 @@ pub fn Family.participants_in(self, circle: CircleId?) -> List<PersonId> {
 
 pub fn Family.add_circle(edit self, name: Str, members: [PersonId]) {
   require members.all(id => @people.has(id))
+  claim if fails {
+    identical(self, old self)
+  } else {
+    changes_only_circle(old self, self, old @next_id, members)
+  }
 
   circle = @next_id
   @circle_names[circle] = @free_circle_name(name, circle)
@@ -38,18 +43,50 @@ pub fn Family.add_circle(edit self, name: Str, members: [PersonId]) {
 
 pub fn Family.update_circle(edit self, circle: CircleId, name: Str, members: [PersonId]) {
   require @circle_names.has(circle) and members.all(id => @people.has(id))
+  claim if fails {
+    identical(self, old self)
+  } else {
+    changes_only_circle(old self, self, circle, members)
+  }
 
   @circle_names[circle] = @free_circle_name(name, circle)
   @set_members(circle, members)
 }
 
 pub fn Family.delete_circle(edit self, circle: CircleId) {
+  claim changes_only_circle(old self, self, circle, []) and not @circle_names.has(circle)
+
   @membership.retain((_, theirs) => theirs != circle)
   @circle_names.retain((id, _) => id != circle)
 }
 
+// These are now the circle's members. Anyone who has left it is in Everyone else, and nobody else
+// has moved.
+spec fn changes_only_circle(
+  before: Family,
+  after: Family,
+  circle: CircleId,
+  members: [PersonId],
+) -> Bool {
+  identical(after.people, before.people)
+    and identical(after.apart, before.apart)
+    and (every other: CircleId {
+      other == circle or after.circle_names.get(other) == before.circle_names.get(other)
+    })
+    and every id: PersonId {
+      if members.has(id) {
+        after.circle_of(id) == circle
+      } else if before.circle_of(id) == circle {
+        after.circle_of(id) is none
+      } else {
+        after.circle_of(id) == before.circle_of(id)
+      }
+    }
+}
+
 fn Family.set_members(edit self, circle: CircleId, members: [PersonId]) {
-  require @circle_names.has(circle) and members.all(id => @people.has(id))
+  proved require @circle_names.has(circle) and members.all(id => @people.has(id))
+  claim changes_only_circle(old self, self, circle, members)
 
   @membership.retain((_, theirs) => theirs != circle)
   for id in members { @membership[id] = circle }

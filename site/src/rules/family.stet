@@ -102,6 +102,8 @@ pub fn Family.in_order(self, ids: [PersonId]) -> List<PersonId> {
 }
 
 pub fn Family.add_household(edit self, name: Str) -> HouseholdId {
+  claim keeps_pairs_and_circles(old self, self)
+
   id = @next_id
   @next_id += 1
   @rename_household(id, name)
@@ -116,7 +118,7 @@ pub fn Family.rename_household(edit self, id: HouseholdId, name: Str) {
 pub fn Family.add_person(edit self, name: Str, household: HouseholdId, circle: CircleId? = none) {
   require @is_circle(circle)
   claim every id, person in old @people { @people.get(id) == person }
-  claim if fails { identical(self, old self) } else { gains_one(old self, self, household) }
+  claim if fails { identical(self, old self) } else { gains_one(old self, self, household, circle) }
 
   @people[@next_id] = Person { name: @free_name(name, @next_id), household }
   if circle is some(id) { @membership[@next_id] = id }
@@ -124,7 +126,7 @@ pub fn Family.add_person(edit self, name: Str, household: HouseholdId, circle: C
 }
 
 pub fn Family.update_person(edit self, id: PersonId, updated: Person) {
-  claim changes_only(old self, self, id)
+  claim changes_only(old self, self, id) and keeps_pairs_and_circles(old self, self)
   claim if succeeds and (old @people).has(id) {
     @people.get(id)?.household == updated.household and @takes_part(id) == updated.is_taking_part
   }
@@ -134,7 +136,7 @@ pub fn Family.update_person(edit self, id: PersonId, updated: Person) {
 }
 
 pub fn Family.sit_out(edit self, id: PersonId) {
-  claim changes_only(old self, self, id)
+  claim changes_only(old self, self, id) and keeps_pairs_and_circles(old self, self)
   claim @people.get(id)
     == (old @people).get(id).map(person => Person { ..person, is_taking_part: false })
 
@@ -143,9 +145,7 @@ pub fn Family.sit_out(edit self, id: PersonId) {
 
 pub fn Family.remove_person(edit self, id: PersonId) {
   claim changes_only(old self, self, id) and not @people.has(id)
-  claim every pair: Pair {
-    @apart.has(pair) == ((old @apart).has(pair) and pair.0 != id and pair.1 != id)
-  }
+  claim forgets_pairs_of(old self, self, id)
 
   @apart.retain(pair => pair.0 != id and pair.1 != id)
   @membership.swap_remove(id)
@@ -158,11 +158,39 @@ pub spec fn changes_only(before: Family, after: Family, id: PersonId) -> Bool {
   }
 }
 
-// Just one person is new, and they take part from this household.
-pub spec fn gains_one(before: Family, after: Family, household: HouseholdId) -> Bool {
+pub spec fn keeps_pairs_and_circles(before: Family, after: Family) -> Bool {
+  identical(after.apart, before.apart)
+    and identical(after.circle_names, before.circle_names)
+    and identical(after.membership, before.membership)
+}
+
+// Only this person's pairs have gone, and everyone else is in the same circle.
+pub spec fn forgets_pairs_of(before: Family, after: Family, id: PersonId) -> Bool {
+  identical(after.circle_names, before.circle_names)
+    and (every other: PersonId {
+      other == id or after.circle_of(other) == before.circle_of(other)
+    })
+    and every pair: Pair {
+      after.apart.has(pair) == (before.apart.has(pair) and pair.0 != id and pair.1 != id)
+    }
+}
+
+// Just one person is new. They take part from this household, in this circle, and are in no pair.
+pub spec fn gains_one(
+  before: Family,
+  after: Family,
+  household: HouseholdId,
+  circle: CircleId?,
+) -> Bool {
   newcomer = before.next_id
   after.takes_part(newcomer)
     and after.people.get(newcomer)?.household == household
+    and identical(after.apart, before.apart)
+    and identical(after.circle_names, before.circle_names)
+    and (every id: PersonId {
+      not after.are_apart(newcomer, id)
+        and after.circle_of(id) == if id == newcomer { circle } else { before.circle_of(id) }
+    })
     and every id: PersonId {
       (after.people.has(id) and not before.people.has(id)) == (id == newcomer)
     }

@@ -1,7 +1,9 @@
 // All that the organizer decides before a draw, and what that leaves open to each giver.
 import json { Json }
 import ./draws { Gifts, Options, PersonId, Shortage, allows, shortage_rules_out }
-import ./family { Family, HouseholdId, Person, changes_only, gains_one }
+import ./family {
+  Family, HouseholdId, Person, changes_only, forgets_pairs_of, gains_one, keeps_pairs_and_circles,
+}
 import ./promises {
   adds_pairing, are_options_of, can_finish, is_finished_draw, is_stuck, may_draw, may_give,
   options_say_it_all,
@@ -157,7 +159,7 @@ pub fn Plan.unpair(edit self, giver: PersonId) {
 
 pub fn Plan.update_person(edit self, id: PersonId, updated: Person) {
   claim identical(self, Plan { ..old self, family: @family, by_hand: @by_hand })
-  claim changes_only(old @family, @family, id)
+  claim changes_only(old @family, @family, id) and keeps_pairs_and_circles(old @family, @family)
   claim if succeeds and not updated.is_taking_part {
     not @family.takes_part(id) and forgets(old @by_hand, @by_hand, [id])
   } else {
@@ -183,6 +185,7 @@ pub fn Plan.drop_out(edit self, ids: [PersonId]) {
 spec fn has_dropped_out(before: Plan, after: Plan, ids: [PersonId]) -> Bool {
   identical(after, Plan { ..before, family: after.family, by_hand: after.by_hand })
     and forgets(before.by_hand, after.by_hand, ids)
+    and keeps_pairs_and_circles(before.family, after.family)
     and every id: PersonId {
       after.family.people.get(id) == before.family.people.get(id).map(person => Person {
         ..person,
@@ -191,7 +194,8 @@ spec fn has_dropped_out(before: Plan, after: Plan, ids: [PersonId]) -> Bool {
     }
 }
 
-// One person has joined, and the leaver has dropped out. Every name and past gift is as it was.
+// One person has joined the leaver's circle, and the leaver has dropped out. Every name and past
+// gift is as it was.
 pub spec fn has_stand_in(
   before: Plan,
   after: Plan,
@@ -199,7 +203,7 @@ pub spec fn has_stand_in(
   household: HouseholdId,
 ) -> Bool {
   identical(after, Plan { ..before, family: after.family, by_hand: after.by_hand })
-    and gains_one(before.family, after.family, household)
+    and gains_one(before.family, after.family, household, before.family.circle_of(leaver))
     and forgets(before.by_hand, after.by_hand, [leaver])
     and every id, person in before.family.people {
       after.family.people.get(id)
@@ -211,6 +215,7 @@ pub spec fn has_stand_in(
 pub fn Plan.remove_person(edit self, id: PersonId) {
   claim @year == old @year and @years_back == old @years_back
   claim changes_only(old @family, @family, id) and not @family.people.has(id)
+  claim forgets_pairs_of(old @family, @family, id)
   claim forgets(old @by_hand, @by_hand, [id])
   claim every year: Int { @past.has(year) == (old @past).has(year) }
   claim every year, gifts in old @past {

@@ -93,6 +93,18 @@ pub proof fn nobody_is_left_out(plan: Plan, gifts: Gifts, person: PersonId) {
   pigeonhole(gifts.keys(), giver => gifts.get(giver) else giver, gifts.keys())
 }
 
+// No finished draw has a gift between two circles, or either way between two who are kept apart.
+pub proof fn pairs_and_circles_are_kept(plan: Plan, gifts: Gifts) {
+  require is_finished_draw(plan, gifts)
+  claim every pair in plan.family.apart {
+    gifts.get(pair.0) != pair.1 and gifts.get(pair.1) != pair.0
+  }
+
+  claim every giver, recipient in gifts {
+    plan.family.circle_of(giver) == plan.family.circle_of(recipient)
+  }
+}
+
 // A pairing that was set by hand is in every finished draw.
 pub proof fn hand_pairings_are_kept(plan: Plan, gifts: Gifts) {
   require is_finished_draw(plan, gifts)

@@ -4,7 +4,12 @@ import widgets/combobox
 import ../rules/draws { PersonId }
 import ../state
 
-pub view PeoplePicker(offered: [PersonId], chosen: [PersonId], on.choose: List<PersonId>, ...combobox.MultiSelect) {
+pub view PeoplePicker(
+  offered: [PersonId],
+  chosen: [PersonId],
+  on.choose: List<PersonId>,
+  ...combobox.MultiSelect,
+) {
   var search = ""
   live matches = offered.filter(id => text_search.contains(state.family.name(id), @search))
 
