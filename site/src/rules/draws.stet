@@ -31,6 +31,22 @@ pub spec fn is_closed(options: Options) -> Bool {
   }
 }
 
+// No gift that's allowed goes from one of these circles to another.
+pub spec fn stays_within(options: Options, circles: Membership) -> Bool {
+  every giver: PersonId {
+    every recipient: PersonId {
+      if allows(options, giver, recipient) { circles.get(giver) == circles.get(recipient) }
+    }
+  }
+}
+
+pub spec fn is_in_one_circle(group: Shortage, circles: Membership) -> Bool {
+  every giver in group.givers {
+    (every other in group.givers { circles.get(other) == circles.get(giver) })
+      and every other in group.recipients { circles.get(other) == circles.get(giver) }
+  }
+}
+
 pub spec fn is_one_to_one(pairs: Map<PersonId, PersonId>) -> Bool {
   every a, partner_of_a in pairs {
     every b, partner_of_b in pairs { a == b or partner_of_a != partner_of_b }

@@ -1,6 +1,6 @@
 // All that the organizer decides before a draw, and what that leaves open to each giver.
 import json { Json }
-import ./draws { Gifts, Options, PersonId, Shortage, allows, shortage_rules_out }
+import ./draws { Gifts, Options, PersonId, Shortage, allows, is_in_one_circle, shortage_rules_out }
 import ./family {
   Family, HouseholdId, Person, changes_only, forgets_pairs_of, gains_one, keeps_pairs_and_circles,
 }
@@ -105,6 +105,7 @@ fn Plan.agrees_with_hand(self, giver: PersonId, recipient: PersonId) -> Bool {
 // A group that makes a draw impossible, or none if a draw can be finished.
 pub fn Plan.shortage(self) -> Shortage? {
   claim if result is some(group) { is_stuck(self, group) }
+  claim if result is some(group) { is_in_one_circle(group, @family.membership) }
   claim (result is none) == can_finish(self)
 
   options = @options()

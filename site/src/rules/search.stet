@@ -1,7 +1,8 @@
 // Finds a complete draw, or else a group that shows why there's none. This is Kuhn's algorithm:
 // givers are placed one at a time, and each may push earlier ones on to other recipients.
 import ./draws {
-  Gifts, Options, PersonId, Shortage, allows, is_complete, is_one_to_one, is_shortage,
+  Gifts, Membership, Options, PersonId, Shortage, allows, is_complete, is_in_one_circle,
+  is_one_to_one, is_shortage, stays_within,
 }
 
 pub type Outcome = complete(Gifts) | impossible(Shortage)
@@ -18,6 +19,13 @@ pub spec fn is_right(options: Options, outcome: Outcome) -> Bool {
 
 pub fn search(options: Options) -> Outcome {
   claim is_right(options, result)
+
+  // The search only follows gifts that are allowed, so it needn't be told of the circles.
+  claim every circles: Membership {
+    if stays_within(options, circles) and result is :impossible(group) {
+      is_in_one_circle(group, circles)
+    }
+  }
 
   // One person with nobody to give to is the plainest thing to report, so look for that first.
   for giver, allowed in options {
@@ -69,6 +77,21 @@ spec fn are_dead_ends(
   }
 }
 
+spec fn tries_no_outsider(
+  options: Options,
+  giver: PersonId,
+  before: Set<PersonId>,
+  tried: Set<PersonId>,
+) -> Bool {
+  every circles: Membership {
+    every recipient in tried {
+      if stays_within(options, circles) and not before.has(recipient) {
+        circles.get(recipient) == circles.get(giver)
+      }
+    }
+  }
+}
+
 // Finds a recipient for one more giver, among those that haven't been tried.
 fn place(
   options: Options,
@@ -90,6 +113,7 @@ fn place(
   }
 
   claim if not result { are_dead_ends(options, givers, old tried, tried) }
+  claim tries_no_outsider(options, giver, old tried, tried)
 
   allowed = options[giver]
   if allowed.first_where(recipient => not givers.has(recipient)) is some(free) {
@@ -99,6 +123,7 @@ fn place(
 
   for recipient in allowed {
     invariant are_same(givers, old givers) and are_dead_ends(options, givers, old tried, tried)
+    invariant tries_no_outsider(options, giver, old tried, tried)
 
     spec tried_before = tried
     if not tried.add(recipient) { continue }
@@ -144,6 +169,10 @@ fn shortage_around(
   }
 
   claim is_shortage(options, result)
+  claim every recipient in result.recipients { tried.has(recipient) }
+  claim every giver in result.givers {
+    giver == unplaced or any recipient in tried { givers.get(recipient) == giver }
+  }
 
   recipients = tried.keys()
   Shortage { givers: recipients.map(recipient => givers[recipient]) + [unplaced], recipients }
