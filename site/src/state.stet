@@ -75,8 +75,7 @@ pub fn draw_names() {
 // Takes these people out and mends the draw, as one step. Returns how many others were disturbed.
 pub fn mend(dropouts: [PersonId]) -> Int {
   var next = copy @current
-  next.plan.drop_out(dropouts)
-  disturbed = next.mend()
+  disturbed = next.mend_without(dropouts)
   change(it => it = copy next)
   disturbed
 }

@@ -56,6 +56,20 @@ spec fn hides_among(after: Exchange, crowd: [PersonId]) -> Bool {
   crowd.count(giver => after.slip_state(giver) == :outdated) >= min(3, crowd.size)
 }
 
+// Nobody is a decoy unless they may give to someone with a new giver, or can no longer give to
+// someone that they might have drawn.
+spec fn may_be_decoy(before: Exchange, gifts: Gifts, giver: PersonId) -> Bool {
+  has_lost_an_option(before, giver) or any person: PersonId {
+    has_new_giver(before, gifts, person) and may_draw(before.plan, giver, person)
+  }
+}
+
+spec fn has_lost_an_option(before: Exchange, giver: PersonId) -> Bool {
+  any person: PersonId {
+    allows(before.drawn_from, giver, person) and not may_draw(before.plan, giver, person)
+  }
+}
+
 spec fn is_mend_of(before: Exchange, after: Exchange) -> Bool {
   identical(after.plan, before.plan)
     and is_finished_draw(before.plan, after.gifts)
@@ -70,6 +84,10 @@ fn Exchange.keep_listed(edit self, before: Exchange) {
   claim every giver: PersonId { keeps_track_of_slip(before, self, giver) }
   claim every giver, _ in before.gifts {
     if before.slip_state(giver) == :outdated { @slip_state(giver) == :outdated }
+  }
+
+  claim every giver: PersonId {
+    if before.holds_right_name(giver) { @slips.get(giver) == before.slips.get(giver) }
   }
 
   righted = before.gifts.keys()
@@ -111,6 +129,10 @@ fn Exchange.withdraw_decoys(edit self, before: Exchange, seed: u64) {
     if has_left(before, person) { hides_among(self, former_suspects(before, person)) }
   }
 
+  claim every giver: PersonId {
+    @slips.get(giver) == (old @slips).get(giver) or may_be_decoy(before, @gifts, giver)
+  }
+
   chosen = decoys(before, self, seed)
   for giver in chosen { @slips[giver] = :withdrawn }
   prove every giver: PersonId {
@@ -121,6 +143,7 @@ fn Exchange.withdraw_decoys(edit self, before: Exchange, seed: u64) {
 fn decoys(before: Exchange, after: Exchange, seed: u64) -> Set<PersonId> {
   proved require is_mend_of(before, after)
   claim every giver in result { before.holds_right_name(giver) }
+  claim every giver in result { may_be_decoy(before, after.gifts, giver) }
   claim every person: PersonId {
     if has_new_giver(before, after.gifts, person) {
       has_cover(after, suspects(before, person), result)
@@ -162,6 +185,10 @@ fn crowds(before: Exchange, after: Exchange) -> List<Crowd> {
     }
   }
 
+  claim every crowd in result {
+    every giver in crowd { may_be_decoy(before, after.gifts, giver) }
+  }
+
   expected = before.expected_gifts()
   new_gifts = after.gifts.filter((giver, recipient) => {
     not before.plan.by_hand.has(giver)
@@ -169,10 +196,24 @@ fn crowds(before: Exchange, after: Exchange) -> List<Crowd> {
       and expected.get(giver) != recipient
   })
 
+  prove every _, recipient in new_gifts { has_new_giver(before, after.gifts, recipient) }
+
   leavers = before.gifts.keys().filter(person => not before.plan.family.takes_part(person))
   alike = new_gifts.map((giver, recipient) => lookalikes(before, after, giver, recipient))
   new_givers = new_gifts.map((_, recipient) => possible_givers(before, after, recipient))
   old_givers = leavers.map(person => possible_old_givers(before, person))
+
+  prove every crowd in alike {
+    every giver in crowd { may_be_decoy(before, after.gifts, giver) }
+  }
+
+  prove every crowd in new_givers {
+    every giver in crowd { may_be_decoy(before, after.gifts, giver) }
+  }
+
+  prove every crowd in old_givers {
+    every giver in crowd { has_lost_an_option(before, giver) }
+  }
 
   // Those who are most like a real giver go first, since they're the hardest to rule out.
   old_company(before, after, new_gifts)
@@ -188,6 +229,12 @@ fn old_company(before: Exchange, after: Exchange, new_gifts: Gifts) -> List<Crow
   proved require is_mend_of(before, after)
   claim every crowd in result {
     every giver in crowd { before.holds_right_name(giver) }
+  }
+
+  claim every crowd in result {
+    every giver in crowd {
+      any _, recipient in new_gifts { may_draw(before.plan, giver, recipient) }
+    }
   }
 
   var found = List<Crowd>()
@@ -207,6 +254,7 @@ fn old_company(before: Exchange, after: Exchange, new_gifts: Gifts) -> List<Crow
 fn lookalikes(before: Exchange, after: Exchange, giver: PersonId, recipient: PersonId) -> Crowd {
   proved require is_mend_of(before, after)
   claim every other in result { before.holds_right_name(other) }
+  claim every other in result { may_draw(before.plan, other, recipient) }
 
   has_lost = may_have_had_dropout(before, after, giver)
   crowd = possible_givers(before, after, recipient)
@@ -221,9 +269,14 @@ fn late_pairing_crowds(before: Exchange) -> List<Crowd> {
     every giver in crowd { before.holds_right_name(giver) }
   }
 
+  claim every crowd in result {
+    every giver in crowd { has_lost_an_option(before, giver) }
+  }
+
   var found = List<Crowd>()
   for giver, recipient in before.plan.by_hand {
-    was_unknown = before.drawn_from.get(giver) is some(choices) and choices.size > 1
+    was_unknown =
+      before.drawn_from.get(giver) is some(choices) and choices.any(id => id != choices[0])
     if not was_unknown { continue }
     if before.has_good_slip(giver) { found.push([giver]) }
     found.push(possible_old_givers(before, recipient).filter(other => other != giver))

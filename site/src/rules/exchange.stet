@@ -5,10 +5,11 @@ import xxh
 import ./chance
 import ./closest { changes, is_closest }
 import ./draws {
-  Gifts, Options, PersonId, allows, check_complete, is_closed, is_complete, shortage_rules_out,
+  CircleId, Gifts, Membership, Options, PersonId, allows, check_complete, is_closed, is_complete,
+  shortage_rules_out,
 }
 import ./family { HouseholdId }
-import ./plan { Plan, Year, has_stand_in }
+import ./plan { Plan, Year, has_dropped_out, has_stand_in }
 import ./promises {
   are_options_of, can_finish, is_finished_draw, may_draw, may_give, options_say_it_all,
 }
@@ -16,6 +17,7 @@ import ./sealed { Sealed }
 import ./search { Outcome, is_right }
 
 part decoys
+part proofs/other_circles
 
 // A draw needs mending once the plan has changed so that it might not fit. To say whether it really
 // does would tell the organizer whether she had just named a drawn pairing.
@@ -143,12 +145,41 @@ pub fn Exchange.bring_in_stand_in(edit self, leaver: PersonId, name: Str, househ
   // She may have mended this as a dropout first, and undone that. So its list counts as seen, or
   // the stand-in's giver would be the one name on both.
   var as_dropout = copy self
-  as_dropout.plan.drop_out([leaver])
-  as_dropout.mend()
+  as_dropout.mend_without([leaver])
 
   @plan.family.add_person(name, household, circle: @plan.family.circle_of(leaver))
   @plan.drop_out([leaver])
   @earlier_lists = as_dropout.earlier_lists
+}
+
+// Takes these people out and mends the draw. Returns how many others were disturbed.
+pub fn Exchange.mend_without(edit self, dropouts: [PersonId]) -> ignorable Int {
+  // Once everyone has their slip, a dropout changes no name and costs no slip in another circle.
+  spec relatives = old @plan.family
+  claim every giver: PersonId {
+    if (old self).is_handed_out()
+        and relatives.takes_part(giver)
+        and dropouts.all(id => relatives.circle_of(id) != relatives.circle_of(giver)) {
+      @gifts.get(giver) == (old @gifts).get(giver) and @slip_state(giver) == :handed_out
+    }
+  }
+
+  @plan.drop_out(dropouts)
+  prove every circle: CircleId? {
+    if (old self).is_handed_out() and dropouts.all(id => relatives.circle_of(id) != circle) {
+      is_quiet(self, circle)
+    }
+  } by {
+    other_circles_stay_quiet(old self, self, dropouts, circle)
+  }
+
+  @mend()
+}
+
+spec fn Exchange.is_handed_out(self) -> Bool {
+  @stands() and every giver: PersonId {
+    if @plan.family.takes_part(giver) { @slip_state(giver) == :handed_out }
+  }
 }
 
 // Returns how many people have had their recipient changed.
@@ -183,11 +214,34 @@ pub fn Exchange.mend(edit self) -> ignorable Int {
     if old @slip_state(giver) == :outdated { @slip_state(giver) == :outdated }
   }
 
+  // A circle in which nothing has happened keeps its names and its slips.
+  claim every giver: PersonId {
+    if @plan.family.takes_part(giver) and is_quiet(old self, @plan.family.circle_of(giver)) {
+      @gifts.get(giver) == (old @gifts).get(giver) and @slips.get(giver) == (old @slips).get(giver)
+    }
+  }
+
   options = @plan.options()
   expected = @expected_gifts()
   seed = mend_seed(@gifts, options)
   before = copy self
   if not @adopt(options, @least_upheaval(options, expected, seed)) { return 0 }
+  prove every giver: PersonId {
+    if @plan.family.takes_part(giver) and is_quiet(before, @plan.family.circle_of(giver)) {
+      @gifts.get(giver) == before.gifts.get(giver)
+    }
+  } by {
+    quiet_circle_keeps_its_gifts(before, options, expected, @gifts, giver)
+  }
+
+  prove every giver: PersonId {
+    if @plan.family.takes_part(giver) and is_quiet(before, @plan.family.circle_of(giver)) {
+      not may_be_decoy(before, @gifts, giver)
+    }
+  } by {
+    quiet_circle_has_no_decoys(before, @gifts, giver)
+  }
+
   @keep_listed(before)
   @withdraw_decoys(before, seed)
   @remember_list(before)

@@ -183,7 +183,7 @@ pub fn Plan.drop_out(edit self, ids: [PersonId]) {
   }
 }
 
-spec fn has_dropped_out(before: Plan, after: Plan, ids: [PersonId]) -> Bool {
+pub spec fn has_dropped_out(before: Plan, after: Plan, ids: [PersonId]) -> Bool {
   identical(after, Plan { ..before, family: after.family, by_hand: after.by_hand })
     and forgets(before.by_hand, after.by_hand, ids)
     and keeps_pairs_and_circles(before.family, after.family)
