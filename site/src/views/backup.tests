@@ -84,3 +84,16 @@ test "a copy whose draw breaks the rules is refused" {
   open_copy(tab, saved.replace("[4,6],[6,2]", each("[4,2],[6,6]", "[4,2],[6,2]", "[4,6]")).bytes)
   expect tab.has_text(css("dialog .alert"), "isn’t a backup")
 }
+
+test "a copy is refused if its pairs or circles don't fit its family" {
+  tab = open_with("Ada")
+  damage = each(
+    `"apart":[[2,3]]`,
+    `"apart":[[4,2]]`,
+    `"membership":[[2,1]]`,
+    `"circle_names":[[1,"Children"]],"membership":[[3,1]]`,
+  )
+
+  open_copy(tab, from_first_version.replace(`"next_id"`, "{damage},\"next_id\"").bytes)
+  expect tab.has_text(css("dialog .alert"), "isn’t a backup")
+}
