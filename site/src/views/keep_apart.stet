@@ -45,6 +45,7 @@ view NewPairs() {
   live person = state.alphabetical.first_where(id => id == @picked)
   live offered = state.alphabetical.filter(id => id != @person)
   live others = @picked_others.filter(id => @offered.has(id))
+  live is_ready = @person is not none and not @others.is_empty()
 
   fn add() {
     id = @person else return
@@ -71,9 +72,11 @@ view NewPairs() {
       />
     </div>
     <div class="row">
-      <button disabled={@person is none or @others.is_empty()}>
+      <button disabled={not @is_ready}>
         <Icon name={icons.unlink}/>"Keep them apart"
       </button>
+      // The chips look finished, and a sealed draw would never show that she'd stopped short.
+      if @is_ready { <small class="warning">"Not added yet."</small> }
     </div>
   </form>
 }

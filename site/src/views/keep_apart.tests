@@ -76,8 +76,9 @@ test "nobody is kept from themselves, or from someone whom another tab has remov
   expect tab.is_disabled("Keep them apart")
   tab.type("Keep", "Ada")
   remove_for_good(open_tab("/"), "Ben")
+  expect tab.is_visible("Not added yet.")
   tab.click("Keep them apart")
-  expect pairs(tab) == ["Ada and Cleo"]
+  expect pairs(tab) == ["Ada and Cleo"] and not tab.is_visible("Not added yet.")
 }
 
 test "the Draw step, an open slip and the printout read the same with a pair as without" {
