@@ -165,3 +165,14 @@ pub fn read_all_slips(tab: BrowserTab) -> Text {
   go_to(tab, "Draw")
   tab.texts(css(".envelope b")).map(giver => "{giver}>{read_slip(tab, giver)}").join(" ")
 }
+
+pub fn edit_person(tab: BrowserTab, name: Str) {
+  go_to(tab, "People")
+  tab.click(css(".person", showing: name))
+}
+
+pub fn set_wishes(tab: BrowserTab, name: Str, wishes: Str) {
+  edit_person(tab, name)
+  tab.type("Wishes", wishes)
+  tab.click("Save")
+}

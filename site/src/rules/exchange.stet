@@ -15,6 +15,7 @@ import ./promises {
 }
 import ./sealed { Sealed }
 import ./search { Outcome, is_right }
+import ./wishes { WishBook, Wishes }
 
 part decoys
 part proofs/other_circles
@@ -38,6 +39,8 @@ pub type Exchange {
   drawn_from: Options = Map(),
   // Those whom each mend of this draw has asked to take a new slip, or may have before an Undo.
   earlier_lists: List<List<PersonId>> = [],
+  // These are kept out of the plan, so they have no say in the draw.
+  wishes: WishBook = Map(),
 }
   // allow(slow-guard): a family is small, and `stage` makes the same test after every change.
   claim @drawn_from.is_empty() or is_complete(@drawn_from, @gifts)
@@ -132,8 +135,26 @@ pub fn Exchange.draw(edit self, seed: u64) {
   @earlier_lists.clear()
 }
 
+pub fn Exchange.wishes_of(self, person: PersonId) -> Text { @wishes.get(person) else "" }
+
+pub fn Exchange.set_wishes(edit self, person: PersonId, wishes: Wishes) {
+  if wishes == @wishes_of(person) { return }
+  if wishes.is_empty() { @wishes.swap_remove(person) } else { @wishes[person] = wishes }
+}
+
+pub fn Exchange.remove_person(edit self, id: PersonId) {
+  @plan.remove_person(id)
+  @wishes.swap_remove(id)
+}
+
 // The stand-in is a new person, so nothing that was drawn, printed or recorded is taken for theirs.
-pub fn Exchange.bring_in_stand_in(edit self, leaver: PersonId, name: Str, household: HouseholdId) {
+// Returns their id.
+pub fn Exchange.bring_in_stand_in(
+  edit self,
+  leaver: PersonId,
+  name: Str,
+  household: HouseholdId,
+) -> ignorable PersonId {
   require @plan.family.people.has(leaver)
   claim identical(self, Exchange { ..old self, plan: @plan, earlier_lists: @earlier_lists })
   claim if fails { identical(self, old self) }
@@ -147,9 +168,10 @@ pub fn Exchange.bring_in_stand_in(edit self, leaver: PersonId, name: Str, househ
   var as_dropout = copy self
   as_dropout.mend_without([leaver])
 
-  @plan.family.add_person(name, household, circle: @plan.family.circle_of(leaver))
+  stand_in = @plan.family.add_person(name, household, circle: @plan.family.circle_of(leaver))
   @plan.drop_out([leaver])
   @earlier_lists = as_dropout.earlier_lists
+  stand_in
 }
 
 // Takes these people out and mends the draw. Returns how many others were disturbed.

@@ -115,7 +115,12 @@ pub fn Family.rename_household(edit self, id: HouseholdId, name: Str) {
   if tidied.is_empty() { @household_names.swap_remove(id) } else { @household_names[id] = tidied }
 }
 
-pub fn Family.add_person(edit self, name: Str, household: HouseholdId, circle: CircleId? = none) {
+pub fn Family.add_person(
+  edit self,
+  name: Str,
+  household: HouseholdId,
+  circle: CircleId? = none,
+) -> ignorable PersonId {
   require @is_circle(circle)
   claim every id, person in old @people { @people.get(id) == person }
   claim if fails { identical(self, old self) } else { gains_one(old self, self, household, circle) }
@@ -123,6 +128,7 @@ pub fn Family.add_person(edit self, name: Str, household: HouseholdId, circle: C
   @people[@next_id] = Person { name: @free_name(name, @next_id), household }
   if circle is some(id) { @membership[@next_id] = id }
   @next_id += 1
+  @next_id - 1
 }
 
 pub fn Family.update_person(edit self, id: PersonId, updated: Person) {

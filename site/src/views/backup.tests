@@ -97,3 +97,12 @@ test "a copy is refused if its pairs or circles don't fit its family" {
   open_copy(tab, from_first_version.replace(`"next_id"`, "{damage},\"next_id\"").bytes)
   expect tab.has_text(css("dialog .alert"), "isn’t a backup")
 }
+
+test "a copy is refused if someone's wishes are over the limit" {
+  tab = open_tab("/")
+  length = each(120, 121)
+  wishes = "\"wishes\":[[4,\"{"x".repeat(length)}\"]],\"note\""
+  open_copy(tab, from_first_version.replace(`"note"`, wishes).bytes)
+  expect tab.count(css("dialog .alert")) == length - 120
+  expect tab.count(css(".person")) == if length == 120 { 3 } else { 0 }
+}

@@ -5,13 +5,15 @@ import widgets/toasts
 import ../rules/draws { PersonId }
 import ../rules/family { Household, HouseholdId, Person, tidy }
 import ../rules/roster
+import ../rules/wishes { Wishes, parse_wishes }
 import ../state
 import ./stand_ins { NewName, NewNameQuestion }
 
-pub view PersonEditor(id: PersonId, person: Person, on.close) {
+pub view PersonEditor(id: PersonId, person: Person, old_wishes: Str, on.close) {
   var name = copy person.name
   var household: HouseholdId? = person.household
   var is_taking_part = person.is_taking_part
+  var typed_wishes: Text = old_wishes
   var problem = ""
   var is_asking = false
 
@@ -21,20 +23,34 @@ pub view PersonEditor(id: PersonId, person: Person, on.close) {
       return
     }
 
+    if checked_wishes() is none { return }
     @is_asking = is_new_name and @is_taking_part and state.current.has_slips_out()
     if not @is_asking { save_as(:same_person) }
   }
 
+  fn checked_wishes() -> Wishes? {
+    parse_wishes(@typed_wishes) catch e {
+      @problem = e.advice()
+      return none
+    }
+  }
+
   fn save_as(who: NewName) {
+    wishes = checked_wishes() else return
     state.change(it => {
       home = @household else it.plan.family.add_household("")
       match who {
-        :same_person => it.plan.update_person(id, Person {
-          name: @name,
-          household: home,
-          is_taking_part: @is_taking_part,
-        })
-        :someone_else => it.bring_in_stand_in(id, @name, home)
+        :same_person => {
+          updated = Person { name: @name, household: home, is_taking_part: @is_taking_part }
+          it.plan.update_person(id, updated)
+          it.set_wishes(id, wishes)
+        }
+        :someone_else => {
+          stand_in = it.bring_in_stand_in(id, @name, home)
+
+          // If the field was left alone, it holds the old person's.
+          if wishes != old_wishes { it.set_wishes(stand_in, wishes) }
+        }
       }
     }) catch e {
       @problem = e.advice()
@@ -46,7 +62,7 @@ pub view PersonEditor(id: PersonId, person: Person, on.close) {
 
   fn remove() {
     toasts.show("{person.name} was removed. Undo brings them back.")
-    state.change(it => it.plan.remove_person(id))
+    state.change(it => it.remove_person(id))
     on.close()
   }
 
@@ -60,6 +76,15 @@ pub view PersonEditor(id: PersonId, person: Person, on.close) {
           for choice in state.households { <option value="{choice.id}">{describe(choice)}</option> }
           <option value="">"A new household"</option>
         </select>
+      </label>
+      <label>
+        "Wishes"
+        <input
+          dir="auto"
+          placeholder="Ideas and sizes, for their giver’s slip"
+          value={edit @typed_wishes}
+          on.input={@problem = ""}
+        />
       </label>
       <label>
         <input type="checkbox" role="switch" checked={edit @is_taking_part}/>

@@ -63,6 +63,7 @@ test "respelling a name doesn't bring back someone who has dropped out in anothe
 
 table Field | editor: Str     | label: Str              | typed: Str {
   name      | "Ada"           | "Name"                  | "Adah"
+  wishes    | "Ada"           | "Wishes"                | "A scarf"
   title     | "Edit Home"     | "Household name"        | "The Farm"
   year      | "Year and note" | "Year"                  | "2050"
   note      | "Year and note" | "A note for every slip" | "Under $20"

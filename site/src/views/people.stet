@@ -72,10 +72,12 @@ view Member(id: PersonId, person: Person) {
       if not person.is_taking_part { " (sitting out)" }
     </button>
     if @is_editing {
+      wishes = state.current.wishes_of(id)
       <PersonEditor
-        key="{person.name} {person.is_taking_part}"
+        key="{person.name} {person.is_taking_part} {wishes}"
         id={id}
         person={person}
+        old_wishes={wishes}
         on.close={@is_editing = false}
       />
     }

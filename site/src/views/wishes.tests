@@ -1,0 +1,112 @@
+// Follows wishes from the editor to the slips.
+import test_tabs { BrowserTab, css, open_tab }
+import ../rules/examples { id_of, plan_of }
+import ../rules/exchange { Exchange }
+import ../steps { draw_names, edit_person, go_to, open_saved, read_slip, set_wishes }
+
+with test_tabs
+
+const socks = "Wool socks, size 44"
+
+// Ada gave to Cleo in 2026, so the only draw is Ada → Ben → Cleo → Ada.
+fn open_trio() -> BrowserTab {
+  var plan = plan_of("Ada\nBen\nCleo")
+  plan.set_past_gift(2026, id_of(plan, "Ada"), id_of(plan, "Cleo"))
+  tab = open_saved(Exchange(plan))
+  set_wishes(tab, "Ben", socks)
+  set_wishes(tab, "Cleo", "Jigsaws")
+  tab
+}
+
+// Reads them from the person's editor.
+fn wishes_of(tab: BrowserTab, name: Str) -> Text {
+  edit_person(tab, name)
+  wishes = tab.value("Wishes")
+  tab.click("Cancel")
+  wishes
+}
+
+test "wishes of 121 characters are refused with the rest of that edit, and 120 are saved" {
+  tab = open_trio()
+  edit_person(tab, "Ben")
+  tab.type("Name", "Benjamin")
+  tab.type("Wishes", "x".repeat(121))
+  tab.click("Save")
+  expect tab.texts(css("dialog .alert"))
+    == ["Wishes can have at most 120 characters, so that they fit on a slip. These have 121."]
+  tab.click("Cancel")
+  expect tab.texts(css(".person"))[1] == "Ben" and wishes_of(tab, "Ben") == socks
+
+  set_wishes(tab, "Ben", " {"x".repeat(120)} ")
+  expect wishes_of(tab, "Ben") == "x".repeat(120)
+}
+
+test "each save is one step for Undo, and saving the same wishes is none" {
+  tab = open_trio()
+  for wishes in ["A scarf", " A scarf ", ""] { set_wishes(tab, "Ben", wishes) }
+  expect wishes_of(tab, "Ben") == ""
+  for wishes in ["A scarf", socks] {
+    tab.click("Undo")
+    expect wishes_of(tab, "Ben") == wishes
+  }
+}
+
+test "wishes outlast renaming, a draw, a reload and a backup, but not Start next year" {
+  set_time_limit(120s)
+  tab = open_trio()
+  edit_person(tab, "Ben")
+  tab.type("Name", "Benjamin")
+  tab.click("Save")
+  draw_names(tab)
+  tab.reload()
+  expect wishes_of(tab, "Benjamin") == socks
+
+  for button in ["More", "Backups", "Save a copy", "Close"] { tab.click(button) }
+  phone = open_tab("/", browser: "phone")
+  steps.open_copy(phone, tab.downloads()[0].body)
+  expect wishes_of(phone, "Benjamin") == socks
+
+  for button in ["More", "Start next year", "Reveal and move on"] { tab.click(button) }
+  expect ["Ada", "Benjamin", "Cleo"].map(name => wishes_of(tab, name)) == ["", "", ""]
+  tab.click("Undo")
+  expect ["Ada", "Benjamin", "Cleo"].map(name => wishes_of(tab, name)) == ["", socks, "Jigsaws"]
+}
+
+test "wishes outlast a new draw, moving house and sitting out, and go when their owner is removed" {
+  tab = open_trio()
+  draw_names(tab)
+  for button in ["Draw again", "Draw new names"] { tab.click(button) }
+  edit_person(tab, "Ben")
+  tab.type("Lives in", "Cleo’s household (Cleo)")
+  tab.click("Save")
+  steps.toggle_taking_part(tab, "Ben")
+  expect wishes_of(tab, "Ben") == socks
+
+  steps.remove_for_good(tab, "Ben")
+  saved = tab.stored(:unsent, "exchange") else panic("it should be saved")
+  expect saved.contains("Jigsaws") and not saved.contains(socks)
+}
+
+test "wishes that are too long are refused before any question about a new name" {
+  tab = open_trio()
+  draw_names(tab)
+  _ = read_slip(tab, "Ada")
+  edit_person(tab, "Ben")
+  tab.type("Name", "Zed")
+  tab.type("Wishes", "x".repeat(121))
+  tab.click("Save")
+  expect tab.has_text(css("dialog .alert"), "at most 120") and not tab.is_visible("Someone else")
+}
+
+test "a stand-in has wishes only if different ones are typed, and the old person keeps theirs" {
+  set_time_limit(120s)
+  (typed, zeds) = each((socks, ""), (" {socks} ", ""), ("", ""), ("Coffee", "Coffee"))
+  tab = open_trio()
+  draw_names(tab)
+  steps.print_slips(tab, 3)
+  edit_person(tab, "Ben")
+  tab.type("Name", "Zed")
+  if typed != socks { tab.type("Wishes", typed) }
+  for button in ["Save", "Someone else"] { tab.click(button) }
+  expect wishes_of(tab, "Zed") == zeds and wishes_of(tab, "Ben (sitting out)") == socks
+}
