@@ -1,7 +1,7 @@
 // The two ways to put a drawn name on the screen. Neither is saved, so a reload hides it again.
 import ./rules/draws { Gifts, PersonId }
 import ./rules/exchange { Exchange }
-import ./rules/sealed { Sealed }
+import ./rules/sealed { Sealed, Secret }
 import ./state
 
 var agreed_to_see: Sealed? = none
@@ -19,7 +19,7 @@ pub fn hide_all() { @opened = none }
 
 // This changes the exchange, so no markup or live value can call it, and a slip that's been read is
 // always marked as handed out.
-pub fn open_slip(giver: PersonId) -> PersonId? {
+pub fn open_slip(giver: PersonId) -> Secret? {
   draw = copy try state.finished_draw
   state.change_slips([giver], Exchange.hand_out)
   draw.open_one(giver)

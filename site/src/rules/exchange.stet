@@ -113,9 +113,9 @@ proof fn stands_by_the_plan_alone(exchange: Exchange) {
 // The page gets the drawn names only from here, so it can't show or print a draw that's broken.
 pub fn Exchange.finished_draw(self) -> Sealed? {
   claim (result is not none) == (@stage() == :finished)
-  claim if result is some(draw) { draw.holds(@gifts) and is_finished_draw(@plan, @gifts) }
+  claim if result is some(draw) { draw.holds(@gifts, @wishes) and is_finished_draw(@plan, @gifts) }
 
-  if @stage() == :finished { Sealed(@gifts) } else { none }
+  if @stage() == :finished { Sealed(@gifts, @wishes) } else { none }
 }
 
 pub fn Exchange.draw(edit self, seed: u64) {

@@ -81,5 +81,5 @@ test "nobody is left with the wrong name in their pocket" (steps: Steps, seed: u
 
 fn recipient_of(exchange: Exchange, giver: PersonId) -> PersonId? {
   draw = try exchange.finished_draw()
-  draw.open_one(giver)
+  draw.open_one(giver)?.recipient
 }

@@ -51,6 +51,9 @@
 .letter strong { display: block; margin-block: 0.5rem; font: 700 2.6rem/1.15 var(--font-heading) }
 .letter .row { justify-content: center; margin-top: 1.5rem }
 .recipient { color: var(--festive) }
+.wishes { margin-bottom: 0.75rem }
+.wishes small { color: var(--muted-foreground) }
+.wishes div { font-size: 1.15rem; white-space: pre-wrap }
 
 @media (prefers-reduced-motion: no-preference) {
   .envelope { animation: deal 0.3s backwards }

@@ -2,7 +2,7 @@
 import widgets/dialog
 import ../rules/draws { PersonId }
 import ../rules/exchange { SlipState }
-import ../rules/sealed { Sealed }
+import ../rules/sealed { Sealed, Secret }
 import ../secrets
 import ../state
 import ./colors { color_in }
@@ -40,7 +40,7 @@ pub view Envelopes(gifts: Sealed) {
 view Opening(giver: PersonId, slip: Sealed, on.close) {
   var can_open = false
   var opened: Sealed? = none
-  var recipient: PersonId? = none
+  var secret: Secret? = none
 
   // If another tab changes this slip, it has to be opened afresh.
   live is_open = @opened == slip
@@ -66,15 +66,21 @@ view Opening(giver: PersonId, slip: Sealed, on.close) {
 
   fn open() {
     @opened = slip
-    @recipient = secrets.open_slip(giver)
+    @secret = secrets.open_slip(giver)
   }
 
   <dialog.Dialog aria-label="The slip for {@name}" on.close={on.close()}>
     <div class="letter" tabindex="-1">
       <div aria-live="polite">
-        if @is_open and @recipient is some(recipient) {
+        if @is_open and @secret is some(secret) {
           <p>"{@name}, you’re giving to"</p>
-          <strong class="recipient">{state.family.name(recipient)}</strong>
+          <strong class="recipient">{state.family.name(secret.recipient)}</strong>
+          if not secret.wishes.is_empty() {
+            <div class="wishes">
+              <small>"Their wishes"</small>
+              <div dir="auto">{secret.wishes}</div>
+            </div>
+          }
           <p>{state.current.note}</p>
         } else {
           <p>"This slip is only for"</p>

@@ -38,3 +38,5 @@
 /* Upside down, a name isn't read by accident. The border is the line to fold on. */
 .flap { grid-column: 3; border-right: 1px solid #555; text-align: center; rotate: 180deg }
 .flap strong { font-size: 14pt }
+.wishes { display: grid }
+.wishes div { font-size: 9pt; white-space: pre-wrap }

@@ -14,8 +14,12 @@ pub view Sheets(gifts: Sealed) {
     <div class="real-slips">
       <p class="stop">"Stop here. The drawn names are below."</p>
       for giver in state.participants {
-        recipient = gifts.open_one(giver) else continue
-        <Slip giver={state.family.name(giver)} recipient={state.family.name(recipient)}/>
+        secret = gifts.open_one(giver) else continue
+        <Slip
+          giver={state.family.name(giver)}
+          recipient={state.family.name(secret.recipient)}
+          wishes={secret.wishes}
+        />
       }
     </div>
   </div>
@@ -43,7 +47,7 @@ view Cover(count: Int) {
 
 pub view PracticeSlip() { <Slip giver="Santa" recipient="Rudolph"/> }
 
-view Slip(giver: Str, recipient: Str) {
+view Slip(giver: Str, recipient: Str, wishes: Str = "") {
   <div class="slip">
     <div class="outside">
       <small>"Gift exchange {state.current.plan.year}, only for"</small>
@@ -61,6 +65,12 @@ view Slip(giver: Str, recipient: Str) {
     <div class="flap">
       <small>"You’re giving to"</small>
       <strong>{recipient}</strong>
+      if not wishes.is_empty() {
+        <div class="wishes">
+          <small>"Their wishes"</small>
+          <div dir="auto">{wishes}</div>
+        </div>
+      }
     </div>
   </div>
 }

@@ -1,5 +1,5 @@
 // Follows wishes from the editor to the slips.
-import test_tabs { BrowserTab, css, open_tab }
+import test_tabs { BrowserTab, css, open_tab, wait }
 import ../rules/examples { id_of, plan_of }
 import ../rules/exchange { Exchange }
 import ../steps { draw_names, edit_person, go_to, open_saved, read_slip, set_wishes }
@@ -7,6 +7,7 @@ import ../steps { draw_names, edit_person, go_to, open_saved, read_slip, set_wis
 with test_tabs
 
 const socks = "Wool socks, size 44"
+const heading = "Their wishes"
 
 // Ada gave to Cleo in 2026, so the only draw is Ada → Ben → Cleo → Ada.
 fn open_trio() -> BrowserTab {
@@ -24,6 +25,78 @@ fn wishes_of(tab: BrowserTab, name: Str) -> Text {
   wishes = tab.value("Wishes")
   tab.click("Cancel")
   wishes
+}
+
+// The recipient, and then the heading and the wishes if there are any.
+fn on_screen(tab: BrowserTab, giver: Str) -> List<Text> {
+  go_to(tab, "Draw")
+  steps.open_slip(tab, giver)
+  lines = tab.texts(css(".letter .recipient, .letter .wishes > *"))
+  tab.click("Fold it up")
+  lines
+}
+
+// Prints the slips that are offered, and gives each one's giver and then what's inside it.
+fn on_paper(tab: BrowserTab) -> List<Text> {
+  go_to(tab, "Draw")
+  tab.click("Print slips")
+  tab.set_printing(true)
+  lines = tab.texts(css(".real-slips strong, .real-slips .flap .wishes > *"))
+  tab.set_printing(false)
+  tab.click("Yes, they printed")
+  lines
+}
+
+test "each slip has its own recipient's wishes, and no heading if there are none" {
+  set_time_limit(120s)
+  tab = open_trio()
+  draw_names(tab)
+  expect on_screen(tab, "Ada") == ["Ben", heading, socks]
+  expect on_screen(tab, "Ben") == ["Cleo", heading, "Jigsaws"]
+  expect on_screen(tab, "Cleo") == ["Ada"]
+  expect on_paper(tab).join(" | ")
+    == "Ada | Ben | {heading} | {socks} | Ben | Cleo | {heading} | Jigsaws | Cleo | Ada"
+}
+
+test "no wishes show in the Draw step until a slip is opened" {
+  tab = open_trio()
+  draw_names(tab)
+  tab.click("Print slips")
+  expect not tab.screen().contains(socks)
+  tab.click("Cancel")
+  tab.click(css(".envelope b", text: "Ada"))
+  expect not tab.screen().contains(socks)
+  wait(1s)
+  tab.click("Open my slip")
+  expect tab.screen().contains(socks) and not tab.screen().contains("Jigsaws")
+}
+
+test "wishes show whole and as typed, and blank ones not at all" {
+  set_time_limit(120s)
+  (longest, markup) = ("W".repeat(120), "<b>Tea</b> & jam")
+  tab = open_trio()
+  for (name, wishes) in [("Ben", longest), ("Cleo", markup), ("Ada", "   ")] {
+    set_wishes(tab, name, wishes)
+  }
+
+  draw_names(tab)
+  expect on_paper(tab).join(" | ")
+    == "Ada | Ben | {heading} | {longest} | Ben | Cleo | {heading} | {markup} | Cleo | Ada"
+  expect on_screen(tab, "Ben") == ["Cleo", heading, markup]
+
+  tab.resize(320, 640)
+  steps.open_slip(tab, "Ada")
+  expect tab.texts(css(".wishes div")) == [longest]
+  expect not tab.overflows_horizontally(css("dialog[open]"))
+}
+
+test "wishes that change before any slip is out cost nothing, and are on the slip when it's opened" {
+  tab = open_trio()
+  draw_names(tab)
+  set_wishes(tab, "Ben", "A scarf")
+  go_to(tab, "Draw")
+  expect tab.texts(css(".envelope")) == ["Ada no slip yet", "Ben no slip yet", "Cleo no slip yet"]
+  expect on_screen(tab, "Ada") == ["Ben", heading, "A scarf"]
 }
 
 test "wishes of 121 characters are refused with the rest of that edit, and 120 are saved" {
@@ -109,4 +182,7 @@ test "a stand-in has wishes only if different ones are typed, and the old person
   if typed != socks { tab.type("Wishes", typed) }
   for button in ["Save", "Someone else"] { tab.click(button) }
   expect wishes_of(tab, "Zed") == zeds and wishes_of(tab, "Ben (sitting out)") == socks
+  tab.click("Mend the draw")
+  expect on_screen(tab, "Ada").join(" | ")
+    == if zeds.is_empty() { "Zed" } else { "Zed | {heading} | Coffee" }
 }
