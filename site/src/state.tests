@@ -71,3 +71,18 @@ test "an exchange from before pairs and circles opens with none, and its draw an
   expect steps.pairs(tab).is_empty() and steps.circles(tab).is_empty()
   expect steps.read_all_slips(tab) == "Ada>Ben Ben>Dev Dev>Eve Eve>Ada"
 }
+
+test "an exchange from before wishes opens with none, and its slips can be recalled" {
+  tab = open_tab("/")
+  tab.store(:unsent, "exchange", from_before_circles)
+  tab.reload()
+  steps.edit_person(tab, "Eve")
+  expect tab.value("Wishes") == ""
+  tab.click("Save")
+  steps.go_to(tab, "Draw")
+  expect tab.texts(css(".slip-handed_out b")) == ["Dev"]
+
+  steps.set_wishes(tab, "Eve", "Tea")
+  tab.reload()
+  expect verdict(tab)[2] == "Everyone needs a new slip."
+}

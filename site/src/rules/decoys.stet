@@ -11,7 +11,7 @@ type Crowd = List<PersonId>
 // Those who had a good slip, and may give to this person now.
 spec fn suspects(before: Exchange, person: PersonId) -> [PersonId] {
   before.plan.family.people.keys()
-    .filter(giver => before.holds_right_name(giver) and may_draw(before.plan, giver, person))
+    .filter(giver => before.holds_right_slip(giver) and may_draw(before.plan, giver, person))
 }
 
 // This person's giver isn't set by hand, and had them neither in the old draw nor on a slip.
@@ -45,7 +45,7 @@ spec fn has_left(before: Exchange, person: PersonId) -> Bool {
 // Those who stay, had a good slip, and could have drawn this person last time.
 spec fn former_suspects(before: Exchange, person: PersonId) -> [PersonId] {
   before.plan.family.people.keys().filter(giver => {
-    before.holds_right_name(giver)
+    before.holds_right_slip(giver)
       and before.plan.family.takes_part(giver)
       and allows(before.drawn_from, giver, person)
   })
@@ -87,7 +87,7 @@ fn Exchange.keep_listed(edit self, before: Exchange) {
   }
 
   claim every giver: PersonId {
-    if before.holds_right_name(giver) { @slips.get(giver) == before.slips.get(giver) }
+    if before.holds_right_slip(giver) { @slips.get(giver) == before.slips.get(giver) }
   }
 
   righted = before.gifts.keys()
@@ -118,7 +118,7 @@ fn Exchange.withdraw_decoys(edit self, before: Exchange, seed: u64) {
   claim identical(self, Exchange { ..old self, slips: @slips })
   claim every giver: PersonId {
     @slips.get(giver) == (old @slips).get(giver)
-      or (before.holds_right_name(giver) and @slips.get(giver) == :withdrawn)
+      or (before.holds_right_slip(giver) and @slips.get(giver) == :withdrawn)
   }
 
   claim every person: PersonId {
@@ -142,7 +142,7 @@ fn Exchange.withdraw_decoys(edit self, before: Exchange, seed: u64) {
 
 fn decoys(before: Exchange, after: Exchange, seed: u64) -> Set<PersonId> {
   proved require is_mend_of(before, after)
-  claim every giver in result { before.holds_right_name(giver) }
+  claim every giver in result { before.holds_right_slip(giver) }
   claim every giver in result { may_be_decoy(before, after.gifts, giver) }
   claim every person: PersonId {
     if has_new_giver(before, after.gifts, person) {
@@ -170,7 +170,7 @@ fn decoys(before: Exchange, after: Exchange, seed: u64) -> Set<PersonId> {
 fn crowds(before: Exchange, after: Exchange) -> List<Crowd> {
   proved require is_mend_of(before, after)
   claim every crowd in result {
-    every giver in crowd { before.holds_right_name(giver) }
+    every giver in crowd { before.holds_right_slip(giver) }
   }
 
   claim every person: PersonId {
@@ -228,7 +228,7 @@ fn crowds(before: Exchange, after: Exchange) -> List<Crowd> {
 fn old_company(before: Exchange, after: Exchange, new_gifts: Gifts) -> List<Crowd> {
   proved require is_mend_of(before, after)
   claim every crowd in result {
-    every giver in crowd { before.holds_right_name(giver) }
+    every giver in crowd { before.holds_right_slip(giver) }
   }
 
   claim every crowd in result {
@@ -253,7 +253,7 @@ fn old_company(before: Exchange, after: Exchange, new_gifts: Gifts) -> List<Crow
 // organizer knows.
 fn lookalikes(before: Exchange, after: Exchange, giver: PersonId, recipient: PersonId) -> Crowd {
   proved require is_mend_of(before, after)
-  claim every other in result { before.holds_right_name(other) }
+  claim every other in result { before.holds_right_slip(other) }
   claim every other in result { may_draw(before.plan, other, recipient) }
 
   has_lost = may_have_had_dropout(before, after, giver)
@@ -266,7 +266,7 @@ fn lookalikes(before: Exchange, after: Exchange, giver: PersonId, recipient: Per
 // A new pairing by hand costs its slips even if it's the one that was drawn.
 fn late_pairing_crowds(before: Exchange) -> List<Crowd> {
   claim every crowd in result {
-    every giver in crowd { before.holds_right_name(giver) }
+    every giver in crowd { before.holds_right_slip(giver) }
   }
 
   claim every crowd in result {
@@ -305,7 +305,7 @@ fn possible_old_givers(before: Exchange, person: PersonId) -> Crowd {
 }
 
 fn Exchange.has_good_slip(self, giver: PersonId) -> Bool {
-  claim result == @holds_right_name(giver)
+  claim result == @holds_right_slip(giver)
 
   @slips.has(giver) and @slip_state(giver) != :outdated
 }

@@ -18,6 +18,7 @@ import ./search { Outcome, is_right }
 import ./wishes { WishBook, Wishes }
 
 part decoys
+part recalls
 part proofs/other_circles
 
 // A draw needs mending once the plan has changed so that it might not fit. To say whether it really
@@ -27,8 +28,9 @@ pub type Stage = planning | finished | needs_mending
 pub type SlipState = waiting | handed_out | outdated
 
 // The slip that someone was last given. It's `perhaps_naming` if it went to the printer, and nobody
-// has said whether it came out.
-type HeldSlip = naming(PersonId) | perhaps_naming(PersonId) | withdrawn
+// has said whether it came out. One that's `recalled` has to be replaced because wishes have
+// changed, but a mend still goes by the name on it.
+type HeldSlip = naming(PersonId) | perhaps_naming(PersonId) | recalled(PersonId) | withdrawn
 
 pub type Exchange {
   pub plan: Plan,
@@ -113,7 +115,9 @@ proof fn stands_by_the_plan_alone(exchange: Exchange) {
 // The page gets the drawn names only from here, so it can't show or print a draw that's broken.
 pub fn Exchange.finished_draw(self) -> Sealed? {
   claim (result is not none) == (@stage() == :finished)
-  claim if result is some(draw) { draw.holds(@gifts, @wishes) and is_finished_draw(@plan, @gifts) }
+  claim if result is some(draw) {
+    draw.holds(@gifts, @wishes) and is_finished_draw(@plan, @gifts)
+  }
 
   if @stage() == :finished { Sealed(@gifts, @wishes) } else { none }
 }
@@ -140,6 +144,7 @@ pub fn Exchange.wishes_of(self, person: PersonId) -> Text { @wishes.get(person) 
 pub fn Exchange.set_wishes(edit self, person: PersonId, wishes: Wishes) {
   if wishes == @wishes_of(person) { return }
   if wishes.is_empty() { @wishes.swap_remove(person) } else { @wishes[person] = wishes }
+  @recall_slips(person)
 }
 
 pub fn Exchange.remove_person(edit self, id: PersonId) {
@@ -360,7 +365,7 @@ fn Exchange.expected_gifts(self) -> Gifts {
 
   var expected = copy @gifts
   for giver, slip in @slips {
-    if slip is :naming(recipient) | :perhaps_naming(recipient) { expected[giver] = recipient }
+    if slip is :naming(name) | :perhaps_naming(name) | :recalled(name) { expected[giver] = name }
   }
 
   expected
@@ -368,15 +373,18 @@ fn Exchange.expected_gifts(self) -> Gifts {
 
 // The name on the slip that the giver has or may have, unless that slip has been withdrawn.
 spec fn Exchange.name_held(self, giver: PersonId) -> PersonId? {
-  if @slips.get(giver) is some(:naming(name) | :perhaps_naming(name)) { name } else { none }
+  match @slips.get(giver) {
+    some(:naming(name) | :perhaps_naming(name) | :recalled(name)) => name
+    some(:withdrawn) | none => none
+  }
 }
 
-spec fn Exchange.holds_right_name(self, giver: PersonId) -> Bool {
-  @gifts.has(giver) and @name_held(giver) == @gifts.get(giver)
+spec fn Exchange.holds_right_slip(self, giver: PersonId) -> Bool {
+  @slips.get(giver) is some(:naming(name) | :perhaps_naming(name)) and @gifts.get(giver) == name
 }
 
 pub fn Exchange.slip_state(self, giver: PersonId) -> SlipState {
-  claim (result == :outdated) == (@slips.has(giver) and not @holds_right_name(giver))
+  claim (result == :outdated) == (@slips.has(giver) and not @holds_right_slip(giver))
   claim (result == :handed_out)
     == (@gifts.get(giver) is some(recipient) and @slips.get(giver) == :naming(recipient))
 
@@ -418,7 +426,7 @@ pub fn Exchange.send_to_printer(edit self, giver: PersonId) {
   claim @slip_state(giver) == old @slip_state(giver)
 
   // Whether or not it comes out, no other name is counted on any more.
-  claim if @gifts.has(giver) { @holds_right_name(giver) or @slips.get(giver) == :withdrawn }
+  claim if @gifts.has(giver) { @holds_right_slip(giver) or @slips.get(giver) == :withdrawn }
 
   recipient = @gifts.get(giver) else return
   match @slip_state(giver) {

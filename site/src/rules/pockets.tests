@@ -1,9 +1,17 @@
 // Follows the paper that's really in each pocket, which the exchange can only infer.
 import ./brute_force { Member }
-import ./draws { Gifts, PersonId }
+import ./draws { PersonId }
 import ./examples { id_of, plan_of }
 import ./exchange { Exchange }
 import ./family { Person }
+import ./sealed { Secret }
+import ./wishes { Wishes }
+
+table Wish | text: Str {
+  nothing  | ""
+  socks    | "Socks"
+  tea      | "Tea"
+}
 
 type Step =
   | toggle_and_mend(Member)
@@ -11,6 +19,8 @@ type Step =
   | replace_and_mend(Member)
   | part_and_mend(Member, Member)
   | circle_and_mend(Member, Member)
+  | toggle(Member)
+  | wish(Member, Wish)
   | delete_circles
   | unpair(Member)
   | draw_again
@@ -19,19 +29,20 @@ type Step =
 
 type Steps = List<Step> where it.size <= 20
 
-test "nobody is left with the wrong name in their pocket" (steps: Steps, seed: u32) {
+test "nobody is left with the wrong name or old wishes in their pocket" (steps: Steps, seed: u32) {
   var exchange = Exchange(plan_of("Ada, Ben\nCleo\nDev\nEve\nFinn"))
-  var pockets = Gifts(), served = Set<PersonId>()
+  var pockets = Map<PersonId, Secret>(), served = Set<PersonId>()
   var ids = exchange.plan.family.participants()
   exchange.draw(seed)
   for count, step in steps {
     match step {
-      :toggle_and_mend(member) => {
+      :toggle_and_mend(member) | :toggle(member) => {
         person = exchange.plan.family.people[ids[member]]
         toggled = Person { ..person, is_taking_part: not person.is_taking_part }
         exchange.plan.update_person(ids[member], toggled)
-        exchange.mend()
+        if step is :toggle_and_mend(_) { exchange.mend() }
       }
+      :wish(member, wish) => exchange.set_wishes(ids[member], Wishes(wish.text))
       :pair_and_mend(giver, recipient) => {
         exchange.plan.pair_by_hand(ids[giver], ids[recipient])
         exchange.mend()
@@ -55,31 +66,31 @@ test "nobody is left with the wrong name in their pocket" (steps: Steps, seed: u
       }
       :unpair(giver) => exchange.plan.unpair(ids[giver])
       :draw_again => exchange.draw(u64(seed) + u64(count))
-      :hand_out(member) => if recipient_of(exchange, ids[member]) is some(recipient) {
+      :hand_out(member) => if slip_for(exchange, ids[member]) is some(slip) {
         exchange.hand_out(ids[member])
-        pockets[ids[member]] = recipient
+        pockets[ids[member]] = slip
         served.add(ids[member])
       }
       :print_all(comes_out) => for giver in ids {
-        recipient = recipient_of(exchange, giver) else continue
+        slip = slip_for(exchange, giver) else continue
         exchange.send_to_printer(giver)
-        if comes_out { pockets[giver] = recipient }
+        if comes_out { pockets[giver] = slip }
         served.add(giver)
       }
     }
 
     for giver in ids {
-      recipient = recipient_of(exchange, giver) else continue
+      slip = slip_for(exchange, giver) else continue
       match exchange.slip_state(giver) {
-        :handed_out => expect pockets.get(giver) == recipient
-        :waiting => expect not pockets.has(giver) or pockets[giver] == recipient
+        :handed_out => expect pockets.get(giver) == slip
+        :waiting => expect not pockets.has(giver) or pockets[giver] == slip
         :outdated => expect served.has(giver)
       }
     }
   }
 }
 
-fn recipient_of(exchange: Exchange, giver: PersonId) -> PersonId? {
+fn slip_for(exchange: Exchange, giver: PersonId) -> Secret? {
   draw = try exchange.finished_draw()
-  draw.open_one(giver)?.recipient
+  draw.open_one(giver)
 }

@@ -1,5 +1,6 @@
 // The dialogs for changing one person or one household. Neither changes anything until Save.
 // Each needs a key that follows its fields, so that it starts afresh if another tab changes one.
+import unicode
 import widgets/dialog
 import widgets/toasts
 import ../rules/draws { PersonId }
@@ -102,6 +103,7 @@ pub view PersonEditor(id: PersonId, person: Person, old_wishes: Str, on.close) {
     <NewNameQuestion
       old_name={person.name}
       new_name={tidy(@name)}
+      has_new_wishes={unicode.trim(@typed_wishes) != old_wishes}
       on.answer={save_as(value)}
       on.close={@is_asking = false}
     />

@@ -5,7 +5,7 @@ import ./questions
 
 pub type NewName = same_person | someone_else
 
-pub view NewNameQuestion(old_name: Str, new_name: Str, on.answer: NewName, on.close) {
+pub view NewNameQuestion(old_name: Str, new_name: Str, has_new_wishes: Bool, on.answer: NewName, on.close) {
   var asked_about = copy state.current
 
   fn answer(who: NewName) {
@@ -16,7 +16,10 @@ pub view NewNameQuestion(old_name: Str, new_name: Str, on.answer: NewName, on.cl
   <dialog.AlertDialog aria-labelledby="new-name-question" on.close={on.close()}>
     <div class="stack">
       <h2 id="new-name-question">"Is {new_name} the same person as {old_name}?"</h2>
-      <p>"If so, they’re renamed, which calls for no new slips."</p>
+      <p>
+        "If so, they’re renamed, which calls for no new slips."
+        if has_new_wishes { " The change of wishes may call for some." }
+      </p>
       <p>
         "If it’s someone else, {old_name} sits out and {new_name} joins. The draw will need mending, and some new slips."
       </p>

@@ -186,3 +186,80 @@ test "a stand-in has wishes only if different ones are typed, and the old person
   expect on_screen(tab, "Ada").join(" | ")
     == if zeds.is_empty() { "Zed" } else { "Zed | {heading} | Coffee" }
 }
+
+// Ada gives to Ben by hand, and nobody has a slip yet.
+fn open_five() -> BrowserTab {
+  var exchange = Exchange(plan_of("Ada\nBen\nCleo\nDev\nEve"))
+  exchange.plan.pair_by_hand(id_of(exchange.plan, "Ada"), id_of(exchange.plan, "Ben"))
+  tab = open_saved(exchange)
+  set_wishes(tab, "Ben", socks)
+  draw_names(tab)
+  tab
+}
+
+fn listed(tab: BrowserTab) -> List<Text> {
+  go_to(tab, "Draw")
+  tab.texts(css(".slip-outdated b"))
+}
+
+test "new wishes cost a giver who's set by hand their slip, and nobody else theirs" {
+  set_time_limit(120s)
+  tab = open_five()
+  steps.print_slips(tab, 5)
+  edit_person(tab, "Ben")
+  tab.click("Save")
+  expect listed(tab).is_empty() and tab.count(css(".slip-handed_out")) == 5
+
+  set_wishes(tab, "Ben", "A scarf")
+  expect listed(tab) == ["Ada"] and steps.verdict(tab)[0] == "The names are drawn"
+  expect steps.verdict(tab)[2] == "New slips are needed for Ada."
+  expect on_paper(tab) == ["Ada", "Ben", heading, "A scarf"]
+  expect tab.count(css(".slip-handed_out")) == 5
+}
+
+test "cleared wishes cost a slip too, which Undo gives back, and typing the old ones doesn't" {
+  tab = open_five()
+  _ = read_slip(tab, "Ada")
+  set_wishes(tab, "Ben", "")
+  expect listed(tab) == ["Ada"]
+  set_wishes(tab, "Ben", socks)
+  expect listed(tab) == ["Ada"]
+  for _ in 0..2 { tab.click("Undo") }
+  expect tab.texts(css(".slip-handed_out b")) == ["Ada"]
+}
+
+test "slips aren't counted as printed if another tab has changed the wishes on one meanwhile" {
+  set_time_limit(120s)
+  tab = open_five()
+  for button in ["Print slips", "Print 5 slips"] { tab.click(button) }
+  expect tab.is_visible("Yes, they printed")
+  set_wishes(open_tab("/"), "Ben", "A scarf")
+  expect not tab.is_visible("Yes, they printed")
+  tab.click("Cancel")
+  expect listed(tab) == ["Ada"]
+}
+
+test "an open slip folds up if another tab changes the wishes on it" {
+  tab = open_five()
+  steps.open_slip(tab, "Ada")
+  set_wishes(open_tab("/"), "Ben", "A scarf")
+  expect tab.count(css(".recipient")) == 0
+  tab.click("Open my slip")
+  expect tab.texts(css(".wishes div")) == ["A scarf"]
+  tab.click("Fold it up")
+  expect tab.texts(css(".slip-handed_out b")) == ["Ada"]
+}
+
+test "the question about a new name says when the wishes in that edit may cost slips" {
+  tab = open_five()
+  _ = read_slip(tab, "Ada")
+  wishes = each(socks, "A scarf")
+  edit_person(tab, "Ben")
+  tab.type("Name", "Benjamin")
+  tab.type("Wishes", wishes)
+  tab.click("Save")
+  expect tab.screen().contains("The change of wishes may call for some.") == (wishes != socks)
+  tab.click("Same person")
+  expect listed(tab).is_empty() == (wishes == socks)
+  expect on_screen(tab, "Ada") == ["Benjamin", heading, wishes]
+}

@@ -5,7 +5,7 @@ part of exchange
 spec fn is_quiet(exchange: Exchange, circle: CircleId?) -> Bool {
   every giver: PersonId {
     if takes_part_in(exchange.plan, circle, giver) {
-      exchange.holds_right_name(giver)
+      exchange.holds_right_slip(giver)
         and exchange.drawn_from.has(giver)
         and not has_lost_an_option(exchange, giver)
     }
