@@ -40,6 +40,7 @@ table Scene             | heading: Str {
   paired_with_slips_out | "The names are drawn"
   dropout               | "The names are drawn"
   latecomer             | "The names are drawn"
+  new_wishes            | "The names are drawn"
 }
 
 // Ada gives to Ben in just one of the draws, so that's the pair that the new rules name.
@@ -74,6 +75,10 @@ fn act_out(tab: BrowserTab, scene: Scene) {
       go_to(tab, "People")
       add_households(tab, "Gus")
       tab.click("Mend the draw")
+    }
+    :new_wishes => {
+      hand_out(tab, ["Ada", "Cleo", "Dev"])
+      steps.set_wishes(tab, "Ben", "A scarf")
     }
   }
 }

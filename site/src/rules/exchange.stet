@@ -39,7 +39,8 @@ pub type Exchange {
   slips: Map<PersonId, HeldSlip> = Map(),
   // What the plan allowed at the last draw or mend, which is no secret.
   drawn_from: Options = Map(),
-  // Those whom each mend of this draw has asked to take a new slip, or may have before an Undo.
+  // Those whom each mend of this draw, or change of wishes, has asked to take a new slip. That
+  // includes any who may have been asked before an Undo, or would have been if they'd had a slip.
   earlier_lists: List<List<PersonId>> = [],
   // These are kept out of the plan, so they have no say in the draw.
   wishes: WishBook = Map(),

@@ -1,5 +1,7 @@
 import ./examples { id_of, plan_of }
 import ./family { Person }
+import ./sample { sample_exchange }
+import ./wishes { Wishes }
 
 fn hand_out_all(edit exchange: Exchange) {
   for giver in exchange.plan.family.participants() { exchange.hand_out(giver) }
@@ -23,4 +25,149 @@ test "whoever's wishes change while a dropout is away, they get their old name b
   switch_and_mend(edit unwished, finn, true)
   expect exchange.gifts == unwished.gifts and exchange.gifts[finn] == drawn[finn]
   expect exchange.slip_state(finn) == :outdated and unwished.slip_state(finn) == :handed_out
+}
+
+// Thirty people who all have their slip, and one of them whose giver wasn't set by hand.
+fn thirty_and_one(seed: Int) -> (Exchange, PersonId) {
+  var exchange = sample_exchange(2027)
+  exchange.draw(u64(seed))
+  hand_out_all(edit exchange)
+  drawn =
+    exchange.plan.family.participants().filter(id => not exchange.plan.by_hand.values().has(id))
+  (exchange, drawn[seed % drawn.size])
+}
+
+fn real_giver(exchange: Exchange, person: PersonId) -> PersonId {
+  exchange.gifts.keys().first_where(giver => exchange.gifts[giver] == person)
+    else panic("everyone has a giver")
+}
+
+// Returns everyone who then needs a new slip.
+fn wish(edit exchange: Exchange, person: PersonId, wishes: Str) -> List<PersonId> {
+  exchange.set_wishes(person, Wishes(wishes))
+  exchange.givers_whose_slip_is(:outdated)
+}
+
+test "new wishes among thirty cost three slips, of the giver and two who might be" {
+  var (exchange, person) = thirty_and_one(each(0..28))
+  before = copy exchange
+  listed = wish(edit exchange, person, "A scarf")
+  expect listed.size == 3 and listed.has(real_giver(before, person))
+  expect listed.all(giver => before.plan.options()[giver].has(person))
+  expect exchange.stage() == :finished and exchange.gifts == before.gifts
+}
+
+test "someone who keeps changing their mind lists the same three, with or without a reprint" {
+  var (exchange, person) = thirty_and_one(each(0..28))
+  undone = copy exchange
+  listed = wish(edit exchange, person, "A scarf")
+  expect wish(edit exchange, person, "Tea") == listed
+  hand_out_all(edit exchange)
+  expect wish(edit exchange, person, "") == listed
+  exchange = undone
+  expect wish(edit exchange, person, "Jam") == listed
+}
+
+test "they're the same three after other people's wishes, and a dropout elsewhere" {
+  set_time_limit(120s)
+  var (exchange, person) = thirty_and_one(each(0..28))
+  listed = wish(edit exchange, person, "A scarf")
+  giver = real_giver(exchange, person)
+  others = exchange.plan.family.participants().filter(id => id != person and not listed.has(id))
+  for other in others[..10] {
+    hand_out_all(edit exchange)
+    exchange.set_wishes(other, "Tea")
+  }
+
+  exchange.mend_without([others[10]])
+  hand_out_all(edit exchange)
+  if exchange.gifts[giver] == person { expect wish(edit exchange, person, "Jam") == listed }
+}
+
+test "one change after another never adds just one name to the list" {
+  set_time_limit(120s)
+  var (exchange, _) = thirty_and_one(each(0..8))
+  var count = 0
+  for person in exchange.plan.family.participants()[..6] {
+    if exchange.plan.by_hand.values().has(person) { continue }
+    listed = wish(edit exchange, person, "Tea")
+    expect listed.size - count is 0 | 3 and listed.has(real_giver(exchange, person))
+    count = listed.size
+  }
+}
+
+test "the number of new slips doesn't say whether the giver had one" (seed: u64) {
+  var exchange = Exchange(plan_of("Ada\nBen\nCleo\nDev\nEve\nFinn"))
+  exchange.draw(seed)
+  holders = each(0..=5)
+  for giver in exchange.plan.family.participants()[..holders] { exchange.hand_out(giver) }
+  finn = id_of(exchange.plan, "Finn")
+  listed = wish(edit exchange, finn, "A scarf")
+  expect listed.size == min(3, holders) and wish(edit exchange, finn, "Tea") == listed
+}
+
+test "a name that's new on the second list, once all have slips, is as likely a decoy as any" {
+  set_time_limit(120s)
+  var newcomers = 0, real = 0
+  for seed in 0..600 {
+    var exchange = Exchange(plan_of("Ada\nBen\nCleo\nDev\nEve\nFinn"))
+    exchange.draw(u64(seed))
+    (ada, finn) = (id_of(exchange.plan, "Ada"), id_of(exchange.plan, "Finn"))
+    for giver in exchange.plan.family.participants()[1..] { exchange.hand_out(giver) }
+    exchange.set_wishes(finn, "A scarf")
+    hand_out_all(edit exchange)
+    if not wish(edit exchange, finn, "Tea").has(ada) { continue }
+    newcomers += 1
+    if exchange.gifts[ada] == finn { real += 1 }
+  }
+
+  expect 25 * newcomers < 100 * real < 42 * newcomers
+}
+
+type OtherList = stand_in | dropout_undone | dropout_later
+
+test "the giver isn't the only name on both the list for wishes and the list for a mend" {
+  set_time_limit(120s)
+  var (exchange, person) = thirty_and_one(each(0..28))
+  var mended = copy exchange, for_wishes = List<PersonId>()
+  match each(OtherList.stand_in, OtherList.dropout_undone, OtherList.dropout_later) {
+    :stand_in => {
+      zed = mended.bring_in_stand_in(person, "Zed", mended.plan.family.people[person].household)
+      mended.mend()
+      exchange = copy mended
+      hand_out_all(edit exchange)
+      for_wishes = wish(edit exchange, zed, "Coffee")
+    }
+    :dropout_undone => {
+      mended.mend_without([person])
+      for_wishes = wish(edit exchange, person, "Coffee")
+    }
+    :dropout_later => {
+      for_wishes = wish(edit mended, person, "Coffee")
+      hand_out_all(edit mended)
+      mended.mend_without([person])
+    }
+  }
+
+  expect for_wishes.size == 3
+  expect for_wishes.count(giver => mended.slip_state(giver) == :outdated) >= 2
+}
+
+test "after new wishes, the real giver is as often first, second or third on the list" {
+  set_time_limit(120s)
+  var places = Map<Int?, Int>()
+  for seed in 0..300 {
+    var (exchange, person) = thirty_and_one(seed)
+    places.increment(wish(edit exchange, person, "Tea").find(real_giver(exchange, person)))
+  }
+
+  expect places.size == 3 and places.all((_, times) => 70 <= times <= 130)
+}
+
+test "wishes that change while the draw is on hold cost three slips too" {
+  var (exchange, person) = thirty_and_one(each(0..4))
+  if each(false, true) { exchange.drawn_from = Map() } else { exchange.plan.drop_out([person]) }
+
+  listed = wish(edit exchange, person, "Tea")
+  expect listed.size == 3 and listed.has(real_giver(exchange, person)) and not listed.has(person)
 }
