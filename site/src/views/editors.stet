@@ -82,7 +82,7 @@ pub view PersonEditor(id: PersonId, person: Person, old_wishes: Str, on.close) {
         "Wishes"
         <input
           dir="auto"
-          placeholder="Ideas and sizes, for their giver’s slip"
+          placeholder="Ideas and sizes for their giver"
           value={edit @typed_wishes}
           on.input={@problem = ""}
         />

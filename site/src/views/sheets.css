@@ -28,6 +28,9 @@
   break-inside: avoid;
 }
 
+/* That's the padding, the name and two captions, and then the wishes. */
+.real-slips .slip { min-height: max(29mm, 20mm + var(--wish-lines) * 3.9mm) }
+
 .slip small { color: inherit; font-size: 8.5pt }
 .slip strong { font-family: var(--font-heading) }
 .outside, .flap { display: grid; align-content: center; gap: 1mm; padding: 2mm 3mm }
@@ -39,4 +42,5 @@
 .flap { grid-column: 3; border-right: 1px solid #555; text-align: center; rotate: 180deg }
 .flap strong { font-size: 14pt }
 .wishes { display: grid }
+.wishes small { font-style: italic }
 .wishes div { font-size: 9pt; white-space: pre-wrap }

@@ -1,4 +1,5 @@
 // What goes on paper: a cover, and then a strip for each giver.
+import unicode
 import ../rules/sealed { Sealed }
 import ../state
 
@@ -7,11 +8,18 @@ import ../state
 const crosshatch =
   List.filled_by(101, line => "M{line * 5 - 100} 0l100 100m0 -100l-100 100").join("")
 
+// Even the widest letters fit this many to a line of the flap.
+const characters_per_line = 15
+
 // sheets.css keeps all of this off the screen.
 pub view Sheets(gifts: Sealed) {
+  // Every slip has room for the longest wishes, or a folded one's height would say whose it has.
+  live longest =
+    state.participants.map(id => unicode.grapheme_count(state.current.wishes_of(id))).max() else 0
+
   <div class="sheets">
     <Cover count={gifts.size()}/>
-    <div class="real-slips">
+    <div class="real-slips" style.--wish-lines={@longest.ceil_div(characters_per_line)}>
       <p class="stop">"Stop here. The drawn names are below."</p>
       for giver in state.participants {
         secret = gifts.open_one(giver) else continue

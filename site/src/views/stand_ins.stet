@@ -5,7 +5,13 @@ import ./questions
 
 pub type NewName = same_person | someone_else
 
-pub view NewNameQuestion(old_name: Str, new_name: Str, has_new_wishes: Bool, on.answer: NewName, on.close) {
+pub view NewNameQuestion(
+  old_name: Str,
+  new_name: Str,
+  has_new_wishes: Bool,
+  on.answer: NewName,
+  on.close,
+) {
   var asked_about = copy state.current
 
   fn answer(who: NewName) {
