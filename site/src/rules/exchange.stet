@@ -20,6 +20,7 @@ import ./wishes { WishBook, Wishes }
 part decoys
 part recalls
 part proofs/other_circles
+part proofs/recalls
 
 // A draw needs mending once the plan has changed so that it might not fit. To say whether it really
 // does would tell the organizer whether she had just named a drawn pairing.
@@ -124,7 +125,7 @@ pub fn Exchange.finished_draw(self) -> Sealed? {
 }
 
 pub fn Exchange.draw(edit self, seed: u64) {
-  claim has_settled(old self, self)
+  claim has_settled(old self, self) and keeps_slips_current(old self, self)
   claim if can_finish(@plan) {
     every giver: PersonId {
       @slip_state(giver) == if (old @slips).has(giver) { :outdated } else { :waiting }
@@ -142,13 +143,58 @@ pub fn Exchange.draw(edit self, seed: u64) {
 
 pub fn Exchange.wishes_of(self, person: PersonId) -> Text { @wishes.get(person) else "" }
 
+// Whichever slips are printed or opened, each has its own recipient's wishes, and nobody else's.
+pub proof fn slip_has_own_wishes(exchange: Exchange, batch: [PersonId], giver: PersonId) {
+  require exchange.plan.family.takes_part(giver)
+  claim if exchange.finished_draw() is some(draw) {
+    draw.open_one(giver) is some(secret)
+      and exchange.gifts.get(giver) == secret.recipient
+      and secret.wishes == exchange.wishes_of(secret.recipient)
+      and draw.slips_for(batch).open_one(giver)
+        == if batch.has(giver) { some(secret) } else { none }
+  }
+}
+
 pub fn Exchange.set_wishes(edit self, person: PersonId, wishes: Wishes) {
+  spec before = old self
+  spec is_change = wishes != before.wishes_of(person)
+  claim every id: PersonId {
+    if id == person { @wishes_of(id) == wishes } else { @wishes_of(id) == before.wishes_of(id) }
+  }
+
+  claim is_change or identical(self, before)
+
+  // The draw stands or is on hold as it was, and the next mend goes by the same names.
+  claim identical(self, Exchange {
+    ..before,
+    wishes: @wishes,
+    slips: @slips,
+    earlier_lists: @earlier_lists,
+  })
+
+  claim @stage() == before.stage()
+  claim every giver: PersonId { @expected_by(giver) == before.expected_by(giver) }
+
+  // No slip passes for a good one with old wishes on it.
+  claim keeps_slips_current(before, self)
+  claim every giver, recipient in @gifts {
+    if is_change and recipient == person {
+      @slip_state(giver) == if before.slips.has(giver) { :outdated } else { :waiting }
+    }
+  }
+
+  claim if is_change { hides_giver(before, self, person) }
+
   if wishes == @wishes_of(person) { return }
   if wishes.is_empty() { @wishes.swap_remove(person) } else { @wishes[person] = wishes }
   @recall_slips(person)
 }
 
 pub fn Exchange.remove_person(edit self, id: PersonId) {
+  claim identical(self, Exchange { ..old self, plan: @plan, wishes: @wishes })
+  claim not @plan.family.people.has(id) and not @wishes.has(id)
+  claim every other: PersonId { other == id or @wishes_of(other) == old @wishes_of(other) }
+
   @plan.remove_person(id)
   @wishes.swap_remove(id)
 }
@@ -165,6 +211,9 @@ pub fn Exchange.bring_in_stand_in(
   claim identical(self, Exchange { ..old self, plan: @plan, earlier_lists: @earlier_lists })
   claim if fails { identical(self, old self) }
   claim if succeeds { has_stand_in(old @plan, @plan, leaver, household) }
+  claim if succeeds {
+    @plan.family.people.has(result) and not (old @plan.family.people).has(result)
+  }
 
   // A draw that was made without the stand-in never passes for one that has a gift for them.
   claim if succeeds and old @stage() == :finished { @stage() == :needs_mending }
@@ -182,6 +231,8 @@ pub fn Exchange.bring_in_stand_in(
 
 // Takes these people out and mends the draw. Returns how many others were disturbed.
 pub fn Exchange.mend_without(edit self, dropouts: [PersonId]) -> ignorable Int {
+  claim identical(@wishes, old @wishes) and keeps_slips_current(old self, self)
+
   // Once everyone has their slip, a dropout changes no name and costs no slip in another circle.
   spec relatives = old @plan.family
   claim every giver: PersonId {
@@ -212,7 +263,7 @@ spec fn Exchange.is_handed_out(self) -> Bool {
 
 // Returns how many people have had their recipient changed.
 pub fn Exchange.mend(edit self) -> ignorable Int {
-  claim has_settled(old self, self)
+  claim has_settled(old self, self) and keeps_slips_current(old self, self)
 
   // No draw that keeps the rules would have disturbed fewer.
   claim result == if can_finish(@plan) { (old self).disturbed_by(@gifts) } else { 0 }
@@ -318,10 +369,22 @@ spec fn keeps_track_of_slip(before: Exchange, after: Exchange, giver: PersonId) 
       and after.slips.get(giver) == :withdrawn)
 }
 
+// A slip that counts now, or would if its holder came back, is one that counted before, and its
+// recipient's wishes are as they were. So only opening or printing a slip ever makes it count.
+spec fn keeps_slips_current(before: Exchange, after: Exchange) -> Bool {
+  every giver: PersonId {
+    if after.slips.get(giver) is some(:naming(name) | :perhaps_naming(name)) {
+      after.slips.get(giver) == before.slips.get(giver)
+        and after.wishes_of(name) == before.wishes_of(name)
+    }
+  }
+}
+
 // If the plan allows any draw, there's now a finished one. Otherwise nothing has changed.
 spec fn has_settled(before: Exchange, after: Exchange) -> Bool {
   identical(after.plan, before.plan)
     and after.note == before.note
+    and identical(after.wishes, before.wishes)
     and if can_finish(before.plan) {
       after.stands() and are_options_of(after.plan, after.drawn_from)
     } else {
@@ -486,6 +549,7 @@ spec fn is_year_after(before: Exchange, after: Exchange) -> Bool {
     and after.plan.by_hand.is_empty()
     and after.gifts.is_empty()
     and after.slips.is_empty()
+    and after.wishes.is_empty()
     and (every giver, recipient in before.gifts {
       filed.has(giver) == (people.has(giver) and people.has(recipient))
     })

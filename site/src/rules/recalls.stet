@@ -2,36 +2,109 @@
 // the list of new slips would say who has drawn that person.
 part of exchange
 
+// Those who had a slip, and might have drawn this person for all that the organizer knows.
+spec fn holding_suspects(before: Exchange, person: PersonId) -> [PersonId] {
+  before.gifts.keys().filter(giver => before.slips.has(giver) and is_suspect(before, giver, person))
+}
+
+spec fn is_suspect(before: Exchange, giver: PersonId, person: PersonId) -> Bool {
+  if before.drawn_from.is_empty() {
+    giver != person
+  } else {
+    allows(before.drawn_from, giver, person)
+  }
+}
+
+spec fn good_suspects(before: Exchange, person: PersonId) -> [PersonId] {
+  holding_suspects(before, person).filter(giver => before.holds_right_slip(giver))
+}
+
+spec fn is_newly_listed(before: Exchange, after: Exchange, giver: PersonId) -> Bool {
+  before.holds_right_slip(giver) and after.slip_state(giver) == :outdated
+}
+
+// Three of the suspects need a new slip. If any is new to the list, three of those whose slips were
+// good are. Nobody else is added.
+spec fn hides_giver(before: Exchange, after: Exchange, person: PersonId) -> Bool {
+  crowd = holding_suspects(before, person)
+  adds_nobody = every giver in crowd { not is_newly_listed(before, after, giver) }
+  hides_among(after, crowd)
+    and (adds_nobody or hides_among(after, good_suspects(before, person)))
+    and every giver, recipient in before.gifts {
+      if is_newly_listed(before, after, giver) { recipient == person or crowd.has(giver) }
+    }
+}
+
 fn Exchange.recall_slips(edit self, person: PersonId) {
   if not @has_slips_out() { return }
   var rng = random.stream(mend_seed(@gifts, @drawn_from), person)
   company = @giver_and_company(person, edit rng)
   chosen = @choose_recalls(person, company, edit rng)
+  @mark_recalled(person, chosen)
   if not chosen.is_empty() and not @earlier_lists.has(company) { @earlier_lists.push(company) }
+}
 
-  for giver, edit slip in @slips {
-    (:naming(name) | :perhaps_naming(name)) = slip else continue
-
-    // A slip that isn't part of the draw comes right again if its holder comes back. It's recalled
-    // whoever it names, or their needing a new one would say whom they have.
-    if name == person or chosen.has(giver) or @gifts.get(giver) != name { slip = :recalled(name) }
+// The slip is recalled with its name, or is left as it was if that isn't this person's.
+spec fn recalls_or_keeps(
+  before: Exchange,
+  after: Exchange,
+  person: PersonId,
+  giver: PersonId,
+) -> Bool {
+  slip = after.slips.get(giver)
+  match before.slips.get(giver) {
+    some(:naming(name) | :perhaps_naming(name)) =>
+      slip == :recalled(name) or (name != person and slip == before.slips.get(giver))
+    else => slip == before.slips.get(giver)
   }
 }
 
-// Nothing here tells the real giver from their company, so the list can't either.
+fn Exchange.mark_recalled(edit self, person: PersonId, chosen: Set<PersonId>) {
+  proved require is_enough_cover(self, person, chosen)
+  claim identical(self, Exchange { ..old self, slips: @slips })
+  claim every giver: PersonId { recalls_or_keeps(old self, self, person, giver) }
+  claim hides_giver(old self, self, person)
+
+  // A slip that isn't part of the draw comes right again if its holder comes back. It's recalled
+  // whoever it names, or their needing a new one would say whom they have.
+  due = @slips.keys()
+    .filter(giver => chosen.has(giver) or not @has_good_slip(giver) or @gifts.get(giver) == person)
+  for done, giver in due {
+    invariant identical(self, Exchange { ..old self, slips: @slips })
+    invariant every id: PersonId {
+      if due[..done].has(id)
+          and (old @slips).get(id) is some(:naming(name) | :perhaps_naming(name)) {
+        @slips.get(id) == :recalled(name)
+      } else {
+        @slips.get(id) == (old @slips).get(id)
+      }
+    }
+
+    if @slips[giver] is :naming(name) | :perhaps_naming(name) { @slips[giver] = :recalled(name) }
+  }
+
+  proof cover_hides_giver(old self, self, person, chosen)
+}
+
+// The real giver and their company are treated alike, so the list doesn't tell them apart.
 fn Exchange.choose_recalls(
   self,
   person: PersonId,
   company: [PersonId],
   edit rng: random.Rng,
 ) -> Set<PersonId> {
-  holders = @may_have_drawn(person).filter(giver => @slips.has(giver))
+  claim is_enough_cover(self, person, result)
+
+  holders = @gifts.keys().filter(giver => @slips.has(giver) and @may_have_drawn(giver, person))
+  prove holders == holding_suspects(self, person)
   good = holders.filter(giver => @has_good_slip(giver))
-  var chosen = Set.of(good.filter(giver => company.has(giver)))
+  prove good == good_suspects(self, person)
+  var chosen = Set.of(good.filter(giver => @gifts.get(giver) == person or company.has(giver)))
 
   // A second change before the reprint costs nothing more.
   if chosen.is_empty() and has_cover(self, holders, chosen) { return chosen }
   add_cover(self, good, edit chosen, edit rng)
+  proof the_rest_are_listed_already(self, holders, chosen)
   chosen
 }
 
@@ -39,7 +112,7 @@ fn Exchange.choose_recalls(
 // first, from the earliest list on, or the giver would be the one name on both lists. Who has a
 // slip plays no part, since that changes from one time to the next.
 fn Exchange.giver_and_company(self, person: PersonId, edit rng: random.Rng) -> List<PersonId> {
-  var givers = @may_have_drawn(person)
+  var givers = @gifts.keys().filter(giver => @may_have_drawn(giver, person))
   real = givers.first_where(giver => @gifts.get(giver) == person) else return []
 
   // She may see the list for this person's dropping out too, with an Undo in between.
@@ -55,10 +128,6 @@ fn Exchange.giver_and_company(self, person: PersonId, edit rng: random.Rng) -> L
 
 // This goes by the last draw or mend, even if the plan has changed since. The first version of the
 // page kept no record of that.
-fn Exchange.may_have_drawn(self, person: PersonId) -> List<PersonId> {
-  @gifts.keys().filter(giver => if @drawn_from.is_empty() {
-    giver != person
-  } else {
-    allows(@drawn_from, giver, person)
-  })
+fn Exchange.may_have_drawn(self, giver: PersonId, person: PersonId) -> Bool {
+  if @drawn_from.is_empty() { giver != person } else { allows(@drawn_from, giver, person) }
 }
