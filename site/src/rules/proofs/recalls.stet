@@ -47,6 +47,8 @@ proof fn cover_hides_giver(
   claim hides_giver(before, after, person)
 
   cover_is_listed(before, after, holding_suspects(before, person), chosen)
+
+  // The same goes for those among them whose slips were good.
   cover_is_listed(before, after, good_suspects(before, person), chosen)
   prove every giver in chosen { holding_suspects(before, person).has(giver) }
   prove every giver in holding_suspects(before, person) {
