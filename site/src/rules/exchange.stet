@@ -226,6 +226,10 @@ pub fn Exchange.bring_in_stand_in(
   stand_in = @plan.family.add_person(name, household, circle: @plan.family.circle_of(leaver))
   @plan.drop_out([leaver])
   @earlier_lists = as_dropout.earlier_lists
+
+  // The stand-in takes part, and a draw that stood has no gift from them.
+  prove @plan.family.takes_part(stand_in)
+  prove if old @stage() == :finished { not @gifts.has(stand_in) }
   stand_in
 }
 
