@@ -44,3 +44,48 @@ These are gaps that README.md names or leaves open. I tried each, and each could
 - **A few pairings by hand are enough to lose the even draw.** README.md put that down to tight rules. For the sample family, the hat gave up in 0, 107, 289 and 299 of 300 draws with none, one, two and three pairings by hand. The bias that I could measure is small. With two households of twelve and six people living alone, those six drew each other about a tenth less often than they should.
 - **A past gift that's entered by mistake shows whether that pair was drawn.** Once the slips were out, mending listed four people if it was, and nobody if it wasn't. Undo then brings that pairing back.
 - **With Ada → Ben → Cleo set by hand, Ben's dropping out gives Ada Cleo,** so the organizer can work out Ada's new name.
+
+## 2027-01-08, a second look, at 91069df
+
+I looked where the review above didn't: circles and pairs after the draw, names and typed lists, the fields for choosing people, and the next year. All of it was on the released page in Chromium, and the bugs above aren't repeated here.
+
+I also played 132 random sessions of up to twelve people, some 5,300 steps in all, against a separate brute-force model. Every verdict, stuck group, label in By hand, suggested fix and filed year agreed with it. All 853 mends changed the fewest names, and nobody was shown as having a slip that was for the wrong person or had old wishes. Nothing panicked. Double clicks and taps, a frozen tab, going back to a cached page, a full store, resaved backups and a Letter PDF from dark mode were all fine. With 200 people, the slowest step was choosing a giver in By hand, at 3 seconds. I didn't try real paper, a real phone or another browser.
+
+### Bugs, worst first
+
+1. **Once a circle has been deleted, a single list of new slips can give a giver away.**
+   - Input: try the sample family, and make a circle of Chidi, Zara, Emily, Finn, Ingrid, Oscar, Victor and Yumi. Draw, and print all the slips. Delete the circle, which leaves the draw standing. Drop Jack out, who was never in it, and print the new slips. Then set Yumi's wishes to "Lego".
+   - Right: all three who are listed are children. The organizer knows that Yumi was drawn among the children, and that only an adult's gap has been mended since. README.md says that a list "has at least three people who might be that giver", and calls that proved for one list at a time.
+   - Seen: Chidi, Nina and Ursula. Chidi, the only child, has Yumi. Just one child was listed in 30 of 40 runs, and was the giver every time. With the circle kept, that happened in none of 8.
+
+2. **When a second Ben joins, two slips say "Ben", and none names the first one.**
+   - Input: try the sample family, draw, and print all. Add a household "Ben", which is refused with "Add an initial or a nickname, so that their slips can't be mixed up". Rename the first Ben to "Ben O.", and answer Same person. Add "Ben", mend, and print the new slips.
+   - Right: no two slips that count have the same name, or else the page warns that one with "Ben" is already out. SPEC.md says that everyone receives exactly one gift. README.md spares a respelling a new slip, but here the old name has become someone else's.
+   - Seen: Aunt Bea's slip and Sam's both say "Ben", none says "Ben O.", and everyone "has their slip". One Ben may get two gifts, and the other none.
+
+3. **Start next year promises that the draw won't be repeated, when it can be.**
+   - Input: Ada, Ben and Cleo live alone, and 2026 has Ada → Ben and Ben → Ada. Take the page's one fix, Allow repeats. Draw, choose Start next year, and draw again.
+   - Right: either the gifts aren't repeated, or the question says that repeats are still allowed. It says "The draw for 2027 will be on show under Past years, and won't be repeated."
+   - Seen: 2028's draw was the same as 2027's in 3 of 4 tries, and Past years shows no gifts. Only that step says that repeats are allowed, so a fix for one tight year lasts unnoticed. For the sample family with a look back of None, 11 of 20 draws repeated a gift.
+
+4. **Typing someone's whole name and pressing Enter can choose someone else.**
+   - Input: Ada, Eve, Beverly, Ian and Brian live alone. Draw, choose Someone dropped out, type "Ian", and press Enter twice, to choose him and to confirm.
+   - Right: Ian drops out, since that's exactly his name.
+   - Seen: Brian drops out and the draw is mended, with a message that names nobody. His chip does show between the two presses. Under Keep apart, "Eve" likewise keeps Ada from Beverly.
+
+5. **A pasted line that looks empty can become a person with no name.**
+   - Input: add the four lines "Ada", "Ben", a lone U+200E and "Cleo". That's the left-to-right mark, which can come with text that's copied from a chat. "Ben," followed by the mark adds such a person too.
+   - Right: three people, as when the line has a zero-width space, or a refusal as for any blank name.
+   - Seen: four take part, and one has a blank chip. Ben's printed slip says "You're giving to" and nothing more, and the slip for Ben's own giver is addressed to nobody, so he gets no gift.
+
+### For the owner to decide
+
+I tried each of these, and each could hurt someone.
+
+- **The screen that's passed round shows the pairings by hand.** In the sample's Draw step, the wreath has an arrow from Nana Rose to Lucy, so Lucy sees who has her when she comes to open her slip. SPEC.md hides only drawn pairings. Should that step hide these too, as it does pairs?
+- **A name that's typed but not picked from the list is dropped without a word.** Pick Ada, type "Ben", and press Drop out and mend: only Ada drops out. A circle is likewise saved without its last member.
+- **Last year's draw can be mended before it's filed, and then the record is wrong.** With an old year's draw, add a newcomer before moving on. The page offers Mend the draw beside its reminder. It then filed Zara → Zed, which never happened, in place of Zara → Ingrid, which can now be repeated.
+- **Unpairing after the draw leaves that pairing in it.** Unpair Nana Rose → Lucy, and the arrow goes, with nothing to mend. She still gives to Lucy, and nothing says so.
+- **Undoing a dropout to add their partner gives a strong hint.** In the sample, Quinn gives to Grandpa Joe by hand. Print all, drop Quinn out, Undo, and drop out Quinn and Ravi. Just one name was on both lists in 32 of 40 runs, and in 17 of those it was Grandpa Joe's new giver.
+- **Some ordinary lists are read as the wrong people.** "王明，李华", "أحمد، فاطمة" and "Cy + Di" are each one person. "Sam Davis, Jr." is two, and a spreadsheet row that starts with the household's name makes that a person too. "Okafors:" on a line of its own refuses the whole list with "Type a name first", and doesn't say where.
+- **A pasted note is cut at 100 characters with no message,** though long wishes are refused with one. One that ended "on December 24 at 6 pm." went on every slip without the time.
