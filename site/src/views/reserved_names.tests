@@ -1,0 +1,131 @@
+// A name that's given up once slips are out may still be on one, so nobody else can have it.
+import test_tabs { BrowserTab, css, open_tab }
+import ../steps { add_households, draw_names, edit_person, go_to, open_with, print_slips }
+
+with test_tabs
+
+const the_five = "Ada\nBen\nCleo\nDev\nEve"
+
+fn open_printed() -> BrowserTab {
+  tab = open_with(the_five)
+  draw_names(tab)
+  print_slips(tab, 5)
+  tab
+}
+
+fn type_over(tab: BrowserTab, name: Str, typed: Str) {
+  edit_person(tab, name)
+  tab.type("Name", typed)
+  tab.click("Save")
+}
+
+fn respell(tab: BrowserTab, name: Str, typed: Str) {
+  type_over(tab, name, typed)
+  tab.click("Same person")
+}
+
+fn people(tab: BrowserTab) -> Text {
+  go_to(tab, "People")
+  tab.texts(css(".person")).join(", ")
+}
+
+const reason = "A slip may still have the name Ben on it, so nobody else can be called that until the next draw. Add an initial or a nickname."
+
+// Tries each way of entering the name.
+fn expect_ben_is_refused(tab: BrowserTab) {
+  saved = tab.stored(:unsent, "exchange")
+  go_to(tab, "People")
+  add_households(tab, "Ben")
+  expect tab.texts(css(".alert")) == [reason]
+
+  tab.click("Edit Ada’s household")
+  tab.type("Add people", "ben")
+  tab.click("Save")
+  expect tab.texts(css("dialog .alert")) == [reason]
+  tab.click("Cancel")
+
+  type_over(tab, "Cleo", "Ben")
+  expect tab.texts(css("dialog .alert")) == [reason]
+  tab.click("Cancel")
+  expect tab.stored(:unsent, "exchange") == saved
+}
+
+test "a name that's given up after printing is refused for anyone else, but not for its owner" {
+  set_time_limit(120s)
+  tab = open_printed()
+  respell(tab, "Ben", "Ben O.")
+  go_to(tab, "Draw")
+  expect tab.count(css(".slip-handed_out")) == 5
+  expect_ben_is_refused(tab)
+  tab.reload()
+  expect_ben_is_refused(tab)
+
+  for button in ["More", "Backups", "Save a copy", "Close"] { tab.click(button) }
+  phone = open_tab("/", browser: "phone")
+  steps.open_copy(phone, tab.downloads()[0].body)
+  expect_ben_is_refused(phone)
+
+  add_households(tab, "Ben P.")
+  tab.click("Mend the draw")
+  expect_ben_is_refused(tab)
+  respell(tab, "Ben O.", "Ben")
+  expect people(tab) == "Ada, Ben, Cleo, Dev, Eve, Ben P."
+}
+
+test "a name is given up by someone who's sitting out or removed too, after just one slip" {
+  set_time_limit(120s)
+  tab = open_with(the_five)
+  draw_names(tab)
+  _ = steps.read_slip(tab, "Eve")
+  edit_person(tab, "Ben")
+  if each(false, true) {
+    tab.click("Remove for good")
+  } else {
+    tab.type("Name", "Ben O.")
+    for control in ["Taking part this year", "Save"] { tab.click(control) }
+  }
+
+  expect_ben_is_refused(tab)
+}
+
+test "a stand-in can't have the name that the old person gave up" {
+  tab = open_printed()
+  respell(tab, "Ben", "Ben O.")
+  type_over(tab, "Ben O.", "Ben")
+  tab.click("Someone else")
+  expect tab.texts(css("dialog .alert")) == [reason]
+  tab.click("Cancel")
+  expect people(tab) == "Ada, Ben O., Cleo, Dev, Eve"
+}
+
+test "a name that's given up before any slip is out is free" {
+  tab = open_with(the_five)
+  draw_names(tab)
+  type_over(tab, "Ben", "Ben O.")
+  add_households(tab, "Ben")
+  expect people(tab) == "Ada, Ben O., Cleo, Dev, Eve, Ben"
+}
+
+test "a new draw or the next year frees a name" {
+  tab = open_printed()
+  respell(tab, "Ben", "Ben O.")
+  go_to(tab, "Draw")
+  if each(false, true) {
+    for button in ["Draw again", "Draw new names"] { tab.click(button) }
+  } else {
+    for button in ["More", "Start next year", "Reveal and move on"] { tab.click(button) }
+  }
+
+  go_to(tab, "People")
+  add_households(tab, "Ben")
+  expect people(tab) == "Ada, Ben O., Cleo, Dev, Eve, Ben"
+}
+
+test "a respelling that's undone can be a stand-in's name" {
+  tab = open_printed()
+  respell(tab, "Ben", "Zed")
+  tab.click("Undo")
+  type_over(tab, "Ben", "Zed")
+  tab.click("Someone else")
+  expect people(tab) == "Ada, Ben (sitting out), Zed, Cleo, Dev, Eve"
+}
