@@ -3,6 +3,7 @@ import widgets/dialog
 import widgets/tabs
 import widgets/toasts
 import ./rules/exchange { Exchange }
+import ./rules/family { Family }
 import ./rules/sealed { Sealed }
 import ./secrets
 import ./state
@@ -38,6 +39,10 @@ claim never uses Sealed.new except [Exchange.finished_draw]
 // Only a new draw is left to chance. If anything else could be undone and tried again for another
 // outcome, what the two had in common would give the draw away.
 claim never uses Random except [state.draw_names]
+
+// Only the exchange knows whether slips are out, so no view can take a name away behind its back.
+claim never uses Family.update_person except [Exchange.update_person]
+claim never uses Family.remove_person except [Exchange.remove_person]
 
 // Start over erases the family's past years too, so it also needs a yes.
 claim before state.start_over() { questions.confirm returned true }

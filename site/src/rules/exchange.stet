@@ -8,7 +8,7 @@ import ./draws {
   CircleId, Gifts, Membership, Options, PersonId, allows, check_complete, is_closed, is_complete,
   shortage_rules_out,
 }
-import ./family { HouseholdId }
+import ./family { HouseholdId, Person }
 import ./plan { Plan, Year, has_dropped_out, has_stand_in }
 import ./promises {
   are_options_of, can_finish, is_finished_draw, may_draw, may_give, options_say_it_all,
@@ -188,6 +188,10 @@ pub fn Exchange.set_wishes(edit self, person: PersonId, wishes: Wishes) {
   if wishes == @wishes_of(person) { return }
   if wishes.is_empty() { @wishes.swap_remove(person) } else { @wishes[person] = wishes }
   @recall_slips(person)
+}
+
+pub fn Exchange.update_person(edit self, id: PersonId, updated: Person) {
+  @plan.update_person(id, updated)
 }
 
 pub fn Exchange.remove_person(edit self, id: PersonId) {

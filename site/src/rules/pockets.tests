@@ -1,9 +1,11 @@
 // Follows the paper that's really in each pocket, which the exchange can only infer.
+import json
 import ./brute_force { Member }
 import ./draws { PersonId }
 import ./examples { id_of, plan_of }
 import ./exchange { Exchange }
 import ./family { Person }
+import ./roster
 import ./sealed { Secret }
 import ./wishes { Wishes }
 
@@ -93,4 +95,73 @@ test "nobody is left with the wrong name or old wishes in their pocket" (steps: 
 fn slip_for(exchange: Exchange, giver: PersonId) -> Secret? {
   draw = try exchange.finished_draw()
   draw.open_one(giver)
+}
+
+table Name | typed: Str {
+  ben      | "Ben"
+  shouted  | " BEN "
+  ben_o    | "Ben O."
+  cleo     | "Cleo"
+  zed      | "Zed"
+}
+
+type NameChange =
+  | rename(Name)
+  | add_household(Name)
+  | replace(Name)
+  | remove
+  | toggle
+  | mend
+  | draw_again
+  | print
+  | reload
+
+type NameChanges = List<(Member, NameChange)> where it.size <= 20
+
+test "a name that's on paper for this draw never becomes someone else's" (
+  changes: NameChanges,
+  seed: u32,
+) {
+  var exchange = Exchange(plan_of("Ada\nBen\nCleo\nDev\nEve\nZed"))
+  var printed = Set<(Text, PersonId)>()
+  exchange.draw(seed)
+  print_all(edit exchange, edit printed)
+  for count, (member, change) in changes {
+    family = copy exchange.plan.family
+    if family.people.is_empty() { return }
+    id = family.people.keys()[member % family.people.size]
+    person = family.people[id]
+
+    // Whether a name is refused is up to the rules. What matters is who has it afterward.
+    match change {
+      :rename(name) => exchange.update_person(id, Person { ..person, name: name.typed })
+      :add_household(name) => roster.add_households(edit exchange.plan.family, name.typed)
+      :replace(name) => exchange.bring_in_stand_in(id, name.typed, person.household)
+      :remove => exchange.remove_person(id)
+      :toggle =>
+        exchange.update_person(id, Person { ..person, is_taking_part: not person.is_taking_part })
+      :mend => exchange.mend()
+      :draw_again => {
+        exchange.draw(u64(seed) + u64(count))
+        if exchange.plan.shortage() is none { printed.clear() }
+      }
+      :print => print_all(edit exchange, edit printed)
+      :reload => exchange = Exchange.read(json.encode(exchange)) else panic("it should read back")
+    } catch _ {}
+
+    for (name, recipient) in printed {
+      expect exchange.plan.family.people.all(
+        (other, relative) => other == recipient or relative.name.lower_ascii() != name
+      )
+    }
+  }
+}
+
+// Notes each name that goes on paper, and whom it stands for.
+fn print_all(edit exchange: Exchange, edit printed: Set<(Text, PersonId)>) {
+  for giver in exchange.plan.family.participants() {
+    slip = slip_for(exchange, giver) else continue
+    exchange.send_to_printer(giver)
+    printed.add((exchange.plan.family.name(slip.recipient).lower_ascii(), slip.recipient))
+  }
 }

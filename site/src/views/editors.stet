@@ -43,7 +43,7 @@ pub view PersonEditor(id: PersonId, person: Person, old_wishes: Str, on.close) {
       match who {
         :same_person => {
           updated = Person { name: @name, household: home, is_taking_part: @is_taking_part }
-          it.plan.update_person(id, updated)
+          it.update_person(id, updated)
           it.set_wishes(id, wishes)
         }
         :someone_else => {
