@@ -43,6 +43,7 @@ claim never uses Random except [state.draw_names]
 // Only the exchange knows whether slips are out, so no view can take a name away behind its back.
 claim never uses Family.update_person except [Exchange.update_person]
 claim never uses Family.remove_person except [Exchange.remove_person]
+claim never uses Family.release_names except [Exchange.draw, Exchange.start_next_year]
 
 // Start over erases the family's past years too, so it also needs a yes.
 claim before state.start_over() { questions.confirm returned true }

@@ -8,7 +8,7 @@ import ./draws {
   CircleId, Gifts, Membership, Options, PersonId, allows, check_complete, is_closed, is_complete,
   shortage_rules_out,
 }
-import ./family { HouseholdId, Person }
+import ./family { HouseholdId, Person, differs_only_in_reserved_names, names_keep_their_meaning }
 import ./plan { Plan, Year, has_dropped_out, has_stand_in }
 import ./promises {
   are_options_of, can_finish, is_finished_draw, may_draw, may_give, options_say_it_all,
@@ -125,8 +125,18 @@ pub fn Exchange.finished_draw(self) -> Sealed? {
 }
 
 pub fn Exchange.draw(edit self, seed: u64) {
-  claim has_settled(old self, self) and keeps_slips_current(old self, self)
-  claim if can_finish(@plan) {
+  claim has_settled(old self, Exchange { ..self, plan: old @plan })
+    and keeps_slips_current(old self, self)
+  claim identical(@plan, Plan { ..old @plan, family: @plan.family })
+  claim if can_finish(old @plan) {
+    @stands()
+      and differs_only_in_reserved_names(old @plan.family, @plan.family)
+      and @plan.family.reserved_names.is_empty()
+  } else {
+    identical(self, old self)
+  }
+
+  claim if can_finish(old @plan) {
     every giver: PersonId {
       @slip_state(giver) == if (old @slips).has(giver) { :outdated } else { :waiting }
     }
@@ -139,6 +149,7 @@ pub fn Exchange.draw(edit self, seed: u64) {
   // Even a slip that happens to be right again is replaced, or the old draw would give it away.
   for _, edit slip in @slips { slip = :withdrawn }
   @earlier_lists.clear()
+  @plan.family.release_names()
 }
 
 pub fn Exchange.wishes_of(self, person: PersonId) -> Text { @wishes.get(person) else "" }
@@ -191,6 +202,14 @@ pub fn Exchange.set_wishes(edit self, person: PersonId, wishes: Wishes) {
 }
 
 pub fn Exchange.update_person(edit self, id: PersonId, updated: Person) {
+  claim identical(self, Exchange { ..old self, plan: @plan })
+  claim if @has_slips_out() { names_keep_their_meaning(old @plan.family, @plan.family) }
+  claim @has_slips_out() or identical(@plan.family.reserved_names, old @plan.family.reserved_names)
+
+  if @has_slips_out() and @plan.family.is_new_name(id, updated.name) {
+    @plan.family.reserve_name(id)
+  }
+
   @plan.update_person(id, updated)
 }
 
@@ -198,7 +217,9 @@ pub fn Exchange.remove_person(edit self, id: PersonId) {
   claim identical(self, Exchange { ..old self, plan: @plan, wishes: @wishes })
   claim not @plan.family.people.has(id) and not @wishes.has(id)
   claim every other: PersonId { other == id or @wishes_of(other) == old @wishes_of(other) }
+  claim if @has_slips_out() { names_keep_their_meaning(old @plan.family, @plan.family) }
 
+  if @has_slips_out() { @plan.family.reserve_name(id) }
   @plan.remove_person(id)
   @wishes.swap_remove(id)
 }
@@ -215,6 +236,7 @@ pub fn Exchange.bring_in_stand_in(
   claim identical(self, Exchange { ..old self, plan: @plan, earlier_lists: @earlier_lists })
   claim if fails { identical(self, old self) }
   claim if succeeds { has_stand_in(old @plan, @plan, leaver, household) }
+  claim names_keep_their_meaning(old @plan.family, @plan.family)
   claim if succeeds {
     @plan.family.people.has(result) and not (old @plan.family.people).has(result)
   }
@@ -240,6 +262,7 @@ pub fn Exchange.bring_in_stand_in(
 // Takes these people out and mends the draw. Returns how many others were disturbed.
 pub fn Exchange.mend_without(edit self, dropouts: [PersonId]) -> ignorable Int {
   claim identical(@wishes, old @wishes) and keeps_slips_current(old self, self)
+  claim names_keep_their_meaning(old @plan.family, @plan.family)
 
   // Once everyone has their slip, a dropout changes no name and costs no slip in another circle.
   spec relatives = old @plan.family
@@ -546,6 +569,7 @@ pub fn Exchange.start_next_year(edit self) {
   @plan.past[@plan.year] =
     @gifts.filter((giver, recipient) => people.has(giver) and people.has(recipient))
   self = Exchange(Plan { ..@plan, year: next_year, by_hand: Gifts() })
+  @plan.family.release_names()
 }
 
 spec fn is_year_after(before: Exchange, after: Exchange) -> Bool {
@@ -553,7 +577,8 @@ spec fn is_year_after(before: Exchange, after: Exchange) -> Bool {
   filed = after.plan.past.get(before.plan.year) else return false
   after.plan.year == before.plan.year + 1
     and after.plan.years_back == before.plan.years_back
-    and identical(after.plan.family, before.plan.family)
+    and differs_only_in_reserved_names(before.plan.family, after.plan.family)
+    and after.plan.family.reserved_names.is_empty()
     and after.plan.by_hand.is_empty()
     and after.gifts.is_empty()
     and after.slips.is_empty()

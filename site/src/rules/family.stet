@@ -5,6 +5,7 @@ import ./draws { CircleId, Membership, PersonId }
 
 part apart
 part circles
+part reserved_names
 
 pub type HouseholdId = Int
 
@@ -13,12 +14,17 @@ pub data Person { name: Text, household: HouseholdId, is_taking_part: Bool = tru
 
 pub data Household { key id: HouseholdId, title: Text, members: List<PersonId> }
 
-pub type NameProblem = blank | taken(name: Text) | taken_by_circle(name: Text)
+pub type NameProblem =
+  | blank
+  | taken(name: Text)
+  | reserved(name: Text)
+  | taken_by_circle(name: Text)
 
 pub fn NameProblem.advice(self) -> Text {
   match self {
     :blank => "Type a name first."
     :taken(name) => "There’s already someone called {name}. Add an initial or a nickname, so that their slips can’t be mixed up."
+    :reserved(name) => "A slip may still have the name {name} on it, so nobody else can be called that until the next draw. Add an initial or a nickname."
     :taken_by_circle(name) => "There’s already a circle called {name}."
   }
 }
@@ -29,6 +35,8 @@ pub type Family {
   pub readonly apart: Set<Pair> = Set(),
   pub readonly circle_names: Map<CircleId, Text> = Map(),
   pub readonly membership: Membership = Map(),
+  // Names that may be on a slip, each with the person that it stands for, who may have left.
+  pub readonly reserved_names: Map<Text, PersonId> = Map(),
   next_id: Int = 1,
 }
   // An id is never used twice, so a newcomer can't inherit someone else's gifts.
@@ -124,6 +132,7 @@ pub fn Family.add_person(
   require @is_circle(circle)
   claim every id, person in old @people { @people.get(id) == person }
   claim if fails { identical(self, old self) } else { gains_one(old self, self, household, circle) }
+  claim names_keep_their_meaning(old self, self)
 
   @people[@next_id] = Person { name: @free_name(name, @next_id), household }
   if circle is some(id) { @membership[@next_id] = id }
@@ -209,11 +218,18 @@ pub fn Family.is_new_name(self, id: PersonId, typed: Str) -> Bool {
 
 // A slip has only a name on it, so no two people may share one.
 fn Family.free_name(self, typed: Str, owner: PersonId) -> Text {
+  claim fails == (tidy(typed).is_empty() or @is_held_by_another(tidy(typed), owner))
+  claim if succeeds { result == tidy(typed) }
+
   name = tidy(typed)
   if name.is_empty() { fail NameProblem.blank }
   name_key = as_read(name)
   for id, person in @people {
     if id != owner and as_read(person.name) == name_key { fail NameProblem.taken(person.name) }
+  }
+
+  for reserved, id in @reserved_names {
+    if id != owner and as_read(reserved) == name_key { fail NameProblem.reserved(reserved) }
   }
 
   name
