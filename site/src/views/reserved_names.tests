@@ -129,3 +129,12 @@ test "a respelling that's undone can be a stand-in's name" {
   tab.click("Someone else")
   expect people(tab) == "Ada, Ben (sitting out), Zed, Cleo, Dev, Eve"
 }
+
+test "a new name that another tab has put on a slip can't be freed by Undo" {
+  tab = steps.open_drawn_trio()
+  _ = steps.read_slip(tab, "Ada")
+  respell(tab, "Ben", "Zed")
+  other = open_tab("/")
+  expect steps.read_slip(other, "Ada") == "Zed"
+  expect tab.is_disabled("Undo")
+}
