@@ -84,6 +84,9 @@ pub fn mend(dropouts: [PersonId]) -> Int {
 pub fn change_slips(givers: [PersonId], make_change: fn(edit Exchange, PersonId)) {
   change(it => {
     for giver in givers { make_change(edit it, giver) }
+
+    // Even if these slips were out already, another tab then can't undo a name that's on them.
+    it.plan.family.reserve_new_names()
   })
 
   @history.clear()

@@ -8,7 +8,10 @@ import ./draws {
   CircleId, Gifts, Membership, Options, PersonId, allows, check_complete, is_closed, is_complete,
   shortage_rules_out,
 }
-import ./family { HouseholdId, Person, differs_only_in_reserved_names, names_keep_their_meaning }
+import ./family {
+  HouseholdId, Person, changes_only, differs_only_in_reserved_names, keeps_pairs_and_circles,
+  names_keep_their_meaning,
+}
 import ./plan { Plan, Year, has_dropped_out, has_stand_in }
 import ./promises {
   are_options_of, can_finish, is_finished_draw, may_draw, may_give, options_say_it_all,
@@ -203,6 +206,8 @@ pub fn Exchange.set_wishes(edit self, person: PersonId, wishes: Wishes) {
 
 pub fn Exchange.update_person(edit self, id: PersonId, updated: Person) {
   claim identical(self, Exchange { ..old self, plan: @plan })
+  claim changes_only(old @plan.family, @plan.family, id)
+  claim keeps_pairs_and_circles(old @plan.family, @plan.family)
   claim if @has_slips_out() { names_keep_their_meaning(old @plan.family, @plan.family) }
   claim @has_slips_out() or identical(@plan.family.reserved_names, old @plan.family.reserved_names)
 

@@ -36,6 +36,13 @@ pub fn Family.reserve_name(edit self, id: PersonId) {
   if @people.get(id) is some(person) { @reserved_names[person.name] = id }
 }
 
+// Those who have been renamed get their present name reserved too, once it may be on a slip.
+pub fn Family.reserve_new_names(edit self) {
+  claim differs_only_in_reserved_names(old self, self) and names_keep_their_meaning(old self, self)
+
+  for id in @reserved_names.values() { @reserve_name(id) }
+}
+
 pub fn Family.release_names(edit self) {
   claim differs_only_in_reserved_names(old self, self) and @reserved_names.is_empty()
 
