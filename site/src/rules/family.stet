@@ -1,10 +1,12 @@
 // The relatives, and the households that they live in.
 import json { Json }
+import text_search
 import unicode
 import ./draws { CircleId, Membership, PersonId }
 
 part apart
 part circles
+part finding
 part reserved_names
 
 pub type HouseholdId = Int

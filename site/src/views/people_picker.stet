@@ -1,5 +1,4 @@
 // A field for choosing several relatives.
-import text_search
 import widgets/combobox
 import ../rules/draws { PersonId }
 import ../state
@@ -11,7 +10,7 @@ pub view PeoplePicker(
   ...combobox.MultiSelect,
 ) {
   var search = ""
-  live matches = offered.filter(id => text_search.contains(state.family.name(id), @search))
+  live matches = state.family.find(offered, @search)
 
   <combobox.MultiSelect
     placeholder="Type a name"
