@@ -28,6 +28,24 @@ test "someone who moves out is listed with their new household" {
   expect family.households().map(household => household.title) == ["Ada’s household"]
 }
 
+test "a whole name is found first, whatever its capitals, and then the rest in their order" {
+  var family = Family()
+  for name in ["Aydın Işık", "Beverly", "Eve", "Ève", "Işık", "Steve"] {
+    family.add_person(name, 0)
+  }
+
+  (typed, found) = each(
+    (" EVE ", "Eve"),
+    ("eve", "Eve, Ève, Beverly, Steve"),
+    ("ève", "Ève, Eve, Beverly, Steve"),
+    ("ev", "Beverly, Eve, Ève, Steve"),
+    ("IŞIK", "Işık, Aydın Işık"),
+    ("Zed", ""),
+  )
+
+  expect family.find(family.participants(), typed).map(id => family.name(id)).join(", ") == found
+}
+
 fn listed_circles(family: Family) -> List<Text> {
   family.circles().map(circle => {
     names = family.members_of(circle).map(id => family.name(id))

@@ -12,7 +12,12 @@ pub fn Family.find(self, offered: [PersonId], typed: Str) -> List<PersonId> {
     result.first() is some(first) and @is_called(first, typed)
   }
 
-  offered.filter(id => text_search.contains(@name(id), typed))
+  whole = offered.filter(id => @is_called(id, typed))
+  others =
+    offered.filter(id => not @is_called(id, typed) and text_search.contains(@name(id), typed))
+
+  // In Greek and Turkish, a whole name in capitals can differ from itself by an accent or a dot.
+  whole + others.sorted_by(id => text_search.fold(@name(id)) != text_search.fold(typed))
 }
 
 fn Family.is_called(self, id: PersonId, typed: Str) -> Bool { as_read(@name(id)) == as_read(typed) }
