@@ -1,4 +1,4 @@
-import test_tabs { BrowserTab, css }
+import test_tabs { BrowserTab, css, open_tab }
 import ../steps { go_to, open_drawn_trio, open_with, reveal_all }
 
 with test_tabs
@@ -59,5 +59,30 @@ test "a giver who's being paired has a ribbon to everyone that they may give to"
   tab.type("Giver", "Ben")
   expect ribbons(tab) == ["Ben → Cleo", "Ben → Dev"]
   go_to(tab, "Draw")
+  expect ribbons(tab).is_empty()
+}
+
+test "the sample's pairings by hand are off the wreath while its Draw step is sealed" {
+  set_time_limit(120s)
+  by_hand: List<Text> = ["Nana Rose → Lucy", "Quinn → Grandpa Joe"]
+  tab = open_tab("/")
+  tab.click("Try a sample family")
+  go_to(tab, "Draw")
+  expect ribbons(tab) == by_hand
+  tab.click("Draw the names")
+  expect ribbons(tab).is_empty()
+  tab.reload()
+  expect ribbons(tab).is_empty()
+  steps.open_slip(tab, "Lucy")
+  expect ribbons(tab).is_empty()
+  tab.click("Fold it up")
+
+  go_to(tab, "By hand")
+  expect tab.texts(css(".pairings span")) == ["Nana Rose → Lucy", "Quinn → Grandpa Joe"]
+  expect ribbons(tab) == by_hand
+  go_to(tab, "Draw")
+  reveal_all(tab)
+  expect tab.count(css(".ribbon")) == 30
+  tab.click("Hide again")
   expect ribbons(tab).is_empty()
 }
