@@ -141,3 +141,43 @@ test "those two draws do read differently once they're revealed" {
   steps.reveal_all(other)
   expect sight(one) != sight(other)
 }
+
+type LastChange = no_change | reload | late_pairing | dropout | revealed_and_hidden
+
+// The sealed step after that change, with and without someone's slip ready to open.
+fn sealed_sights(by_hand: [(Str, Str)], change: LastChange, browser: Str) -> List<Text> {
+  tab = steps.open_saved(Exchange(plan_of("Ada\nBen\nCleo\nDev\nEve\nFinn")), browser: browser)
+  if change == :late_pairing { steps.draw_names(tab) }
+  for (giver, recipient) in by_hand { pair_by_hand(tab, giver, recipient) }
+  if change == :late_pairing { tab.click("Mend the draw") } else { steps.draw_names(tab) }
+  go_to(tab, "Draw")
+  match change {
+    :no_change | :late_pairing => {}
+    :reload => tab.reload()
+    :dropout => {
+      choose_dropouts(tab, ["Finn"])
+      tab.click("Drop out and mend")
+    }
+    :revealed_and_hidden => {
+      steps.reveal_all(tab)
+      tab.click("Hide again")
+    }
+  }
+
+  // A toast says how many were disturbed, which is up to chance.
+  wait(1m)
+
+  // Nothing has a tooltip either, which a screen reader would read too.
+  expect tab.is_visible("Sealed and ready") and tab.count(css("main title, main [title]")) == 0
+  before = sight(tab)
+  tab.click(css(".envelope b", text: "Ben"))
+  wait(1s)
+  [before, sight(tab)]
+}
+
+test "the sealed step reads the same whichever pairings were set by hand" {
+  set_time_limit(120s)
+  change = LastChange.all[each(0..LastChange.all.size)]
+  expect sealed_sights([("Ada", "Ben")], change, "one")
+    == sealed_sights([("Ben", "Dev"), ("Eve", "Ada")], change, "other")
+}
