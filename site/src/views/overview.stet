@@ -5,7 +5,7 @@ import ../state
 import ./wreath { Ribbon, RibbonKind, Wreath }
 
 // `choosing_for` is the giver whose recipient is being picked by hand.
-pub view Overview(choosing_for: PersonId?) {
+pub view Overview(choosing_for: PersonId?, is_passed_round: Bool) {
   live stuck: List<PersonId> = state.shortage?.givers else []
   live marked: List<PersonId> = if @stuck.is_empty() and choosing_for is some(giver) {
     [giver]
@@ -13,15 +13,16 @@ pub view Overview(choosing_for: PersonId?) {
     @stuck
   }
 
-  live ribbons =
-    open_ribbons(@marked, if @stuck.is_empty() { :possible } else { :scarce }) + known_ribbons()
+  live is_sealed = state.stage == :finished and secrets.revealed is none
 
-  <Wreath
-    family={state.family}
-    ribbons={@ribbons}
-    marked={@marked}
-    is_sealed={state.stage == :finished and secrets.revealed is none}
-  />
+  // Even a pairing by hand is a surprise to whoever comes to open their slip.
+  live ribbons = if is_passed_round and @is_sealed {
+    List<Ribbon>()
+  } else {
+    open_ribbons(@marked, if @stuck.is_empty() { :possible } else { :scarce }) + known_ribbons()
+  }
+
+  <Wreath family={state.family} ribbons={@ribbons} marked={@marked} is_sealed={@is_sealed}/>
 }
 
 // Every gift that these givers could still draw. That follows from the plan alone, so it gives

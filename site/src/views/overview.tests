@@ -30,7 +30,7 @@ fn number(text: Str?) -> F64 { text?.to_float() else panic("that should be a num
 
 test "drawn ribbons appear only while the draw is revealed" {
   tab = open_drawn_trio()
-  expect ribbons(tab) == ["Ada → Ben"] and tab.count(css(".parcel")) == 1
+  expect ribbons(tab).is_empty() and tab.count(css(".parcel")) == 1
   reveal_all(tab)
   expect ribbons(tab) == ["Ada → Ben", "Ben → Cleo", "Cleo → Ada"]
   go_to(tab, "People")
@@ -38,8 +38,11 @@ test "drawn ribbons appear only while the draw is revealed" {
 }
 
 test "a ribbon's arrowhead is at its recipient" {
+  tab = open_drawn_trio()
+  go_to(tab, "By hand")
+
   // Ada is at the top, which is -90 degrees, and Ben is a third of the way round from there.
-  expect open_drawn_trio().attribute(css(".tip"), "transform") == "rotate(30) translate(163 0)"
+  expect tab.attribute(css(".tip"), "transform") == "rotate(30) translate(163 0)"
 }
 
 test "a long name is shortened to fit" {
