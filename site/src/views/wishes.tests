@@ -2,6 +2,7 @@
 import test_tabs { BrowserTab, css, open_tab, wait }
 import ../rules/examples { id_of, plan_of }
 import ../rules/exchange { Exchange }
+import ../rules/sample { sample_exchange }
 import ../steps { draw_names, edit_person, go_to, open_saved, read_slip, set_wishes }
 
 with test_tabs
@@ -246,6 +247,42 @@ test "cleared wishes cost a slip too, which Undo gives back, and typing the old 
   expect listed(tab) == ["Ada"]
   for _ in 0..2 { tab.click("Undo") }
   expect tab.texts(css(".slip-handed_out b")) == ["Ada"]
+}
+
+type Meanwhile = dropout | other_wishes
+
+fn hand_out_new_slips(tab: BrowserTab) {
+  for giver in listed(tab) { _ = read_slip(tab, giver) }
+}
+
+test "wishes that are undone and typed again later list the same three" {
+  set_time_limit(300s)
+  (meanwhile, seed) = each((Meanwhile.dropout, 0), (Meanwhile.other_wishes, 9))
+  var exchange = sample_exchange(2027)
+  exchange.draw(u64(seed))
+  for giver in exchange.plan.family.participants() { exchange.hand_out(giver) }
+  tab = open_saved(exchange)
+  set_wishes(tab, "Ada", "A scarf")
+  first = listed(tab)
+  tab.click("Undo")
+  expect first.size == 3 and listed(tab).is_empty()
+
+  tab.reload()
+  match meanwhile {
+    // In this draw, that leaves Ada's giver alone.
+    :dropout => {
+      steps.choose_dropouts(tab, ["Ben"])
+      tab.click("Drop out and mend")
+      hand_out_new_slips(tab)
+    }
+    :other_wishes => for name in ["Carol", "Hans", "Yumi"] {
+      set_wishes(tab, name, "Tea")
+      hand_out_new_slips(tab)
+    }
+  }
+
+  set_wishes(tab, "Ada", "A scarf")
+  expect listed(tab) == first
 }
 
 test "slips aren't counted as printed if another tab has changed the wishes on one meanwhile" {
