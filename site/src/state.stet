@@ -94,7 +94,7 @@ pub fn change_slips(givers: [PersonId], make_change: fn(edit Exchange, PersonId)
 
 pub fn undo() {
   var earlier = copy @current
-  if @history.undo(edit earlier) { save(earlier) }
+  if @history.undo(edit earlier) { save(@current.undone_to(earlier)) }
 }
 
 pub fn redo() {

@@ -44,6 +44,9 @@ fn Exchange.recall_slips(edit self, person: PersonId) {
   if not chosen.is_empty() and not @earlier_lists.has(company) { @earlier_lists.push(company) }
 }
 
+// What Undo goes back to.
+pub fn Exchange.undone_to(self, earlier: Exchange) -> Exchange { earlier }
+
 // The slip is recalled with its name, or is left as it was if that isn't this person's.
 spec fn recalls_or_keeps(
   before: Exchange,

@@ -1,3 +1,5 @@
+import json
+import ./brute_force { Member }
 import ./examples { id_of, plan_of }
 import ./family { Person }
 import ./sample { sample_exchange }
@@ -82,6 +84,59 @@ test "they're the same three after other people's wishes, and a dropout elsewher
   exchange.mend_without([others[10]])
   hand_out_all(edit exchange)
   if exchange.gifts[giver] == person { expect wish(edit exchange, person, "Jam") == listed }
+}
+
+type Event = wishes | toggle | newcomer | undo | reprint | reload
+
+type Events = List<(Member, Event)> where it.size <= 16
+
+test "whatever comes between two lists for one gift, those who can be on both are" (
+  events: Events,
+  seed: u32,
+) {
+  set_time_limit(120s)
+  var exchange = Exchange(plan_of(List.filled_by(12, i => "Cousin {i}").join("\n")))
+  exchange.draw(seed)
+  hand_out_all(edit exchange)
+  people = exchange.plan.family.participants()
+  var history = List<Exchange>(), first_lists = Map<(PersonId, PersonId), List<PersonId>>()
+  for count, (member, event) in events {
+    before = copy exchange
+    match event {
+      :wishes => {
+        // The list is all this change's doing only if everyone had their slip.
+        if exchange.givers_whose_slip_is(:handed_out).size < exchange.gifts.size {
+          hand_out_all(edit exchange)
+          history.clear()
+        }
+
+        history.push(exchange)
+        person = people[member % 2]
+        listed = wish(edit exchange, person, "Tea {count}")
+        first = first_lists.get_or_insert((real_giver(exchange, person), person), listed)
+        expect listed.size == 3
+        expect first.all(giver => listed.has(giver) or not exchange.gifts.has(giver))
+      }
+      :toggle => {
+        id = people[2 + member]
+        switch_and_mend(edit exchange, id, not exchange.plan.family.takes_part(id))
+        history.push(before)
+      }
+      :newcomer => {
+        exchange.plan.family.add_person("Zed {count}", exchange.plan.family.add_household(""))
+        exchange.mend()
+        history.push(before)
+      }
+      :undo => for _ in 0..=member {
+        if history.pop() is some(earlier) { exchange = exchange.undone_to(earlier) }
+      }
+      :reprint => {
+        hand_out_all(edit exchange)
+        history.clear()
+      }
+      :reload => exchange = Exchange.read(json.encode(exchange)) else panic("it should read back")
+    }
+  }
 }
 
 test "one change after another never adds just one name to the list" {
