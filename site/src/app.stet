@@ -77,7 +77,10 @@ view Page() {
           <SampleWreath/>
         } else {
           <Verdict is_passed_round={@step == :draw}/>
-          <Overview choosing_for={if @step == :by_hand { by_hand.choosing_for } else { none }} is_passed_round={@step == :draw}/>
+          <Overview
+            choosing_for={if @step == :by_hand { by_hand.choosing_for } else { none }}
+            is_passed_round={@step == :draw}
+          />
         }
       </aside>
     </main>

@@ -36,6 +36,9 @@ pub type SlipState = waiting | handed_out | outdated
 // changed, but a mend still goes by the name on it.
 type HeldSlip = naming(PersonId) | perhaps_naming(PersonId) | recalled(PersonId) | withdrawn
 
+// A giver, and then their recipient.
+type Gift = (PersonId, PersonId)
+
 pub type Exchange {
   pub plan: Plan,
   pub note: Text = "",
@@ -46,6 +49,9 @@ pub type Exchange {
   // Those whom each mend of this draw, or change of wishes, has asked to take a new slip. That
   // includes any who may have been asked before an Undo, or would have been if they'd had a slip.
   earlier_lists: List<List<PersonId>> = [],
+  // For each gift whose wishes have changed, those who were picked for new slips, from the first
+  // time on. Undo keeps this, since it can't make the organizer forget a list.
+  picked_for: Map<Gift, List<PersonId>> = Map(),
   // These are kept out of the plan, so they have no say in the draw.
   wishes: WishBook = Map(),
 }
@@ -152,6 +158,7 @@ pub fn Exchange.draw(edit self, seed: u64) {
   // Even a slip that happens to be right again is replaced, or the old draw would give it away.
   for _, edit slip in @slips { slip = :withdrawn }
   @earlier_lists.clear()
+  @picked_for.clear()
   @plan.family.release_names()
 }
 
@@ -184,6 +191,7 @@ pub fn Exchange.set_wishes(edit self, person: PersonId, wishes: Wishes) {
     wishes: @wishes,
     slips: @slips,
     earlier_lists: @earlier_lists,
+    picked_for: @picked_for,
   })
 
   claim @stage() == before.stage()

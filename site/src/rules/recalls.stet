@@ -40,12 +40,40 @@ fn Exchange.recall_slips(edit self, person: PersonId) {
   var rng = random.stream(mend_seed(@gifts, @drawn_from), person)
   company = @giver_and_company(person, edit rng)
   chosen = @choose_recalls(person, company, edit rng)
+
+  // If no slip is good, the list can't change, and so shows her nothing.
+  is_shown = @gifts.keys().any(giver => @has_good_slip(giver))
   @mark_recalled(person, chosen)
+  if is_shown and @gift_to(person) is some(gift) { @remember_picks(gift, company + chosen.keys()) }
   if not chosen.is_empty() and not @earlier_lists.has(company) { @earlier_lists.push(company) }
 }
 
-// What Undo goes back to.
-pub fn Exchange.undone_to(self, earlier: Exchange) -> Exchange { earlier }
+fn Exchange.gift_to(self, person: PersonId) -> Gift? {
+  (try @gifts.keys().first_where(giver => @gifts.get(giver) == person), person)
+}
+
+fn Exchange.picked_before(self, person: PersonId) -> List<PersonId> {
+  gift = @gift_to(person) else return []
+  @picked_for.get(gift) else []
+}
+
+fn Exchange.remember_picks(edit self, gift: Gift, givers: [PersonId]) {
+  claim identical(self, Exchange { ..old self, picked_for: @picked_for })
+
+  edit picked = @picked_for.get_or_insert(gift, [])
+  for giver in givers {
+    if not picked.has(giver) { picked.push(giver) }
+  }
+}
+
+// What Undo goes back to. Every slip is as it was, but the same change would list the same people.
+pub fn Exchange.undone_to(self, earlier: Exchange) -> Exchange {
+  claim identical(result, Exchange { ..earlier, picked_for: result.picked_for })
+
+  var restored = copy earlier
+  for gift, givers in @picked_for { restored.remember_picks(gift, givers) }
+  restored
+}
 
 // The slip is recalled with its name, or is left as it was if that isn't this person's.
 spec fn recalls_or_keeps(
@@ -106,17 +134,27 @@ fn Exchange.choose_recalls(
 
   // A second change before the reprint costs nothing more.
   if chosen.is_empty() and has_cover(self, holders, chosen) { return chosen }
+
+  // If some of the company have no good slip, those who made up the number before do so again.
+  picked = @picked_before(person)
+  add_cover(self, good.filter(giver => picked.has(giver)), edit chosen, edit rng)
+  prove every giver in chosen { good.has(giver) }
+  prove every giver in good {
+    if @gifts.get(giver) == person { chosen.has(giver) }
+  }
+
   add_cover(self, good, edit chosen, edit rng)
   proof the_rest_are_listed_already(self, holders, chosen)
   chosen
 }
 
-// This person's giver, and two others who might be. Those who have been listed with the giver go
-// first, from the earliest list on, or the giver would be the one name on both lists. Who has a
-// slip plays no part, since that changes from one time to the next.
+// This person's giver, and two others who might be. Those who were picked for this gift before go
+// first, and then those who have been listed with the giver, from the earliest list on. Otherwise
+// the giver would be the one name on both lists. Who has a slip plays no part, since that changes
+// from one time to the next.
 fn Exchange.giver_and_company(self, person: PersonId, edit rng: random.Rng) -> List<PersonId> {
   var givers = @gifts.keys().filter(giver => @may_have_drawn(giver, person))
-  real = givers.first_where(giver => @gifts.get(giver) == person) else return []
+  (real, _) = @gift_to(person) else return []
 
   // She may see the list for this person's dropping out too, with an Undo in between.
   var as_dropout = copy self
@@ -125,7 +163,14 @@ fn Exchange.giver_and_company(self, person: PersonId, edit rng: random.Rng) -> L
 
   lists = as_dropout.earlier_lists.filter(list => list.has(real))
   rng.shuffle(edit givers)
-  givers.sort_by(giver => (giver != real, lists.map(list => not list.has(giver))))
+  picked = @picked_before(person)
+  givers.sort_by(
+    giver => (
+      giver != real,
+      picked.find(giver) else picked.size,
+      lists.map(list => not list.has(giver)),
+    )
+  )
   givers[..min(crowd_size, givers.size)].sorted()
 }
 

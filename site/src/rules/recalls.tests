@@ -86,6 +86,49 @@ test "they're the same three after other people's wishes, and a dropout elsewher
   if exchange.gifts[giver] == person { expect wish(edit exchange, person, "Jam") == listed }
 }
 
+test "in every draw, Ada's are the same three after an Undo and a dropout or others' wishes" {
+  set_time_limit(120s)
+  var (exchange, _) = thirty_and_one(each(0..40))
+  (earlier, ada) = (copy exchange, id_of(exchange.plan, "Ada"))
+  listed = wish(edit exchange, ada, "A scarf")
+  exchange = exchange.undone_to(earlier)
+  expect listed.size == 3 and exchange.givers_whose_slip_is(:outdated).is_empty()
+  for name in each<List<Text>>(["Ben"], ["Carol", "Hans", "Yumi"]) {
+    id = id_of(exchange.plan, name)
+    if name == "Ben" { exchange.mend_without([id]) } else { exchange.set_wishes(id, "Tea") }
+    hand_out_all(edit exchange)
+  }
+
+  if real_giver(exchange, ada) == real_giver(earlier, ada) {
+    expect wish(edit exchange, ada, "A scarf") == listed
+  }
+}
+
+test "with only half of the slips out, an Undo and a dropout still leave the same three" {
+  set_time_limit(120s)
+  var (exchange, person) = thirty_and_one(each(0..28))
+  holders = exchange.plan.family.participants().filter(id => id % 2 == 0)
+  exchange.slips.retain((giver, _) => holders.has(giver))
+  (earlier, giver) = (copy exchange, real_giver(exchange, person))
+  listed = wish(edit exchange, person, "A scarf")
+  needed = exchange.picked_before(person)
+  exchange = exchange.undone_to(earlier)
+  exchange.mend_without(
+    exchange.plan.family.participants().filter(id => id != person and not needed.has(id))[..1]
+  )
+
+  for holder in holders { exchange.hand_out(holder) }
+  if exchange.gifts[giver] == person { expect wish(edit exchange, person, "A scarf") == listed }
+}
+
+test "a new draw that's undone leaves nothing behind, even if wishes changed under it" {
+  var (exchange, person) = thirty_and_one(each(0..4))
+  earlier = copy exchange
+  exchange.draw(99)
+  exchange.set_wishes(person, "A scarf")
+  expect exchange.undone_to(earlier) == earlier
+}
+
 type Event = wishes | toggle | newcomer | undo | reprint | reload
 
 type Events = List<(Member, Event)> where it.size <= 16
