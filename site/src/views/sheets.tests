@@ -1,0 +1,72 @@
+import test_tabs { BrowserTab, css }
+import ../rules/examples { drawn_in_a_ring, id_of, plan_of }
+import ../rules/exchange { Exchange }
+import ../rules/sample { sample_exchange }
+import ../rules/wishes { Wishes }
+import ../steps { go_to, open_saved }
+
+with test_tabs
+
+const wilhelmina = "Great-Grandmother Wilhelmina Featherstonehaugh"
+
+// This is the width of A4 inside its margins.
+const a4_width = 718
+
+// Each has drawn the next, so Eve has the sixth.
+fn five_and(sixth: Str, wishes: Str) -> Exchange {
+  var exchange = drawn_in_a_ring(plan_of("Ada\nBen\nCleo\nDev\nEve\n{sixth}"))
+  exchange.set_wishes(id_of(exchange.plan, sixth), Wishes(wishes))
+  exchange
+}
+
+fn lay_out(exchange: Exchange, width: Int = a4_width) -> BrowserTab {
+  tab = open_saved(exchange)
+  go_to(tab, "Draw")
+  tab.click("Print slips")
+  tab.resize(width, 1000)
+  tab.set_printing(true)
+  tab
+}
+
+// In tenths of a pixel.
+fn heights(tab: BrowserTab) -> List<F64> {
+  tab.bounding_boxes(css(".real-slips .slip")).map(slip => (slip.height * 10.0).round())
+}
+
+fn expect_all_shows(tab: BrowserTab, position: Int, name: Str, wishes: Str) {
+  flap = ".real-slips .slip:nth-of-type({position}) .flap"
+  expect tab.texts(css("{flap} strong")) == [name]
+  expect tab.texts(css("{flap} .wishes div")).join("") == wishes
+  outer = tab.bounding_box(css(flap))
+  for inner in tab.bounding_boxes(css("{flap} *")) {
+    expect outer.x <= inner.x and inner.x + inner.width <= outer.x + outer.width
+    expect outer.y <= inner.y and inner.y + inner.height <= outer.y + outer.height
+  }
+
+  expect not tab.overflows_horizontally(css(flap))
+}
+
+test "a long name, or wishes of wide emoji, don't make one slip taller" {
+  set_time_limit(120s)
+  (name, wishes) = each((wilhelmina, "Wool socks, size 44"), ("Flo", "🎁".repeat(120)))
+  tab = lay_out(five_and(name, wishes))
+  found = heights(tab)
+  expect found.size == 6 and found == List.filled(6, found[0])
+  expect_all_shows(tab, 5, name, wishes)
+}
+
+test "the sample family's slips, with no wishes, fit on four sheets after the cover" {
+  set_time_limit(120s)
+  var exchange = sample_exchange(2027)
+  exchange.draw(0)
+  tab = lay_out(exchange)
+
+  // That's the height of A4 inside its margins.
+  var sheets = 1, room = 1046.0 - tab.bounding_box(css(".stop")).height
+  for slip in tab.bounding_boxes(css(".real-slips .slip")) {
+    if slip.height > room { (sheets, room) = (sheets + 1, 1046.0) }
+    room -= slip.height
+  }
+
+  expect sheets == 4
+}
