@@ -1,6 +1,8 @@
 import test_tabs { BrowserTab, css }
+import unicode
 import ../rules/examples { drawn_in_a_ring, id_of, plan_of }
 import ../rules/exchange { Exchange }
+import ../rules/family { tidy }
 import ../rules/sample { sample_exchange }
 import ../rules/wishes { Wishes }
 import ../steps { go_to, open_saved }
@@ -19,8 +21,8 @@ fn five_and(sixth: Str, wishes: Str) -> Exchange {
   exchange
 }
 
-fn lay_out(exchange: Exchange, width: Int = a4_width) -> BrowserTab {
-  tab = open_saved(exchange)
+fn lay_out(exchange: Exchange, width: Int = a4_width, browser: Str = "tab") -> BrowserTab {
+  tab = open_saved(exchange, browser: browser)
   go_to(tab, "Draw")
   tab.click("Print slips")
   tab.resize(width, 1000)
@@ -33,10 +35,9 @@ fn heights(tab: BrowserTab) -> List<F64> {
   tab.bounding_boxes(css(".real-slips .slip")).map(slip => (slip.height * 10.0).round())
 }
 
-fn expect_all_shows(tab: BrowserTab, position: Int, name: Str, wishes: Str) {
+// Nothing is cut off the flap of the slip at this position.
+fn expect_fits(tab: BrowserTab, position: Int) {
   flap = ".real-slips .slip:nth-of-type({position}) .flap"
-  expect tab.texts(css("{flap} strong")) == [name]
-  expect tab.texts(css("{flap} .wishes div")).join("") == wishes
   outer = tab.bounding_box(css(flap))
   for inner in tab.bounding_boxes(css("{flap} *")) {
     expect outer.x <= inner.x and inner.x + inner.width <= outer.x + outer.width
@@ -52,7 +53,36 @@ test "a long name, or wishes of wide emoji, don't make one slip taller" {
   tab = lay_out(five_and(name, wishes))
   found = heights(tab)
   expect found.size == 6 and found == List.filled(6, found[0])
-  expect_all_shows(tab, 5, name, wishes)
+  expect tab.texts(css(".real-slips .slip:nth-of-type(5) .flap :is(strong, .wishes div)"))
+    == [name, wishes]
+  expect_fits(tab, 5)
+}
+
+// Wide, narrow and joined characters, and some from other fonts, whose lines are taller.
+const pieces: List<Text> = ["W", "i ", "🎁", "👨‍👩‍👧‍👦", "茶", "﷽", "ที่", "שלום ", "a   b"]
+
+// A reprint may have just this slip, so there are no others to make it as tall as.
+fn print_alone(take exchange: Exchange, giver: Str, width: Int) -> BrowserTab {
+  for id in exchange.plan.family.participants() {
+    if id != id_of(exchange.plan, giver) { exchange.hand_out(id) }
+  }
+
+  lay_out(exchange, width, browser: giver)
+}
+
+test "a slip is as tall whoever it names, in any script, on any paper, and printed alone" {
+  set_time_limit(300s)
+  at = each(0..pieces.size)
+  name = "Flo {pieces[(at + 1) % pieces.size].repeat(7 * at)}x"
+  wishes = pieces[at].repeat(120 / unicode.grapheme_count(pieces[at]) - 10 * (at % 3)).trim()
+  exchange = five_and(tidy(name), wishes)
+
+  // These are A4, Letter and A5.
+  width = [a4_width, 740, 484][at / 3]
+  (hers, plain) = (print_alone(exchange, "Eve", width), print_alone(exchange, "Ada", width))
+  expect heights(hers).size == 1 and heights(hers) == heights(plain)
+  expect hers.texts(css(".real-slips .flap strong")) == [tidy(name)]
+  expect_fits(hers, 1)
 }
 
 test "the sample family's slips, with no wishes, fit on four sheets after the cover" {
