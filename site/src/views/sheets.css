@@ -19,7 +19,7 @@
   display: grid;
   grid-template-columns: repeat(3, minmax(0, 1fr));
   min-height: 29mm;
-  margin-top: -1px;
+  margin-bottom: -1px;
   border-block: 1px dashed #555;
   background: white;
   color: #1c1c1c;
@@ -28,8 +28,11 @@
   break-inside: avoid;
 }
 
-/* That's the padding, the name and two captions, and then the wishes. */
-.real-slips .slip { min-height: max(29mm, 20mm + var(--wish-lines) * 3.9mm) }
+/* Every row is as tall as the tallest. The gauge lies under the first slip, and so takes no paper. */
+.even-rows { display: grid; grid-template-columns: minmax(0, 1fr); grid-auto-rows: 1fr }
+.real-slips { display: contents }
+.gauge, .real-slips > :first-child { grid-area: 1 / 1 }
+.gauge { visibility: hidden }
 
 .slip small { color: inherit; font-size: 8.5pt }
 .slip strong { font-family: var(--font-heading) }
@@ -39,7 +42,7 @@
 .lining { position: absolute; right: 0; width: 66.6%; height: 100%; stroke: #a9c8b8; stroke-width: 0.6 }
 
 /* Upside down, a name isn't read by accident. The border is the line to fold on. */
-.flap { grid-column: 3; border-right: 1px solid #555; text-align: center; rotate: 180deg }
+.flap { grid-area: 1 / 3; border-right: 1px solid #555; text-align: center; rotate: 180deg }
 .flap strong { font-size: 14pt }
 .wishes { display: grid }
 .wishes small { font-style: italic }

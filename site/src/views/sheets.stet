@@ -1,5 +1,4 @@
 // What goes on paper: a cover, and then a strip for each giver.
-import unicode
 import ../rules/sealed { Sealed }
 import ../state
 
@@ -8,28 +7,34 @@ import ../state
 const crosshatch =
   List.filled_by(101, line => "M{line * 5 - 100} 0l100 100m0 -100l-100 100").join("")
 
-// Even the widest letters fit this many to a line of the flap.
-const characters_per_line = 15
-
 // sheets.css keeps all of this off the screen.
 pub view Sheets(gifts: Sealed) {
-  // Every slip has room for the longest wishes, or a folded one's height would say whose it has.
-  live longest =
-    state.participants.map(id => unicode.grapheme_count(state.current.wishes_of(id))).max() else 0
-
   <div class="sheets">
     <Cover count={gifts.size()}/>
-    <div class="real-slips" style.--wish-lines={@longest.ceil_div(characters_per_line)}>
-      <p class="stop">"Stop here. The drawn names are below."</p>
-      for giver in state.participants {
-        secret = gifts.open_one(giver) else continue
-        <Slip
-          giver={state.family.name(giver)}
-          recipient={state.family.name(secret.recipient)}
-          wishes={secret.wishes}
-        />
-      }
+    <p class="stop">"Stop here. The drawn names are below."</p>
+    <div class="even-rows">
+      <Gauge/>
+      <div class="real-slips">
+        for giver in state.participants {
+          secret = gifts.open_one(giver) else continue
+          <Slip
+            giver={state.family.name(giver)}
+            recipient={state.family.name(secret.recipient)}
+            wishes={secret.wishes}
+          />
+        }
+      </div>
     </div>
+  </div>
+}
+
+// An unseen slip with everyone's flap on it, which no real slip is shorter than. Otherwise a folded
+// one's height would say whom it names. It has those who aren't in this batch too.
+view Gauge() {
+  <div class="slip gauge">
+    for id in state.participants {
+      <Flap recipient={state.family.name(id)} wishes={state.current.wishes_of(id)}/>
+    }
   </div>
 }
 
@@ -70,15 +75,19 @@ view Slip(giver: Str, recipient: Str, wishes: Str = "") {
     >
       <path d={crosshatch}/>
     </svg>
-    <div class="flap">
-      <small>"You’re giving to"</small>
-      <strong>{recipient}</strong>
-      if not wishes.is_empty() {
-        <div class="wishes">
-          <small>"Their wishes"</small>
-          <div dir="auto">{wishes}</div>
-        </div>
-      }
-    </div>
+    <Flap recipient={recipient} wishes={wishes}/>
+  </div>
+}
+
+view Flap(recipient: Str, wishes: Str) {
+  <div class="flap">
+    <small>"You’re giving to"</small>
+    <strong>{recipient}</strong>
+    if not wishes.is_empty() {
+      <div class="wishes">
+        <small>"Their wishes"</small>
+        <div dir="auto">{wishes}</div>
+      </div>
+    }
   </div>
 }
