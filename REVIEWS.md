@@ -1,5 +1,7 @@
 # Reviews
 
+Five of these findings have since been fixed: bugs 1 and 4 of the first review, and bugs 2 and 4 and the first gap of the second. Bug 1 is fixed for two changes of wishes, and not for a change that's followed by that person's dropout. The owner has accepted the rest as limits.
+
 ## 2027-01-08, at 9f08a45
 
 I drove the released page in Chromium, and ran the rules on 600 draws of the sample family for each of eight sequences of changes. I tried wishes at the limit (joined emoji, accents, odd spaces, markup, a long link, Hebrew), wishes mixed with dropouts, stand-ins, Undo and reloads, two tabs, backups that were old or cut short, removing everyone after the draw, and printing to an A4 PDF. With 200 people, drawing, changing wishes and a dropout each took under a second. I saw no draw that broke a rule, no slip with someone else's wishes, and no panic. I didn't try real paper or another browser.
