@@ -86,3 +86,28 @@ test "an exchange from before wishes opens with none, and its slips can be recal
   tab.reload()
   expect verdict(tab)[2] == "Everyone needs a new slip."
 }
+
+// As the last version without reserved names saved it, after Ben's wishes had changed.
+const from_before_reserved_names = `{"plan":{"year":2027,"family":{"people":[`
+  + `[2,{"name":"Ada","household":1,"is_taking_part":true}],`
+  + `[4,{"name":"Ben","household":3,"is_taking_part":true}],`
+  + `[6,{"name":"Cleo","household":5,"is_taking_part":true}]],`
+  + `"household_names":[],"apart":[],"circle_names":[],"membership":[],"next_id":7},`
+  + `"years_back":2,"past":[],"by_hand":[[2,4]]},"note":"","gifts":[[2,4],[4,6],[6,2]],`
+  + `"slips":[[2,{"recalled":4}],[4,{"naming":6}]],"drawn_from":[[2,[4]],[4,[2,6]],[6,[2]]],`
+  + `"earlier_lists":[[2]],"wishes":[[4,"Tea"]]}`
+
+test "an exchange from before reserved names opens as it was, and its slips' names are kept" {
+  tab = open_tab("/")
+  tab.store(:unsent, "exchange", from_before_reserved_names)
+  tab.reload()
+  expect tab.texts(css(".envelope"))
+    == ["Ada needs a new slip", "Ben has their slip", "Cleo no slip yet"]
+
+  steps.edit_person(tab, "Cleo")
+  tab.type("Name", "Clio")
+  for button in ["Save", "Same person"] { tab.click(button) }
+  steps.add_households(tab, "Cleo")
+  expect tab.has_text(css(".alert"), "A slip may still have the name Cleo")
+  expect steps.read_all_slips(tab) == "Ada>Ben Ben>Clio Clio>Ada"
+}
