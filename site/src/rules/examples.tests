@@ -1,9 +1,11 @@
-// Small plans for tests, which speak of people by name.
+// Plans and exchanges for tests, which speak of people by name.
 import json
-import ./draws { PersonId }
+import ./draws { Gifts, PersonId }
 import ./exchange { Exchange }
 import ./plan { Plan }
 import ./roster
+import ./family { Person }
+import ./sample { sample_exchange }
 
 pub fn plan_of(households: Str) -> Plan {
   var plan = Plan { year: 2027 }
@@ -39,4 +41,36 @@ pub fn drawn_in_a_ring(plan: Plan) -> Exchange {
     .join(",")
   saved = json.encode(Exchange(plan)).replace(`"gifts":[]`, "\"gifts\":[{gifts}]")
   Exchange.read(saved) else panic("it should read back")
+}
+
+pub fn giver_of(gifts: Gifts, person: PersonId) -> PersonId {
+  gifts.keys().first_where(giver => gifts[giver] == person) else panic("everyone has a giver")
+}
+
+pub fn hand_out_all(edit exchange: Exchange) {
+  for giver in exchange.plan.family.participants() { exchange.hand_out(giver) }
+}
+
+pub fn drawn_and_handed_out(households: Str, seed: u64) -> Exchange {
+  var exchange = Exchange(plan_of(households))
+  exchange.draw(seed)
+  hand_out_all(edit exchange)
+  exchange
+}
+
+// In the sample, Nana Rose is paired by hand with Lucy.
+pub fn thirty_handed_out(seed: u64) -> Exchange {
+  var exchange = sample_exchange(2027)
+  exchange.draw(seed)
+  hand_out_all(edit exchange)
+  exchange
+}
+
+// This is the switch in a person's editor, which mends nothing.
+pub fn set_taking_part(edit exchange: Exchange, id: PersonId, is_taking_part: Bool) {
+  exchange.update_person(id, Person { ..exchange.plan.family.people[id], is_taking_part })
+}
+
+pub fn reloaded(exchange: Exchange) -> Exchange {
+  Exchange.read(json.encode(exchange)) else panic("it should read back")
 }

@@ -1,30 +1,17 @@
-import ./examples { add_circle, id_of, keep_apart, plan_of }
+import ./examples {
+  add_circle, drawn_and_handed_out, giver_of, hand_out_all, id_of, keep_apart, plan_of,
+  set_taking_part, thirty_handed_out,
+}
 import ./family { Person }
 import ./roster
 import ./sample { sample_exchange }
-
-fn drawn_and_handed_out(households: Str, seed: u64) -> Exchange {
-  var exchange = Exchange(plan_of(households))
-  exchange.draw(seed)
-  for giver in exchange.plan.family.participants() { exchange.hand_out(giver) }
-  exchange
-}
-
-fn set_taking_part(edit exchange: Exchange, name: Str, is_taking_part: Bool) {
-  id = id_of(exchange.plan, name)
-  exchange.plan.update_person(id, Person { ..exchange.plan.family.people[id], is_taking_part })
-}
-
-fn giver_of(gifts: Gifts, person: PersonId) -> PersonId {
-  gifts.keys().first_where(giver => gifts[giver] == person) else panic("everyone has a giver")
-}
 
 const six = "Ada, Ben\nCleo, Dev\nEve, Finn"
 
 test "after a mend, those whose recipient changed need a new slip" (seed: u64) {
   var exchange = drawn_and_handed_out(six, seed)
   before = copy exchange.gifts
-  set_taking_part(edit exchange, "Finn", false)
+  set_taking_part(edit exchange, id_of(exchange.plan, "Finn"), false)
   expect exchange.stage() == :needs_mending and exchange.finished_draw() is none
 
   exchange.mend()
@@ -39,7 +26,7 @@ test "if someone comes back before new slips go out, the old draw is restored" (
   var exchange = drawn_and_handed_out(six, seed)
   before = copy exchange.gifts
   for is_taking_part in [false, true] {
-    set_taking_part(edit exchange, "Finn", is_taking_part)
+    set_taking_part(edit exchange, id_of(exchange.plan, "Finn"), is_taking_part)
     exchange.mend()
   }
 
@@ -50,10 +37,10 @@ test "if someone comes back before new slips go out, the old draw is restored" (
 test "a draw that can't be mended is kept until it can" {
   var exchange = drawn_and_handed_out("Ada, Ben\nCleo, Dev", 1)
   before = copy exchange.gifts
-  set_taking_part(edit exchange, "Dev", false)
+  set_taking_part(edit exchange, id_of(exchange.plan, "Dev"), false)
   exchange.mend()
   expect exchange.stage() == :needs_mending
-  set_taking_part(edit exchange, "Dev", true)
+  set_taking_part(edit exchange, id_of(exchange.plan, "Dev"), true)
   expect exchange.finished_draw()?.open_all() == before
 }
 
@@ -139,14 +126,6 @@ test "a change that rules nothing out leaves the draw standing" {
   household = exchange.plan.family.add_household("")
   exchange.plan.update_person(ada, Person { name: "Adah", household })
   expect exchange.stage() == :finished and exchange.givers_whose_slip_is(:handed_out).size == 6
-}
-
-// In the sample, Nana Rose is paired by hand with Lucy.
-fn thirty_handed_out(seed: u64) -> Exchange {
-  var exchange = sample_exchange(2027)
-  exchange.draw(seed)
-  for giver in exchange.plan.family.participants() { exchange.hand_out(giver) }
-  exchange
 }
 
 // Those who need a new slip, and might be this person's giver for all that the organizer knows.
@@ -240,8 +219,8 @@ test "someone who comes back without their old giver gets one of three" {
   ada = id_of(exchange.plan, "Ada")
   exchange.plan.drop_out([ada, giver_of(exchange.gifts, ada)])
   exchange.mend()
-  for giver in exchange.plan.family.participants() { exchange.hand_out(giver) }
-  set_taking_part(edit exchange, "Ada", true)
+  hand_out_all(edit exchange)
+  set_taking_part(edit exchange, ada, true)
   exchange.mend()
   expect suspects_for(exchange, ada).size >= 3
 }
@@ -252,7 +231,7 @@ test "if a dropout comes straight back, their giver doesn't vanish from the list
   exchange.plan.drop_out([id_of(exchange.plan, "Ada")])
   exchange.mend()
   listed = exchange.givers_whose_slip_is(:outdated)
-  set_taking_part(edit exchange, "Ada", true)
+  set_taking_part(edit exchange, id_of(exchange.plan, "Ada"), true)
   exchange.mend()
   expect exchange.givers_whose_slip_is(:outdated) == listed
 }
@@ -302,9 +281,9 @@ fn mend_and_reprint(edit exchange: Exchange) -> List<PersonId> {
 
 test "if a dropout comes back after the reprint, the same three get new slips again" {
   var exchange = thirty_handed_out(0)
-  set_taking_part(edit exchange, "Ada", false)
+  set_taking_part(edit exchange, id_of(exchange.plan, "Ada"), false)
   listed = mend_and_reprint(edit exchange)
-  set_taking_part(edit exchange, "Ada", true)
+  set_taking_part(edit exchange, id_of(exchange.plan, "Ada"), true)
   expect listed.size == 3 and mend_and_reprint(edit exchange) == listed
 }
 
@@ -315,7 +294,7 @@ test "whoever leaves and comes back, their giver isn't the only name on both lis
   is_secret = not exchange.plan.by_hand.values().has(person)
   var lists = List<List<PersonId>>()
   for is_taking_part in [false, true] {
-    set_taking_part(edit exchange, exchange.plan.family.name(person), is_taking_part)
+    set_taking_part(edit exchange, person, is_taking_part)
     lists.push(mend_and_reprint(edit exchange))
   }
 
@@ -434,7 +413,7 @@ fn thirty_with_rules(seed: u64) -> Exchange {
   }
 
   exchange.draw(seed)
-  for giver in exchange.plan.family.participants() { exchange.hand_out(giver) }
+  hand_out_all(edit exchange)
   exchange
 }
 

@@ -2,7 +2,7 @@
 import json
 import ./brute_force { Member }
 import ./draws { PersonId }
-import ./examples { id_of, plan_of }
+import ./examples { id_of, plan_of, reloaded }
 import ./exchange { Exchange }
 import ./family { Person }
 import ./roster
@@ -146,7 +146,7 @@ test "a name that's on paper for this draw never becomes someone else's" (
         if exchange.plan.shortage() is none { printed.clear() }
       }
       :print => print_all(edit exchange, edit printed)
-      :reload => exchange = Exchange.read(json.encode(exchange)) else panic("it should read back")
+      :reload => exchange = reloaded(exchange)
     } catch _ {}
 
     for (name, recipient) in printed {

@@ -1,47 +1,29 @@
-import json
 import ./brute_force { Member }
-import ./examples { id_of, plan_of }
-import ./family { Person }
-import ./sample { sample_exchange }
+import ./examples {
+  drawn_and_handed_out, giver_of, hand_out_all, id_of, plan_of, reloaded, set_taking_part,
+  thirty_handed_out,
+}
 import ./wishes { Wishes }
 
-fn hand_out_all(edit exchange: Exchange) {
-  for giver in exchange.plan.family.participants() { exchange.hand_out(giver) }
-}
-
-fn switch_and_mend(edit exchange: Exchange, id: PersonId, is_taking_part: Bool) {
-  exchange.plan.update_person(id, Person { ..exchange.plan.family.people[id], is_taking_part })
-  exchange.mend()
-}
-
 test "whoever's wishes change while a dropout is away, they get their old name back on a new slip" {
-  var exchange = Exchange(plan_of("Ada\nBen\nCleo\nDev\nEve\nFinn"))
-  exchange.draw(u64(each(0..6)))
+  var exchange = drawn_and_handed_out("Ada\nBen\nCleo\nDev\nEve\nFinn", u64(each(0..6)))
   (drawn, finn) = (copy exchange.gifts, id_of(exchange.plan, "Finn"))
-  hand_out_all(edit exchange)
-  switch_and_mend(edit exchange, finn, false)
+  set_taking_part(edit exchange, finn, false)
+  exchange.mend()
   hand_out_all(edit exchange)
   var unwished = copy exchange
   exchange.set_wishes(drawn.keys()[each(0..6)], "A scarf")
-  switch_and_mend(edit exchange, finn, true)
-  switch_and_mend(edit unwished, finn, true)
+  set_taking_part(edit exchange, finn, true)
+  exchange.mend()
+  set_taking_part(edit unwished, finn, true)
+  unwished.mend()
   expect exchange.gifts == unwished.gifts and exchange.gifts[finn] == drawn[finn]
   expect exchange.slip_state(finn) == :outdated and unwished.slip_state(finn) == :handed_out
 }
 
-// Thirty people who all have their slip, and one of them whose giver wasn't set by hand.
-fn thirty_and_one(seed: Int) -> (Exchange, PersonId) {
-  var exchange = sample_exchange(2027)
-  exchange.draw(u64(seed))
-  hand_out_all(edit exchange)
-  drawn =
-    exchange.plan.family.participants().filter(id => not exchange.plan.by_hand.values().has(id))
-  (exchange, drawn[seed % drawn.size])
-}
-
-fn real_giver(exchange: Exchange, person: PersonId) -> PersonId {
-  exchange.gifts.keys().first_where(giver => exchange.gifts[giver] == person)
-    else panic("everyone has a giver")
+// Those whose giver wasn't set by hand, who are 28 of the sample's thirty.
+fn left_to_chance(exchange: Exchange) -> List<PersonId> {
+  exchange.plan.family.participants().filter(id => not exchange.plan.by_hand.values().has(id))
 }
 
 // Returns everyone who then needs a new slip.
@@ -51,16 +33,20 @@ fn wish(edit exchange: Exchange, person: PersonId, wishes: Str) -> List<PersonId
 }
 
 test "new wishes among thirty cost three slips, of the giver and two who might be" {
-  var (exchange, person) = thirty_and_one(each(0..28))
+  seed = each(0..28)
+  var exchange = thirty_handed_out(u64(seed))
+  person = left_to_chance(exchange)[seed]
   before = copy exchange
   listed = wish(edit exchange, person, "A scarf")
-  expect listed.size == 3 and listed.has(real_giver(before, person))
+  expect listed.size == 3 and listed.has(giver_of(before.gifts, person))
   expect listed.all(giver => before.plan.options()[giver].has(person))
   expect exchange.stage() == :finished and exchange.gifts == before.gifts
 }
 
 test "someone who keeps changing their mind lists the same three, with or without a reprint" {
-  var (exchange, person) = thirty_and_one(each(0..28))
+  seed = each(0..28)
+  var exchange = thirty_handed_out(u64(seed))
+  person = left_to_chance(exchange)[seed]
   undone = copy exchange
   listed = wish(edit exchange, person, "A scarf")
   expect wish(edit exchange, person, "Tea") == listed
@@ -72,9 +58,11 @@ test "someone who keeps changing their mind lists the same three, with or withou
 
 test "they're the same three after other people's wishes, and a dropout elsewhere" {
   set_time_limit(120s)
-  var (exchange, person) = thirty_and_one(each(0..28))
+  seed = each(0..28)
+  var exchange = thirty_handed_out(u64(seed))
+  person = left_to_chance(exchange)[seed]
   listed = wish(edit exchange, person, "A scarf")
-  giver = real_giver(exchange, person)
+  giver = giver_of(exchange.gifts, person)
   others = exchange.plan.family.participants().filter(id => id != person and not listed.has(id))
   for other in others[..10] {
     hand_out_all(edit exchange)
@@ -88,7 +76,7 @@ test "they're the same three after other people's wishes, and a dropout elsewher
 
 test "in every draw, Ada's are the same three after an Undo and a dropout or others' wishes" {
   set_time_limit(120s)
-  var (exchange, _) = thirty_and_one(each(0..40))
+  var exchange = thirty_handed_out(u64(each(0..40)))
   (earlier, ada) = (copy exchange, id_of(exchange.plan, "Ada"))
   listed = wish(edit exchange, ada, "A scarf")
   exchange = exchange.undone_to(earlier)
@@ -99,17 +87,19 @@ test "in every draw, Ada's are the same three after an Undo and a dropout or oth
     hand_out_all(edit exchange)
   }
 
-  if real_giver(exchange, ada) == real_giver(earlier, ada) {
+  if giver_of(exchange.gifts, ada) == giver_of(earlier.gifts, ada) {
     expect wish(edit exchange, ada, "A scarf") == listed
   }
 }
 
 test "with only half of the slips out, an Undo and a dropout still leave the same three" {
   set_time_limit(120s)
-  var (exchange, person) = thirty_and_one(each(0..28))
+  seed = each(0..28)
+  var exchange = thirty_handed_out(u64(seed))
+  person = left_to_chance(exchange)[seed]
   holders = exchange.plan.family.participants().filter(id => id % 2 == 0)
   exchange.slips.retain((giver, _) => holders.has(giver))
-  (earlier, giver) = (copy exchange, real_giver(exchange, person))
+  (earlier, giver) = (copy exchange, giver_of(exchange.gifts, person))
   listed = wish(edit exchange, person, "A scarf")
   needed = exchange.picked_before(person)
   exchange = exchange.undone_to(earlier)
@@ -122,7 +112,9 @@ test "with only half of the slips out, an Undo and a dropout still leave the sam
 }
 
 test "a new draw that's undone leaves nothing behind, even if wishes changed under it" {
-  var (exchange, person) = thirty_and_one(each(0..4))
+  seed = each(0..4)
+  var exchange = thirty_handed_out(u64(seed))
+  person = left_to_chance(exchange)[seed]
   earlier = copy exchange
   exchange.draw(99)
   exchange.set_wishes(person, "A scarf")
@@ -138,9 +130,7 @@ test "whatever comes between two lists for one gift, those who can be on both ar
   seed: u32,
 ) {
   set_time_limit(120s)
-  var exchange = Exchange(plan_of(List.filled_by(12, i => "Cousin {i}").join("\n")))
-  exchange.draw(seed)
-  hand_out_all(edit exchange)
+  var exchange = drawn_and_handed_out(List.filled_by(12, i => "Cousin {i}").join("\n"), seed)
   people = exchange.plan.family.participants()
   var history = List<Exchange>(), first_lists = Map<(PersonId, PersonId), List<PersonId>>()
   for count, (member, event) in events {
@@ -156,13 +146,14 @@ test "whatever comes between two lists for one gift, those who can be on both ar
         history.push(exchange)
         person = people[member % 2]
         listed = wish(edit exchange, person, "Tea {count}")
-        first = first_lists.get_or_insert((real_giver(exchange, person), person), listed)
+        first = first_lists.get_or_insert((giver_of(exchange.gifts, person), person), listed)
         expect listed.size == 3
         expect first.all(giver => listed.has(giver) or not exchange.gifts.has(giver))
       }
       :toggle => {
         id = people[2 + member]
-        switch_and_mend(edit exchange, id, not exchange.plan.family.takes_part(id))
+        set_taking_part(edit exchange, id, not exchange.plan.family.takes_part(id))
+        exchange.mend()
         history.push(before)
       }
       :newcomer => {
@@ -177,19 +168,19 @@ test "whatever comes between two lists for one gift, those who can be on both ar
         hand_out_all(edit exchange)
         history.clear()
       }
-      :reload => exchange = Exchange.read(json.encode(exchange)) else panic("it should read back")
+      :reload => exchange = reloaded(exchange)
     }
   }
 }
 
 test "one change after another never adds just one name to the list" {
   set_time_limit(120s)
-  var (exchange, _) = thirty_and_one(each(0..8))
+  var exchange = thirty_handed_out(u64(each(0..8)))
   var count = 0
   for person in exchange.plan.family.participants()[..6] {
     if exchange.plan.by_hand.values().has(person) { continue }
     listed = wish(edit exchange, person, "Tea")
-    expect listed.size - count is 0 | 3 and listed.has(real_giver(exchange, person))
+    expect listed.size - count is 0 | 3 and listed.has(giver_of(exchange.gifts, person))
     count = listed.size
   }
 }
@@ -226,7 +217,9 @@ type OtherList = stand_in | dropout_undone | dropout_later
 
 test "the giver isn't the only name on both the list for wishes and the list for a mend" {
   set_time_limit(120s)
-  var (exchange, person) = thirty_and_one(each(0..28))
+  seed = each(0..28)
+  var exchange = thirty_handed_out(u64(seed))
+  person = left_to_chance(exchange)[seed]
   var mended = copy exchange, for_wishes = List<PersonId>()
   match each(OtherList.stand_in, OtherList.dropout_undone, OtherList.dropout_later) {
     :stand_in => {
@@ -255,17 +248,22 @@ test "after new wishes, the real giver is as often first, second or third on the
   set_time_limit(120s)
   var places = Map<Int?, Int>()
   for seed in 0..300 {
-    var (exchange, person) = thirty_and_one(seed)
-    places.increment(wish(edit exchange, person, "Tea").find(real_giver(exchange, person)))
+    var exchange = thirty_handed_out(u64(seed))
+    person = left_to_chance(exchange)[seed % 28]
+    places.increment(wish(edit exchange, person, "Tea").find(giver_of(exchange.gifts, person)))
   }
 
   expect places.size == 3 and places.all((_, times) => 70 <= times <= 130)
 }
 
 test "wishes that change while the draw is on hold cost three slips too" {
-  var (exchange, person) = thirty_and_one(each(0..4))
+  seed = each(0..4)
+  var exchange = thirty_handed_out(u64(seed))
+  person = left_to_chance(exchange)[seed]
   if each(false, true) { exchange.drawn_from = Map() } else { exchange.plan.drop_out([person]) }
 
   listed = wish(edit exchange, person, "Tea")
-  expect listed.size == 3 and listed.has(real_giver(exchange, person)) and not listed.has(person)
+  expect listed.size == 3
+    and listed.has(giver_of(exchange.gifts, person))
+    and not listed.has(person)
 }

@@ -1,6 +1,6 @@
 // Pairs and circles once the names have been drawn.
 import test_tabs { BrowserTab, css }
-import ../rules/examples { drawn_in_a_ring, plan_of }
+import ../rules/examples { drawn_in_a_ring, hand_out_all, plan_of }
 import ../steps {
   choose_dropouts, circles, go_to, keep_apart, open_saved, pairs, read_all_slips, read_slip,
   verdict,
@@ -16,7 +16,7 @@ fn open_ten_with_slips() -> BrowserTab {
   examples.add_circle(edit plan, "Children", ["Kit", "Lou", "Max", "Nia", "Oli"])
   examples.keep_apart(edit plan, "Max", ["Kit"])
   var exchange = drawn_in_a_ring(plan)
-  for giver in plan.family.participants() { exchange.hand_out(giver) }
+  hand_out_all(edit exchange)
   open_saved(exchange)
 }
 

@@ -1,6 +1,6 @@
 // Follows wishes from the editor to the slips.
 import test_tabs { BrowserTab, css, open_tab, wait }
-import ../rules/examples { id_of, plan_of }
+import ../rules/examples { id_of, plan_of, thirty_handed_out }
 import ../rules/exchange { Exchange }
 import ../rules/sample { sample_exchange }
 import ../steps { draw_names, edit_person, go_to, open_saved, read_slip, set_wishes }
@@ -258,10 +258,7 @@ fn hand_out_new_slips(tab: BrowserTab) {
 test "wishes that are undone and typed again later list the same three" {
   set_time_limit(300s)
   (meanwhile, seed) = each((Meanwhile.dropout, 0), (Meanwhile.other_wishes, 9))
-  var exchange = sample_exchange(2027)
-  exchange.draw(u64(seed))
-  for giver in exchange.plan.family.participants() { exchange.hand_out(giver) }
-  tab = open_saved(exchange)
+  tab = open_saved(thirty_handed_out(u64(seed)))
   set_wishes(tab, "Ada", "A scarf")
   first = listed(tab)
   tab.click("Undo")
