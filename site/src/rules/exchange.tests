@@ -78,8 +78,7 @@ test "the mended draw is the one that's filed, and earlier years stay" (seed: u6
   var exchange = drawn_and_handed_out(six, seed)
   (ada, finn) = (id_of(exchange.plan, "Ada"), id_of(exchange.plan, "Finn"))
   exchange.plan.set_past_gift(2020, ada, finn)
-  exchange.plan.drop_out([finn])
-  exchange.mend()
+  exchange.mend_without([finn])
   mended = copy exchange.gifts
   exchange.start_next_year()
   expect exchange.plan.past[2027] == mended and mended.size == 5
@@ -110,7 +109,7 @@ test "a rule that names a pairing puts the draw on hold, whether or not it was d
     :last_year => exchange.plan.set_past_gift(2026, ada, guessed)
     :moves_in => {
       household = plan_before.family.people[guessed].household
-      exchange.plan.update_person(ada, Person { name: "Ada", household })
+      exchange.update_person(ada, Person { name: "Ada", household })
     }
   }
 
@@ -124,7 +123,7 @@ test "a change that rules nothing out leaves the draw standing" {
   (ada, cleo) = (id_of(exchange.plan, "Ada"), id_of(exchange.plan, "Cleo"))
   exchange.plan.set_past_gift(2020, ada, cleo)
   household = exchange.plan.family.add_household("")
-  exchange.plan.update_person(ada, Person { name: "Adah", household })
+  exchange.update_person(ada, Person { name: "Adah", household })
   expect exchange.stage() == :finished and exchange.givers_whose_slip_is(:handed_out).size == 6
 }
 
@@ -142,12 +141,12 @@ test "when Lucy's giver by hand leaves, her new one is one of three" {
   (nana, lucy) = (id_of(exchange.plan, "Nana Rose"), id_of(exchange.plan, "Lucy"))
   options = exchange.plan.options()
   match each(Parting.drops_out, Parting.is_removed, Parting.is_unpaired_first) {
-    :drops_out => exchange.plan.drop_out([nana])
-    :is_removed => exchange.plan.remove_person(nana)
+    :drops_out => set_taking_part(edit exchange, nana, false)
+    :is_removed => exchange.remove_person(nana)
     :is_unpaired_first => {
       exchange.plan.unpair(nana)
       expect exchange.mend() == 0
-      exchange.plan.drop_out([nana])
+      set_taking_part(edit exchange, nana, false)
     }
   }
 
@@ -187,8 +186,7 @@ test "a late pairing by hand costs four slips, even if it's the one that was dra
 test "an ordinary dropout among thirty costs at most three slips for each name that changes" {
   seed = u64(each(0..12))
   var exchange = thirty_handed_out(seed)
-  exchange.plan.drop_out([id_of(exchange.plan, each("Ada", "Lucy"))])
-  disturbed = exchange.mend()
+  disturbed = exchange.mend_without([id_of(exchange.plan, each("Ada", "Lucy"))])
   expect 1 <= disturbed <= 2 and exchange.givers_whose_slip_is(:outdated).size <= 3 * disturbed
 }
 
@@ -207,8 +205,7 @@ test "a dropout that's undone leaves their giver as one of three" {
   undone = thirty_handed_out(seed)
   ada = id_of(undone.plan, "Ada")
   var exchange = copy undone
-  exchange.plan.drop_out([ada])
-  exchange.mend()
+  exchange.mend_without([ada])
   options = undone.plan.options()
   expect exchange.givers_whose_slip_is(:outdated).count(giver => options[giver].has(ada)) >= 3
 }
@@ -217,8 +214,7 @@ test "someone who comes back without their old giver gets one of three" {
   seed = u64(each(0..12))
   var exchange = thirty_handed_out(seed)
   ada = id_of(exchange.plan, "Ada")
-  exchange.plan.drop_out([ada, giver_of(exchange.gifts, ada)])
-  exchange.mend()
+  exchange.mend_without([ada, giver_of(exchange.gifts, ada)])
   hand_out_all(edit exchange)
   set_taking_part(edit exchange, ada, true)
   exchange.mend()
@@ -228,8 +224,7 @@ test "someone who comes back without their old giver gets one of three" {
 test "if a dropout comes straight back, their giver doesn't vanish from the list of new slips" {
   seed = u64(each(0..12))
   var exchange = thirty_handed_out(seed)
-  exchange.plan.drop_out([id_of(exchange.plan, "Ada")])
-  exchange.mend()
+  exchange.mend_without([id_of(exchange.plan, "Ada")])
   listed = exchange.givers_whose_slip_is(:outdated)
   set_taking_part(edit exchange, id_of(exchange.plan, "Ada"), true)
   exchange.mend()
@@ -238,10 +233,7 @@ test "if a dropout comes straight back, their giver doesn't vanish from the list
 
 test "a mend with nothing to do changes nothing, whether or not new slips are due" (seed: u64) {
   var exchange = drawn_and_handed_out(six, seed)
-  if each(false, true) {
-    exchange.plan.drop_out([id_of(exchange.plan, "Finn")])
-    exchange.mend()
-  }
+  if each(false, true) { exchange.mend_without([id_of(exchange.plan, "Finn")]) }
 
   before = copy exchange
   exchange.mend()
@@ -348,7 +340,7 @@ test "whoever a stand-in replaces, and wherever they live, their giver is one of
 test "a dropout that's undone for a stand-in names their giver with the same two others" {
   var dropped = thirty_handed_out(0), replaced = thirty_handed_out(0)
   ada = id_of(dropped.plan, "Ada")
-  dropped.plan.drop_out([ada])
+  set_taking_part(edit dropped, ada, false)
   replaced.bring_in_stand_in(ada, "Zed", replaced.plan.family.people[ada].household)
   (first, second) = (mend_and_reprint(edit dropped), mend_and_reprint(edit replaced))
   expect first.count(giver => second.has(giver)) == 3
@@ -364,8 +356,8 @@ test "whatever was tried and undone before a stand-in, their giver isn't alone o
     var exchange = thirty_handed_out(u64(seed)), undone = copy exchange
     leaver = exchange.plan.family.participants()[seed % 30]
     match first_try {
-      :drop_out => undone.plan.drop_out([leaver])
-      :remove => undone.plan.remove_person(leaver)
+      :drop_out => set_taking_part(edit undone, leaver, false)
+      :remove => undone.remove_person(leaver)
       :stand_in_from_elsewhere => {
         elsewhere = undone.plan.family.add_household("")
         undone.bring_in_stand_in(leaver, "Zed", elsewhere)
@@ -426,8 +418,8 @@ test "as one after another drops out or is replaced, no other circle's name or s
     family = before.plan.family
     leaver = family.participants()[(seed + 7 * turn) % 28]
     match (seed + turn) % 3 {
-      0 => exchange.plan.drop_out([leaver])
-      1 => exchange.plan.remove_person(leaver)
+      0 => set_taking_part(edit exchange, leaver, false)
+      1 => exchange.remove_person(leaver)
       else => exchange.bring_in_stand_in(leaver, "Zed", family.people[leaver].household)
     }
 

@@ -2,7 +2,7 @@
 import json
 import ./brute_force { Member }
 import ./draws { PersonId }
-import ./examples { id_of, plan_of, reloaded }
+import ./examples { id_of, plan_of, reloaded, set_taking_part }
 import ./exchange { Exchange }
 import ./family { Person }
 import ./roster
@@ -39,9 +39,11 @@ test "nobody is left with the wrong name or old wishes in their pocket" (steps: 
   for count, step in steps {
     match step {
       :toggle_and_mend(member) | :toggle(member) => {
-        person = exchange.plan.family.people[ids[member]]
-        toggled = Person { ..person, is_taking_part: not person.is_taking_part }
-        exchange.plan.update_person(ids[member], toggled)
+        set_taking_part(
+          edit exchange,
+          ids[member],
+          not exchange.plan.family.takes_part(ids[member]),
+        )
         if step is :toggle_and_mend(_) { exchange.mend() }
       }
       :wish(member, wish) => exchange.set_wishes(ids[member], Wishes(wish.text))
@@ -138,8 +140,7 @@ test "a name that's on paper for this draw never becomes someone else's" (
       :add_household(name) => roster.add_households(edit exchange.plan.family, name.typed)
       :replace(name) => exchange.bring_in_stand_in(id, name.typed, person.household)
       :remove => exchange.remove_person(id)
-      :toggle =>
-        exchange.update_person(id, Person { ..person, is_taking_part: not person.is_taking_part })
+      :toggle => set_taking_part(edit exchange, id, not person.is_taking_part)
       :mend => exchange.mend()
       :draw_again => {
         exchange.draw(u64(seed) + u64(count))

@@ -260,7 +260,11 @@ test "wishes that change while the draw is on hold cost three slips too" {
   seed = each(0..4)
   var exchange = thirty_handed_out(u64(seed))
   person = left_to_chance(exchange)[seed]
-  if each(false, true) { exchange.drawn_from = Map() } else { exchange.plan.drop_out([person]) }
+  if each(false, true) {
+    exchange.drawn_from = Map()
+  } else {
+    set_taking_part(edit exchange, person, false)
+  }
 
   listed = wish(edit exchange, person, "Tea")
   expect listed.size == 3

@@ -1,7 +1,7 @@
 import json
 import test_tabs { BrowserTab, css, open_blank_tab, open_tab, wait }
 import time
-import ../rules/examples { drawn_in_a_ring, id_of, plan_of }
+import ../rules/examples { drawn_in_a_ring, id_of, plan_of, set_taking_part }
 import ../rules/exchange { Exchange, Stage }
 import ../rules/plan { Plan, Year }
 import ../steps {
@@ -168,7 +168,7 @@ test "at every stage, the page points out the year just when it's behind the cal
   stage = Stage.all[each(0..Stage.all.size)]
   plan = trio(year, 1900)
   var exchange = if stage == :planning { Exchange(plan) } else { drawn_in_a_ring(plan) }
-  if stage == :needs_mending { exchange.plan.drop_out([id_of(plan, "Cleo")]) }
+  if stage == :needs_mending { set_taking_part(edit exchange, id_of(plan, "Cleo"), false) }
   reminders = open_saved(exchange).texts(css(".steps > .alert"))
   expect reminders.size == Int(year < 2027) and reminders.all(text => text.contains("for {year}"))
 }
