@@ -1,5 +1,7 @@
 import test_tabs { BrowserTab, css, open_tab, wait }
-import ./steps { add_households, draw_names, go_to, open_drawn_trio, open_with, reveal_all }
+import ./steps {
+  add_households, draw_again, draw_names, go_to, open_drawn_trio, open_with, reveal_all,
+}
 
 with test_tabs
 
@@ -62,8 +64,7 @@ test "every step reads the same whichever names were drawn" {
   draw_names(tab)
   tab.reload()
   (screens, first_draw) = (every_screen(tab), peek(tab))
-  tab.click("Draw again")
-  tab.click("Draw new names")
+  draw_again(tab)
   tab.reload()
   expect every_screen(tab) == screens
   expect peek(tab) != first_draw

@@ -104,9 +104,7 @@ test "an exchange from before reserved names opens as it was, and its slips' nam
   expect tab.texts(css(".envelope"))
     == ["Ada needs a new slip", "Ben has their slip", "Cleo no slip yet"]
 
-  steps.edit_person(tab, "Cleo")
-  tab.type("Name", "Clio")
-  for button in ["Save", "Same person"] { tab.click(button) }
+  steps.respell(tab, "Cleo", "Clio")
   steps.add_households(tab, "Cleo")
   expect tab.has_text(css(".alert"), "A slip may still have the name Cleo")
   expect steps.read_all_slips(tab) == "Ada>Ben Ben>Clio Clio>Ada"

@@ -176,3 +176,40 @@ pub fn set_wishes(tab: BrowserTab, name: Str, wishes: Str) {
   tab.type("Wishes", wishes)
   tab.click("Save")
 }
+
+// Leaves the editor open, with nothing saved.
+pub fn type_over(tab: BrowserTab, name: Str, typed: Str) {
+  edit_person(tab, name)
+  tab.type("Name", typed)
+}
+
+// Once slips are out, this leaves the page asking who it is.
+pub fn rename(tab: BrowserTab, name: Str, typed: Str) {
+  type_over(tab, name, typed)
+  tab.click("Save")
+}
+
+pub fn respell(tab: BrowserTab, name: Str, typed: Str) {
+  rename(tab, name, typed)
+  tab.click("Same person")
+}
+
+pub fn needing_new_slips(tab: BrowserTab) -> List<Text> {
+  go_to(tab, "Draw")
+  expect verdict(tab)[0] == "The names are drawn"
+  tab.texts(css(".slip-outdated b"))
+}
+
+pub fn draw_again(tab: BrowserTab) {
+  for button in ["Draw again", "Draw new names"] { tab.click(button) }
+}
+
+pub fn start_next_year(tab: BrowserTab) {
+  for button in ["More", "Start next year", "Reveal and move on"] { tab.click(button) }
+}
+
+// Returns the file that's downloaded.
+pub fn save_copy(tab: BrowserTab) -> List<u8> {
+  for button in ["More", "Backups", "Save a copy", "Close"] { tab.click(button) }
+  tab.downloads()[0].body
+}

@@ -1,17 +1,17 @@
 import test_tabs { TabStorageArea, css, open_tab }
-import ../steps { go_to, open_copy, open_drawn_trio, open_with, pair_by_hand, read_slip, verdict }
+import ../steps {
+  go_to, open_copy, open_drawn_trio, open_with, pair_by_hand, read_slip, save_copy, verdict,
+}
 
 with test_tabs
 
 test "a saved copy brings the draw to another device, once she agrees to replace what's there" {
   tab = open_drawn_trio()
-  tab.click("More")
-  tab.click("Backups")
-  tab.click("Save a copy")
+  backup = save_copy(tab)
 
   phone = open_tab("/", browser: "phone")
   phone.click("Try a sample family")
-  open_copy(phone, tab.downloads()[0].body)
+  open_copy(phone, backup)
   expect phone.has_text(css("dialog.confirm"), "and has 3 people.")
   phone.click("Replace it")
   go_to(phone, "Draw")

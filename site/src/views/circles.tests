@@ -3,8 +3,8 @@ import ../rules/examples { id_of, plan_of }
 import ../rules/exchange { Exchange }
 import ../steps {
   add_circle, add_households, candidates_for, choose_people, circles, draw_names, go_to, keep_apart,
-  open_copy, open_saved, open_with, pairs, read_all_slips, remove_for_good, toggle_taking_part,
-  verdict,
+  open_copy, open_saved, open_with, pairs, read_all_slips, remove_for_good, save_copy,
+  start_next_year, toggle_taking_part, verdict,
 }
 
 with test_tabs
@@ -36,7 +36,7 @@ test "the children draw among themselves, and are still a circle next year" {
   expect tab.texts(css(".candidate:not([disabled]) b")) == ["Cleo"]
   draw_names(tab)
   expect read_all_slips(tab) == "Ada>Cleo Kit>Lou Ben>Ada Lou>Max Cleo>Ben Max>Kit"
-  for button in ["More", "Start next year", "Reveal and move on"] { tab.click(button) }
+  start_next_year(tab)
   tab.reload()
   expect circles(tab) == three_and_three
 }
@@ -90,12 +90,12 @@ test "pairs and circles last through sitting out, a new name, a move, next year 
   tab.click("Save")
   toggle_taking_part(tab, "Kitty")
   add_households(tab, "Cleo")
-  for button in ["More", "Start next year", "Reveal and move on"] { tab.click(button) }
+  start_next_year(tab)
   tab.reload()
-  for button in ["More", "Backups", "Save a copy"] { tab.click(button) }
+  backup = save_copy(tab)
 
   phone = open_tab("/", browser: "phone")
-  open_copy(phone, tab.downloads()[0].body)
+  open_copy(phone, backup)
   expect circles(phone) == ["Children: Lou, Kitty (sitting out)", "Everyone else: Ada, Ben, Cleo"]
   expect pairs(phone) == ["Ada and Kitty"]
 }

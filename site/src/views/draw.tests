@@ -1,7 +1,7 @@
 import test_tabs { css, open_tab }
 import ../steps {
-  choose_dropouts, draw_names, go_to, open_drawn_trio, open_slip, open_with, read_slip, reveal_all,
-  verdict,
+  choose_dropouts, draw_again, draw_names, go_to, open_drawn_trio, open_slip, open_with, read_slip,
+  reveal_all, verdict,
 }
 
 with test_tabs
@@ -59,8 +59,7 @@ test "a reload, another step, a new draw and its Undo all leave the draw hidden"
   expect tab.count(css(".ledger")) == 0
 
   reveal_all(tab)
-  tab.click("Draw again")
-  tab.click("Draw new names")
+  draw_again(tab)
   expect tab.count(css(".ledger")) == 0
   tab.click("Undo")
   expect tab.count(css(".ledger")) == 0

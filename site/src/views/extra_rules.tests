@@ -2,8 +2,8 @@
 import test_tabs { BrowserTab, css }
 import ../rules/examples { drawn_in_a_ring, hand_out_all, plan_of }
 import ../steps {
-  choose_dropouts, circles, go_to, keep_apart, open_saved, pairs, read_all_slips, read_slip,
-  verdict,
+  choose_dropouts, circles, go_to, keep_apart, needing_new_slips, open_saved, pairs, read_all_slips,
+  read_slip, verdict,
 }
 
 with test_tabs
@@ -20,12 +20,6 @@ fn open_ten_with_slips() -> BrowserTab {
   open_saved(exchange)
 }
 
-fn needing_new_slips(tab: BrowserTab) -> List<Text> {
-  go_to(tab, "Draw")
-  expect verdict(tab)[0] == "The names are drawn"
-  tab.texts(css(".slip-outdated b"))
-}
-
 test "a child's dropping out costs the other children new slips, and no adult" {
   set_time_limit(120s)
   tab = open_ten_with_slips()
@@ -38,10 +32,8 @@ test "a child's dropping out costs the other children new slips, and no adult" {
 test "a stand-in takes the old person's circle, and none of their pairs" {
   set_time_limit(120s)
   tab = open_ten_with_slips()
-  go_to(tab, "People")
-  tab.click("Max")
-  tab.type("Name", "Zed")
-  for button in ["Save", "Someone else"] { tab.click(button) }
+  steps.rename(tab, "Max", "Zed")
+  tab.click("Someone else")
   expect circles(tab)[0] == "Children: Kit, Lou, Max (sitting out), Zed, Nia, Oli"
   expect pairs(tab) == ["Kit and Max"]
 

@@ -1,8 +1,9 @@
 import test_tabs { BrowserTab, css, open_tab }
 import ../rules/examples { drawn_in_a_ring, plan_of }
 import ../steps {
-  add_households, choose_dropouts, draw_names, go_to, open_drawn_trio, open_eight_printed,
-  open_saved, open_with, pair_by_hand, print_slips, read_slip, toggle_taking_part, verdict,
+  add_households, choose_dropouts, draw_again, draw_names, go_to, open_drawn_trio,
+  open_eight_printed, open_saved, open_with, pair_by_hand, print_slips, read_slip,
+  toggle_taking_part, verdict,
 }
 
 with test_tabs
@@ -78,7 +79,7 @@ fn open_thirty_printed() -> BrowserTab {
   tab = open_tab("/")
   tab.click("Try a sample family")
   draw_names(tab)
-  for button in ["Print slips", "Print 30 slips", "Yes, they printed"] { tab.click(button) }
+  print_slips(tab, 30)
   tab.reload()
   tab
 }
@@ -147,7 +148,7 @@ test "whatever calls for new slips, the same words stay until the last one is ha
       pair_by_hand(tab, "Ada", each("Ben", "Cleo"))
       tab.click("Mend the draw")
     }
-    :new_draw => for button in ["Draw again", "Draw new names"] { tab.click(button) }
+    :new_draw => draw_again(tab)
   }
 
   go_to(tab, "Draw")

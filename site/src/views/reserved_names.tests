@@ -1,6 +1,9 @@
 // A name that's given up once slips are out may still be on one, so nobody else can have it.
 import test_tabs { BrowserTab, css, open_tab }
-import ../steps { add_households, draw_names, edit_person, go_to, open_with, print_slips }
+import ../steps {
+  add_households, draw_again, draw_names, edit_person, go_to, open_with, print_slips, rename,
+  respell, save_copy, start_next_year,
+}
 
 with test_tabs
 
@@ -11,17 +14,6 @@ fn open_printed() -> BrowserTab {
   draw_names(tab)
   print_slips(tab, 5)
   tab
-}
-
-fn type_over(tab: BrowserTab, name: Str, typed: Str) {
-  edit_person(tab, name)
-  tab.type("Name", typed)
-  tab.click("Save")
-}
-
-fn respell(tab: BrowserTab, name: Str, typed: Str) {
-  type_over(tab, name, typed)
-  tab.click("Same person")
 }
 
 fn people(tab: BrowserTab) -> Text {
@@ -44,7 +36,7 @@ fn expect_ben_is_refused(tab: BrowserTab) {
   expect tab.texts(css("dialog .alert")) == [reason]
   tab.click("Cancel")
 
-  type_over(tab, "Cleo", "Ben")
+  rename(tab, "Cleo", "Ben")
   expect tab.texts(css("dialog .alert")) == [reason]
   tab.click("Cancel")
   expect tab.stored(:unsent, "exchange") == saved
@@ -60,9 +52,9 @@ test "a name that's given up after printing is refused for anyone else, but not 
   tab.reload()
   expect_ben_is_refused(tab)
 
-  for button in ["More", "Backups", "Save a copy", "Close"] { tab.click(button) }
+  backup = save_copy(tab)
   phone = open_tab("/", browser: "phone")
-  steps.open_copy(phone, tab.downloads()[0].body)
+  steps.open_copy(phone, backup)
   expect_ben_is_refused(phone)
 
   add_households(tab, "Ben P.")
@@ -77,11 +69,10 @@ test "a name is given up by someone who's sitting out or removed too, after just
   tab = open_with(the_five)
   draw_names(tab)
   _ = steps.read_slip(tab, "Eve")
-  edit_person(tab, "Ben")
   if each(false, true) {
-    tab.click("Remove for good")
+    steps.remove_for_good(tab, "Ben")
   } else {
-    tab.type("Name", "Ben O.")
+    steps.type_over(tab, "Ben", "Ben O.")
     for control in ["Taking part this year", "Save"] { tab.click(control) }
   }
 
@@ -91,7 +82,7 @@ test "a name is given up by someone who's sitting out or removed too, after just
 test "a stand-in can't have the name that the old person gave up" {
   tab = open_printed()
   respell(tab, "Ben", "Ben O.")
-  type_over(tab, "Ben O.", "Ben")
+  rename(tab, "Ben O.", "Ben")
   tab.click("Someone else")
   expect tab.texts(css("dialog .alert")) == [reason]
   tab.click("Cancel")
@@ -101,7 +92,7 @@ test "a stand-in can't have the name that the old person gave up" {
 test "a name that's given up before any slip is out is free" {
   tab = open_with(the_five)
   draw_names(tab)
-  type_over(tab, "Ben", "Ben O.")
+  rename(tab, "Ben", "Ben O.")
   add_households(tab, "Ben")
   expect people(tab) == "Ada, Ben O., Cleo, Dev, Eve, Ben"
 }
@@ -110,11 +101,7 @@ test "a new draw or the next year frees a name" {
   tab = open_printed()
   respell(tab, "Ben", "Ben O.")
   go_to(tab, "Draw")
-  if each(false, true) {
-    for button in ["Draw again", "Draw new names"] { tab.click(button) }
-  } else {
-    for button in ["More", "Start next year", "Reveal and move on"] { tab.click(button) }
-  }
+  if each(false, true) { draw_again(tab) } else { start_next_year(tab) }
 
   go_to(tab, "People")
   add_households(tab, "Ben")
@@ -125,7 +112,7 @@ test "a respelling that's undone can be a stand-in's name" {
   tab = open_printed()
   respell(tab, "Ben", "Zed")
   tab.click("Undo")
-  type_over(tab, "Ben", "Zed")
+  rename(tab, "Ben", "Zed")
   tab.click("Someone else")
   expect people(tab) == "Ada, Ben (sitting out), Zed, Cleo, Dev, Eve"
 }

@@ -1,22 +1,15 @@
 import test_tabs { BrowserTab, css, open_tab }
 import ../rules/examples { drawn_in_a_ring, plan_of }
 import ../steps {
-  go_to, open_drawn_trio, open_eight_drawn, open_eight_printed, open_saved, read_slip,
-  toggle_taking_part, verdict,
+  go_to, open_drawn_trio, open_eight_drawn, open_eight_printed, open_saved, read_slip, rename,
+  start_next_year, toggle_taking_part, type_over, verdict,
 }
 
 with test_tabs
 
-fn type_over(tab: BrowserTab, name: Str, typed: Str) {
-  go_to(tab, "People")
-  tab.click(css(".person", showing: name))
-  tab.type("Name", typed)
-}
-
 test "a name that's typed over another isn't taken for a respelling without asking" {
   tab = open_eight_printed()
-  type_over(tab, "Cleo", "Zed")
-  tab.click("Save")
+  rename(tab, "Cleo", "Zed")
   tab.reload()
   go_to(tab, "Draw")
   expect tab.texts(css(".envelope"))[2] == "Cleo has their slip"
@@ -54,8 +47,7 @@ test "one Undo takes a stand-in back" {
 test "Cancel goes back to the editor, and the same person needs no new slips" {
   tab = open_eight_printed()
   saved = tab.stored(:unsent, "exchange")
-  type_over(tab, "Cleo", "Clio")
-  tab.click("Save")
+  rename(tab, "Cleo", "Clio")
   if each(true, false) { tab.click("Cancel") } else { tab.press("escape") }
   expect tab.value("Name") == "Clio" and tab.stored(:unsent, "exchange") == saved
 
@@ -66,8 +58,7 @@ test "Cancel goes back to the editor, and the same person needs no new slips" {
 
 test "renaming asks nothing before any slip is out" {
   tab = open_eight_drawn()
-  type_over(tab, "Cleo", "Clio")
-  tab.click("Save")
+  rename(tab, "Cleo", "Clio")
   expect tab.texts(css(".person"))[2] == "Clio" and verdict(tab)[0] == "The names are drawn"
 }
 
@@ -79,8 +70,7 @@ fn open_trio_with_a_slip_out() -> BrowserTab {
 
 test "nothing is asked about a name that reads the same, or someone who's to sit out" {
   tab = open_trio_with_a_slip_out()
-  type_over(tab, "Ada", " ADA ")
-  tab.click("Save")
+  rename(tab, "Ada", " ADA ")
   type_over(tab, "Cleo", "Clio")
   for control in ["Taking part this year", "Save"] { tab.click(control) }
   expect tab.texts(css(".person")) == ["ADA", "Ben", "Clio (sitting out)"]
@@ -89,8 +79,7 @@ test "nothing is asked about a name that reads the same, or someone who's to sit
 test "a name that's in use or blank is refused before any question" {
   tab = open_trio_with_a_slip_out()
   (typed, advice) = each(("ben", "already someone called Ben"), (" ", "Type a name"))
-  type_over(tab, "Cleo", typed)
-  tab.click("Save")
+  rename(tab, "Cleo", typed)
   expect tab.has_text(css("dialog .alert"), advice) and not tab.is_visible("Someone else")
 }
 
@@ -111,7 +100,7 @@ test "a slip that's opened in another tab brings the question, and a later chang
   other = open_tab("/")
   _ = read_slip(other, "Ben")
   tab.click("Save")
-  for button in ["More", "Start next year", "Reveal and move on"] { other.click(button) }
+  start_next_year(other)
   tab.click(each("Same person", "Someone else"))
   go_to(other, "People")
   expect other.texts(css(".person")) == ["Ada", "Ben", "Cleo"] and tab.value("Name") == "Zed"

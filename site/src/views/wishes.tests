@@ -3,7 +3,10 @@ import test_tabs { BrowserTab, css, open_tab, wait }
 import ../rules/examples { id_of, plan_of, thirty_handed_out }
 import ../rules/exchange { Exchange }
 import ../rules/sample { sample_exchange }
-import ../steps { draw_names, edit_person, go_to, open_saved, read_slip, set_wishes }
+import ../steps {
+  draw_again, draw_names, edit_person, go_to, needing_new_slips, open_saved, read_slip, save_copy,
+  set_wishes, start_next_year, type_over,
+}
 
 with test_tabs
 
@@ -122,8 +125,7 @@ test "wishes that change before any slip is out cost nothing, and are on the sli
 
 test "wishes of 121 characters are refused with the rest of that edit, and 120 are saved" {
   tab = open_trio()
-  edit_person(tab, "Ben")
-  tab.type("Name", "Benjamin")
+  type_over(tab, "Ben", "Benjamin")
   tab.type("Wishes", "x".repeat(121))
   tab.click("Save")
   expect tab.texts(css("dialog .alert"))
@@ -148,19 +150,17 @@ test "each save is one step for Undo, and saving the same wishes is none" {
 test "wishes outlast renaming, a draw, a reload and a backup, but not Start next year" {
   set_time_limit(120s)
   tab = open_trio()
-  edit_person(tab, "Ben")
-  tab.type("Name", "Benjamin")
-  tab.click("Save")
+  steps.rename(tab, "Ben", "Benjamin")
   draw_names(tab)
   tab.reload()
   expect wishes_of(tab, "Benjamin") == socks
 
-  for button in ["More", "Backups", "Save a copy", "Close"] { tab.click(button) }
+  backup = save_copy(tab)
   phone = open_tab("/", browser: "phone")
-  steps.open_copy(phone, tab.downloads()[0].body)
+  steps.open_copy(phone, backup)
   expect wishes_of(phone, "Benjamin") == socks
 
-  for button in ["More", "Start next year", "Reveal and move on"] { tab.click(button) }
+  start_next_year(tab)
   expect ["Ada", "Benjamin", "Cleo"].map(name => wishes_of(tab, name)) == ["", "", ""]
   tab.click("Undo")
   expect ["Ada", "Benjamin", "Cleo"].map(name => wishes_of(tab, name)) == ["", socks, "Jigsaws"]
@@ -169,7 +169,7 @@ test "wishes outlast renaming, a draw, a reload and a backup, but not Start next
 test "wishes outlast a new draw, moving house and sitting out, and go when their owner is removed" {
   tab = open_trio()
   draw_names(tab)
-  for button in ["Draw again", "Draw new names"] { tab.click(button) }
+  draw_again(tab)
   edit_person(tab, "Ben")
   tab.type("Lives in", "Cleo’s household (Cleo)")
   tab.click("Save")
@@ -185,8 +185,7 @@ test "wishes that are too long are refused before any question about a new name"
   tab = open_trio()
   draw_names(tab)
   _ = read_slip(tab, "Ada")
-  edit_person(tab, "Ben")
-  tab.type("Name", "Zed")
+  type_over(tab, "Ben", "Zed")
   tab.type("Wishes", "x".repeat(121))
   tab.click("Save")
   expect tab.has_text(css("dialog .alert"), "at most 120") and not tab.is_visible("Someone else")
@@ -198,8 +197,7 @@ test "a stand-in has wishes only if different ones are typed, and the old person
   tab = open_trio()
   draw_names(tab)
   steps.print_slips(tab, 3)
-  edit_person(tab, "Ben")
-  tab.type("Name", "Zed")
+  type_over(tab, "Ben", "Zed")
   if typed != socks { tab.type("Wishes", typed) }
   for button in ["Save", "Someone else"] { tab.click(button) }
   expect wishes_of(tab, "Zed") == zeds and wishes_of(tab, "Ben (sitting out)") == socks
@@ -218,21 +216,16 @@ fn open_five() -> BrowserTab {
   tab
 }
 
-fn listed(tab: BrowserTab) -> List<Text> {
-  go_to(tab, "Draw")
-  tab.texts(css(".slip-outdated b"))
-}
-
 test "new wishes cost a giver who's set by hand their slip, and nobody else theirs" {
   set_time_limit(120s)
   tab = open_five()
   steps.print_slips(tab, 5)
   edit_person(tab, "Ben")
   tab.click("Save")
-  expect listed(tab).is_empty() and tab.count(css(".slip-handed_out")) == 5
+  expect needing_new_slips(tab).is_empty() and tab.count(css(".slip-handed_out")) == 5
 
   set_wishes(tab, "Ben", "A scarf")
-  expect listed(tab) == ["Ada"] and steps.verdict(tab)[0] == "The names are drawn"
+  expect needing_new_slips(tab) == ["Ada"]
   expect steps.verdict(tab)[2] == "New slips are needed for Ada."
   expect on_paper(tab) == ["Ada", "Ben", heading, "A scarf"]
   expect tab.count(css(".slip-handed_out")) == 5
@@ -242,9 +235,9 @@ test "cleared wishes cost a slip too, which Undo gives back, and typing the old 
   tab = open_five()
   _ = read_slip(tab, "Ada")
   set_wishes(tab, "Ben", "")
-  expect listed(tab) == ["Ada"]
+  expect needing_new_slips(tab) == ["Ada"]
   set_wishes(tab, "Ben", socks)
-  expect listed(tab) == ["Ada"]
+  expect needing_new_slips(tab) == ["Ada"]
   for _ in 0..2 { tab.click("Undo") }
   expect tab.texts(css(".slip-handed_out b")) == ["Ada"]
 }
@@ -252,7 +245,7 @@ test "cleared wishes cost a slip too, which Undo gives back, and typing the old 
 type Meanwhile = dropout | other_wishes
 
 fn hand_out_new_slips(tab: BrowserTab) {
-  for giver in listed(tab) { _ = read_slip(tab, giver) }
+  for giver in needing_new_slips(tab) { _ = read_slip(tab, giver) }
 }
 
 test "wishes that are undone and typed again later list the same three" {
@@ -260,9 +253,9 @@ test "wishes that are undone and typed again later list the same three" {
   (meanwhile, seed) = each((Meanwhile.dropout, 0), (Meanwhile.other_wishes, 9))
   tab = open_saved(thirty_handed_out(u64(seed)))
   set_wishes(tab, "Ada", "A scarf")
-  first = listed(tab)
+  first = needing_new_slips(tab)
   tab.click("Undo")
-  expect first.size == 3 and listed(tab).is_empty()
+  expect first.size == 3 and needing_new_slips(tab).is_empty()
 
   tab.reload()
   match meanwhile {
@@ -279,7 +272,7 @@ test "wishes that are undone and typed again later list the same three" {
   }
 
   set_wishes(tab, "Ada", "A scarf")
-  expect listed(tab) == first
+  expect needing_new_slips(tab) == first
 }
 
 test "slips aren't counted as printed if another tab has changed the wishes on one meanwhile" {
@@ -290,7 +283,7 @@ test "slips aren't counted as printed if another tab has changed the wishes on o
   set_wishes(open_tab("/"), "Ben", "A scarf")
   expect not tab.is_visible("Yes, they printed")
   tab.click("Cancel")
-  expect listed(tab) == ["Ada"]
+  expect needing_new_slips(tab) == ["Ada"]
 }
 
 test "an open slip folds up if another tab changes the wishes on it" {
@@ -308,12 +301,11 @@ test "the question about a new name says when the wishes in that edit may cost s
   tab = open_five()
   _ = read_slip(tab, "Ada")
   wishes = each(socks, "A scarf")
-  edit_person(tab, "Ben")
-  tab.type("Name", "Benjamin")
+  type_over(tab, "Ben", "Benjamin")
   tab.type("Wishes", wishes)
   tab.click("Save")
   expect tab.screen().contains("The change of wishes may call for some.") == (wishes != socks)
   tab.click("Same person")
-  expect listed(tab).is_empty() == (wishes == socks)
+  expect needing_new_slips(tab).is_empty() == (wishes == socks)
   expect on_screen(tab, "Ada") == ["Benjamin", heading, wishes]
 }

@@ -6,7 +6,7 @@ import ../rules/exchange { Exchange, Stage }
 import ../rules/plan { Plan, Year }
 import ../steps {
   add_households, draw_names, go_to, open_copy, open_drawn_trio, open_saved, open_slip, open_with,
-  read_slip, this_year,
+  read_slip, start_next_year, this_year,
 }
 
 with test_tabs
@@ -16,9 +16,7 @@ test "next year starts with this year's draw as its past, even if the family has
   year = this_year(tab)
   go_to(tab, "People")
   add_households(tab, "Dev")
-  tab.click("More")
-  tab.click("Start next year")
-  tab.click("Reveal and move on")
+  start_next_year(tab)
   expect this_year(tab) == year + 1
   go_to(tab, "Past years")
   expect tab.texts(css("td:nth-child(2) .past-gift")) == ["Ben", "Cleo", "Ada", "Not known"]
@@ -49,7 +47,7 @@ test "a yes to filing one year doesn't reveal the next, which another tab has dr
   year = this_year(tab)
   for button in ["More", "Start next year"] { tab.click(button) }
   other = open_tab("/")
-  for button in ["More", "Start next year", "Reveal and move on"] { other.click(button) }
+  start_next_year(other)
   draw_names(other)
   tab.click("Reveal and move on")
   expect this_year(tab) == year + 1 and tab.is_visible("The names are drawn")
@@ -60,7 +58,7 @@ test "saving a note doesn't turn the year back, after another tab has moved on" 
   year = this_year(tab)
   for button in ["More", "Year and note"] { tab.click(button) }
   other = open_tab("/")
-  for button in ["More", "Start next year", "Reveal and move on"] { other.click(button) }
+  start_next_year(other)
   tab.type("A note for every slip", "Under $20")
   tab.click("Save")
   expect this_year(tab) == year + 1
