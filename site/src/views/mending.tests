@@ -17,7 +17,8 @@ fn open_drawn_chain() -> BrowserTab {
   tab
 }
 
-test "a dropout costs one new slip" {
+test "a dropout whose giver is the only one who could have had them needs no decoys" {
+  // Ada and Ben give by hand, so only Cleo could have drawn Dev.
   tab = open_drawn_chain()
   expect read_slip(tab, "Ada") == "Ben" and read_slip(tab, "Cleo") == "Dev"
   choose_dropouts(tab, ["Dev"])

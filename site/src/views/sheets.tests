@@ -31,8 +31,8 @@ fn lay_out(exchange: Exchange, width: Int = a4_width, browser: Str = "tab") -> B
 }
 
 // In tenths of a pixel.
-fn heights(tab: BrowserTab) -> List<F64> {
-  tab.bounding_boxes(css(".real-slips .slip")).map(slip => (slip.height * 10.0).round())
+fn heights(tab: BrowserTab, of: Str = ".slip") -> List<F64> {
+  tab.bounding_boxes(css(".real-slips {of}")).map(box => (box.height * 10.0).round())
 }
 
 // Nothing is cut off the flap of the slip at this position.
@@ -45,14 +45,25 @@ fn expect_fits(tab: BrowserTab, position: Int) {
   }
 
   expect not tab.overflows_horizontally(css(flap))
+  expect not tab.overflows_horizontally(css("{flap} .wishes div"))
 }
 
-test "a long name, or wishes of wide emoji, don't make one slip taller" {
+test "a long name or long wishes aren't cut off, and don't make one slip or its flap taller" {
   set_time_limit(120s)
-  (name, wishes) = each((wilhelmina, "Wool socks, size 44"), ("Flo", "🎁".repeat(120)))
+  (name, wishes) = each(
+    (wilhelmina, "Wool socks, size 44"),
+    ("Flo", "🎁".repeat(120)),
+    ("Flo", "茶".repeat(120)),
+    ("Flo", "Wool socks ".repeat(11).trim()),
+    ("Flo", "W".repeat(120)),
+    ("Flo", "W".repeat(45)),
+  )
+
   tab = lay_out(five_and(name, wishes))
-  found = heights(tab)
-  expect found.size == 6 and found == List.filled(6, found[0])
+  for found in [heights(tab), heights(tab, of: ".flap")] {
+    expect found.size == 6 and found == List.filled(6, found[0])
+  }
+
   expect tab.texts(css(".real-slips .slip:nth-of-type(5) .flap :is(strong, .wishes div)"))
     == [name, wishes]
   expect_fits(tab, 5)

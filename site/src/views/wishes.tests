@@ -94,26 +94,6 @@ test "wishes show whole and as typed, and blank ones not at all" {
   expect not tab.overflows_horizontally(css("dialog[open]"))
 }
 
-test "no wishes are cut off on paper, and a slip's height doesn't say whose it has" {
-  set_time_limit(120s)
-  wishes = each("W".repeat(120), "Wool socks ".repeat(11).trim(), "茶".repeat(120), "W".repeat(45))
-  tab = open_trio()
-  set_wishes(tab, "Ben", wishes)
-  draw_names(tab)
-  tab.click("Print slips")
-
-  // This is the width of A4 inside its margins.
-  tab.resize(718, 1000)
-  tab.set_printing(true)
-  flaps = tab.bounding_boxes(css(".real-slips .flap"))
-  expect flaps.size == 3 and flaps.all(flap => (flap.height - flaps[0].height).abs() < 0.1)
-
-  (flap, text) = (flaps[0], tab.bounding_boxes(css(".real-slips .wishes div"))[0])
-  expect flap.x <= text.x and text.x + text.width <= flap.x + flap.width
-  expect flap.y <= text.y and text.y + text.height <= flap.y + flap.height
-  expect not tab.overflows_horizontally(css(".real-slips .slip:nth-of-type(1) .wishes div"))
-}
-
 test "wishes that change before any slip is out cost nothing, and are on the slip when it's opened" {
   tab = open_trio()
   draw_names(tab)
