@@ -108,6 +108,24 @@ pub fn open_eight_printed() -> BrowserTab {
   tab
 }
 
+pub const the_five = "Ada\nBen\nCleo\nDev\nEve"
+
+pub fn open_five_printed() -> BrowserTab {
+  tab = open_with(the_five)
+  draw_names(tab)
+  print_slips(tab, 5)
+  tab
+}
+
+pub fn open_thirty_printed() -> BrowserTab {
+  tab = open_tab("/")
+  tab.click("Try a sample family")
+  draw_names(tab)
+  print_slips(tab, 30)
+  tab.reload()
+  tab
+}
+
 // Fills in the dialog for dropouts, and leaves it open.
 pub fn choose_dropouts(tab: BrowserTab, names: [Str]) {
   tab.click("Someone dropped out")
@@ -198,6 +216,12 @@ pub fn needing_new_slips(tab: BrowserTab) -> List<Text> {
   go_to(tab, "Draw")
   expect verdict(tab)[0] == "The names are drawn"
   tab.texts(css(".slip-outdated b"))
+}
+
+// How many people have an up-to-date slip.
+pub fn slips_in_hand(tab: BrowserTab) -> Int {
+  go_to(tab, "Draw")
+  tab.count(css(".slip-handed_out"))
 }
 
 pub fn draw_again(tab: BrowserTab) {

@@ -1,6 +1,7 @@
 import test_tabs { TabStorageArea, css, open_tab }
 import ../steps {
-  go_to, open_copy, open_drawn_trio, open_with, pair_by_hand, read_slip, save_copy, verdict,
+  go_to, needing_new_slips, open_copy, open_drawn_trio, open_with, pair_by_hand, read_slip,
+  save_copy, verdict,
 }
 
 with test_tabs
@@ -105,4 +106,61 @@ test "a copy is refused if someone's wishes are over the limit" {
   open_copy(tab, from_first_version.replace(`"note"`, wishes).bytes)
   expect tab.count(css("dialog .alert")) == length - 120
   expect tab.count(css(".person")) == if length == 120 { 3 } else { 0 }
+}
+
+// The page saved this in January 2027. The sample's slips had all been printed, Ben had become
+// "Ben O.", and a change to Ada's wishes had been undone. Don't save it afresh, since it's here to
+// show that later versions give the same answers.
+const backup_of_thirty: [u8] = embed "backup_of_thirty.json"
+
+test "an older backup gives the same lists of new slips, and the same mend, as it did then" {
+  set_time_limit(120s)
+  tab = open_tab("/")
+  open_copy(tab, backup_of_thirty)
+  expect steps.slips_in_hand(tab) == 30
+  go_to(tab, "People")
+  steps.add_households(tab, "Ben")
+  expect tab.has_text(css(".alert"), "A slip may still have the name Ben on it")
+
+  steps.set_wishes(tab, "Ada", "A scarf")
+  expect needing_new_slips(tab) == ["Grandpa Joe", "Sam", "Yumi"]
+  steps.print_slips(tab, 3)
+  steps.choose_dropouts(tab, ["Jack"])
+  tab.click("Drop out and mend")
+  expect needing_new_slips(tab) == ["Chidi", "Aunt Bea", "Paloma"]
+
+  tab.click("Print slips")
+  tab.click("Include those who already have their slip")
+  tab.set_printing(true)
+  expect tab.texts(css(".real-slips strong")).chunks(2).map(slip => slip.join(">")) == [
+    "Nana Rose>Lucy",
+    "Grandpa Joe>Aunt Bea",
+    "Ada>Doug",
+    "Ben O.>Kate",
+    "Chidi>Hans",
+    "Zara>Sam",
+    "Carol>Marco",
+    "Doug>Paloma",
+    "Emily>Ursula",
+    "Finn>Ingrid",
+    "Lucy>Tess",
+    "Greta>Ben O.",
+    "Hans>Nina",
+    "Ingrid>Zara",
+    "Aunt Bea>Nana Rose",
+    "Marco>Wen",
+    "Nina>Ravi",
+    "Oscar>Yumi",
+    "Paloma>Victor",
+    "Quinn>Grandpa Joe",
+    "Ravi>Emily",
+    "Sam>Ada",
+    "Tess>Chidi",
+    "Ursula>Finn",
+    "Victor>Greta",
+    "Wen>Oscar",
+    "Xander>Carol",
+    "Yumi>Quinn",
+    "Kate>Xander",
+  ]
 }

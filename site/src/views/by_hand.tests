@@ -1,4 +1,6 @@
 import test_tabs { css }
+import ../rules/examples { id_of, plan_of }
+import ../rules/exchange { Exchange }
 import ../steps {
   add_households, go_to, open_with, pair_by_hand, record_past_gift, this_year, verdict,
 }
@@ -60,4 +62,18 @@ test "a candidate isn't blamed when there was no draw to begin with" {
   go_to(tab, "By hand")
   tab.type("Giver", "Cleo")
   expect tab.texts(css(".candidate")) == ["Ada still no draw", "Ben still no draw"]
+}
+
+test "a repeat gives its latest year, and only the years that are looked back on count" {
+  var plan = plan_of(steps.the_five)
+  for (year, recipient) in [(2026, "Ben"), (2025, "Ben"), (2022, "Cleo"), (2021, "Dev")] {
+    plan.set_past_gift(year, id_of(plan, "Ada"), id_of(plan, recipient))
+  }
+
+  tab = steps.open_saved(Exchange(plan))
+  for (years_back, cleo) in [("5", "Cleo repeats 2022"), ("4", "Cleo works")] {
+    go_to(tab, "Past years")
+    tab.click(css(".segmented button", text: years_back))
+    expect steps.candidates_for(tab, "Ada") == ["Ben repeats 2026", cleo, "Dev works", "Eve works"]
+  }
 }

@@ -2,8 +2,8 @@ import test_tabs { BrowserTab, css, open_tab }
 import ../rules/examples { drawn_in_a_ring, plan_of }
 import ../steps {
   add_households, choose_dropouts, draw_again, draw_names, go_to, open_drawn_trio,
-  open_eight_printed, open_saved, open_with, pair_by_hand, print_slips, read_slip,
-  toggle_taking_part, verdict,
+  open_eight_printed, open_saved, open_thirty_printed, open_with, pair_by_hand, print_slips,
+  read_slip, slips_in_hand, the_five, toggle_taking_part, verdict,
 }
 
 with test_tabs
@@ -41,6 +41,19 @@ test "two drop out at once, and one Undo brings both back with their pairings" {
   expect read_slip(tab, "Ben") == "Cleo" and read_slip(tab, "Dev") == "Ada"
 }
 
+test "two who gave only to each other drop out together, and the rest keep their slips" {
+  tab = open_with(the_five)
+  pair_by_hand(tab, "Ada", "Ben")
+  pair_by_hand(tab, "Ben", "Ada")
+  draw_names(tab)
+  print_slips(tab, 5)
+  choose_dropouts(tab, ["Ada", "Ben"])
+  tab.click("Drop out and mend")
+  expect tab.is_visible("Mended. Nobody’s recipient has changed.")
+  expect tab.texts(css(".envelope"))
+    == ["Cleo has their slip", "Dev has their slip", "Eve has their slip"]
+}
+
 test "a dropout that's canceled is forgotten" {
   tab = open_drawn_trio()
   choose_dropouts(tab, ["Ben"])
@@ -74,15 +87,6 @@ test "someone who joins late is mended in" {
   everyone: List<Text> = ["Ada", "Ben", "Cleo", "Dev"]
   recipients = everyone.map(giver => read_slip(tab, giver))
   expect recipients[0] == "Ben" and recipients.sorted() == everyone
-}
-
-fn open_thirty_printed() -> BrowserTab {
-  tab = open_tab("/")
-  tab.click("Try a sample family")
-  draw_names(tab)
-  print_slips(tab, 30)
-  tab.reload()
-  tab
 }
 
 test "when Lucy's giver by hand drops out of thirty, three are named and not one" {

@@ -1,20 +1,11 @@
 // A name that's given up once slips are out may still be on one, so nobody else can have it.
 import test_tabs { BrowserTab, css, open_tab }
 import ../steps {
-  add_households, draw_again, draw_names, edit_person, go_to, open_with, print_slips, rename,
-  respell, save_copy, start_next_year,
+  add_households, draw_again, draw_names, edit_person, go_to, open_five_printed, open_with,
+  print_slips, rename, respell, save_copy, slips_in_hand, start_next_year, the_five,
 }
 
 with test_tabs
-
-const the_five = "Ada\nBen\nCleo\nDev\nEve"
-
-fn open_printed() -> BrowserTab {
-  tab = open_with(the_five)
-  draw_names(tab)
-  print_slips(tab, 5)
-  tab
-}
 
 fn people(tab: BrowserTab) -> Text {
   go_to(tab, "People")
@@ -44,10 +35,9 @@ fn expect_ben_is_refused(tab: BrowserTab) {
 
 test "a name that's given up after printing is refused for anyone else, but not for its owner" {
   set_time_limit(120s)
-  tab = open_printed()
+  tab = open_five_printed()
   respell(tab, "Ben", "Ben O.")
-  go_to(tab, "Draw")
-  expect tab.count(css(".slip-handed_out")) == 5
+  expect slips_in_hand(tab) == 5
   expect_ben_is_refused(tab)
   tab.reload()
   expect_ben_is_refused(tab)
@@ -80,7 +70,7 @@ test "a name is given up by someone who's sitting out or removed too, after just
 }
 
 test "a stand-in can't have the name that the old person gave up" {
-  tab = open_printed()
+  tab = open_five_printed()
   respell(tab, "Ben", "Ben O.")
   rename(tab, "Ben O.", "Ben")
   tab.click("Someone else")
@@ -98,7 +88,7 @@ test "a name that's given up before any slip is out is free" {
 }
 
 test "a new draw or the next year frees a name" {
-  tab = open_printed()
+  tab = open_five_printed()
   respell(tab, "Ben", "Ben O.")
   go_to(tab, "Draw")
   if each(false, true) { draw_again(tab) } else { start_next_year(tab) }
@@ -109,7 +99,7 @@ test "a new draw or the next year frees a name" {
 }
 
 test "a respelling that's undone can be a stand-in's name" {
-  tab = open_printed()
+  tab = open_five_printed()
   respell(tab, "Ben", "Zed")
   tab.click("Undo")
   rename(tab, "Ben", "Zed")
@@ -124,4 +114,34 @@ test "a new name that another tab has put on a slip can't be freed by Undo" {
   other = open_tab("/")
   expect steps.read_slip(other, "Ada") == "Zed"
   expect tab.is_disabled("Undo")
+}
+
+test "each name that someone has given up is reserved, and their latest is taken" {
+  tab = open_five_printed()
+  respell(tab, "Ben", "Ben O.")
+  respell(tab, "Ben O.", "Benny")
+  expect slips_in_hand(tab) == 5
+  go_to(tab, "People")
+  for (typed, advice) in [
+    ("Ben", "A slip may still have the name Ben on it"),
+    ("ben o.", "A slip may still have the name Ben O. on it"),
+    ("Benny", "There’s already someone called Benny."),
+  ] {
+    add_households(tab, typed)
+    expect tab.has_text(css(".alert"), advice)
+  }
+
+  expect people(tab) == "Ada, Benny, Cleo, Dev, Eve"
+}
+
+test "undoing a new draw brings back the old slips, and the names that are reserved for them" {
+  set_time_limit(120s)
+  tab = open_five_printed()
+  respell(tab, "Ben", "Ben O.")
+  go_to(tab, "Draw")
+  draw_again(tab)
+  expect steps.verdict(tab)[2] == "Everyone needs a new slip."
+  tab.click("Undo")
+  expect slips_in_hand(tab) == 5
+  expect_ben_is_refused(tab)
 }

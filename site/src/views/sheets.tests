@@ -1,6 +1,6 @@
 import test_tabs { BrowserTab, css }
 import unicode
-import ../rules/examples { drawn_in_a_ring, id_of, plan_of }
+import ../rules/examples { drawn_in_a_ring, id_of, plan_of, set_taking_part }
 import ../rules/exchange { Exchange }
 import ../rules/family { tidy }
 import ../rules/sample { sample_exchange }
@@ -67,6 +67,18 @@ test "a long name or long wishes aren't cut off, and don't make one slip or its 
   expect tab.texts(css(".real-slips .slip:nth-of-type(5) .flap :is(strong, .wishes div)"))
     == [name, wishes]
   expect_fits(tab, 5)
+}
+
+test "someone who's sitting out takes no room on the slips, however long their name and wishes" {
+  set_time_limit(120s)
+  without_her = lay_out(drawn_in_a_ring(plan_of(steps.the_five)), browser: "without")
+  var exchange = five_and(wilhelmina, "🎁".repeat(120))
+  set_taking_part(edit exchange, id_of(exchange.plan, wilhelmina), false)
+  exchange.draw(0)
+
+  // That's 29 mm.
+  expect heights(lay_out(exchange)) == List.filled(5, 1096.0)
+  expect heights(without_her) == List.filled(5, 1096.0)
 }
 
 // Wide, narrow and joined characters, and some from other fonts, whose lines are taller.

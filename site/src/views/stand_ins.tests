@@ -40,8 +40,7 @@ test "one Undo takes a stand-in back" {
   type_over(tab, "Cleo", "Zed")
   for button in ["Save", "Someone else", "Undo"] { tab.click(button) }
   expect tab.texts(css(".person")) == everyone
-  go_to(tab, "Draw")
-  expect tab.count(css(".slip-handed_out")) == 8
+  expect steps.slips_in_hand(tab) == 8
 }
 
 test "Cancel goes back to the editor, and the same person needs no new slips" {

@@ -222,6 +222,32 @@ test "cleared wishes cost a slip too, which Undo gives back, and typing the old 
   expect tab.texts(css(".slip-handed_out b")) == ["Ada"]
 }
 
+test "Redo brings back a change of wishes, and the same three need a new slip" {
+  set_time_limit(120s)
+  tab = steps.open_thirty_printed()
+  set_wishes(tab, "Ada", "A scarf")
+  listed = needing_new_slips(tab)
+  tab.click("Undo")
+  expect listed.size == 3 and needing_new_slips(tab).is_empty()
+  tab.click("Redo")
+  expect wishes_of(tab, "Ada") == "A scarf" and needing_new_slips(tab) == listed
+}
+
+test "undoing a removal brings back the person, their wishes, the draw and every slip" {
+  set_time_limit(120s)
+  tab = steps.open_with(steps.the_five)
+  set_wishes(tab, "Ben", "Tea")
+  draw_names(tab)
+  steps.print_slips(tab, 5)
+  drawn = steps.read_all_slips(tab)
+  steps.remove_for_good(tab, "Ben")
+  go_to(tab, "Draw")
+  expect tab.is_visible("The slips are on hold")
+  tab.click("Undo")
+  expect steps.slips_in_hand(tab) == 5 and wishes_of(tab, "Ben") == "Tea"
+  expect steps.read_all_slips(tab) == drawn
+}
+
 type Meanwhile = dropout | other_wishes
 
 fn hand_out_new_slips(tab: BrowserTab) {
