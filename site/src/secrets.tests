@@ -2,7 +2,7 @@
 import test_tabs { BrowserTab, css, wait }
 import ./rules/examples { plan_of }
 import ./steps {
-  add_households, choose_dropouts, go_to, pair_by_hand, read_slip, record_past_gift, verdict,
+  add_households, choose_dropouts, go_to, set_pairing, read_slip, record_past_gift, verdict,
 }
 
 with test_tabs
@@ -52,17 +52,17 @@ fn act_out(tab: BrowserTab, scene: Scene) {
       tab.click("Print 6 slips")
       tab.press("escape")
     }
-    :paired_late => pair_by_hand(tab, "Ada", "Ben")
+    :paired_late => set_pairing(tab, "Ada", "Ben")
     :barred_by_past => record_past_gift(tab, "Ada", "Ben")
     :kept_apart => steps.keep_apart(tab, "Ada", ["Ben"])
     :put_in_a_circle => steps.add_circle(tab, "Children", ["Ada", "Ben"])
     :stuck => {
-      pair_by_hand(tab, "Ada", "Ben")
+      set_pairing(tab, "Ada", "Ben")
       record_past_gift(tab, "Ada", "Ben")
     }
     :paired_and_mended | :paired_with_slips_out => {
       if scene == :paired_with_slips_out { hand_out(tab, ["Ada", "Cleo", "Dev", "Finn"]) }
-      pair_by_hand(tab, "Ada", "Ben")
+      set_pairing(tab, "Ada", "Ben")
       tab.click("Mend the draw")
     }
     :dropout => {
@@ -148,7 +148,7 @@ type LastChange = no_change | reload | late_pairing | dropout | revealed_and_hid
 fn sealed_sights(by_hand: [(Str, Str)], change: LastChange, browser: Str) -> List<Text> {
   tab = steps.open_saved(Exchange(plan_of("Ada\nBen\nCleo\nDev\nEve\nFinn")), browser: browser)
   if change == :late_pairing { steps.draw_names(tab) }
-  for (giver, recipient) in by_hand { pair_by_hand(tab, giver, recipient) }
+  for (giver, recipient) in by_hand { set_pairing(tab, giver, recipient) }
   if change == :late_pairing { tab.click("Mend the draw") } else { steps.draw_names(tab) }
   go_to(tab, "Draw")
   match change {

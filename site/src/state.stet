@@ -72,10 +72,12 @@ pub fn draw_names() {
   change(it => it.draw(seed))
 }
 
-// Takes these people out and mends the draw, as one step. Returns how many others were disturbed.
-pub fn mend(dropouts: [PersonId]) -> Int {
+pub fn mend() { change(it => it.mend()) }
+
+// This is one step for Undo. Returns how many others were disturbed.
+pub fn drop_out_and_mend(dropouts: [PersonId]) -> Int {
   var next = copy @current
-  disturbed = next.mend_without(dropouts)
+  disturbed = next.drop_out_and_mend(dropouts)
   change(it => it = copy next)
   disturbed
 }

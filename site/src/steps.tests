@@ -51,7 +51,7 @@ pub fn record_past_gift(tab: BrowserTab, giver: Str, recipient: Str, years_ago: 
   tab.click(role(:option, recipient))
 }
 
-pub fn pair_by_hand(tab: BrowserTab, giver: Str, recipient: Str) {
+pub fn set_pairing(tab: BrowserTab, giver: Str, recipient: Str) {
   go_to(tab, "By hand")
   tab.type("Giver", giver)
   tab.click(css(".candidate b", text: recipient))
@@ -84,7 +84,7 @@ pub fn reveal_all(tab: BrowserTab) {
 // With Ada giving to Ben, the only draw has Ben giving to Cleo, and Cleo to Ada.
 pub fn open_drawn_trio() -> BrowserTab {
   tab = open_with("Ada\nBen\nCleo")
-  pair_by_hand(tab, "Ada", "Ben")
+  set_pairing(tab, "Ada", "Ben")
   draw_names(tab)
   tab
 }

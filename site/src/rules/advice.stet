@@ -4,13 +4,13 @@ import ./family { Family }
 import ./plan { Objection, Plan, YearsBack }
 
 pub type Remedy =
-  | unpair(giver: PersonId, recipient: PersonId)
+  | clear_pairing(giver: PersonId, recipient: PersonId)
   | delete_circle(CircleId)
   | look_back(years: YearsBack)
 
 // The single changes that would make a draw possible.
 pub fn remedies(plan: Plan) -> List<Remedy> {
-  var found = plan.by_hand.map((giver, recipient) => Remedy.unpair(giver, recipient))
+  var found = plan.by_hand.map((giver, recipient) => Remedy.clear_pairing(giver, recipient))
   found += plan.family.circle_names.keys().map(circle => Remedy.delete_circle(circle))
   found.retain(remedy => remedy.rescues(copy plan))
   for years in reverse 0..plan.years_back {
@@ -33,7 +33,7 @@ pub fn Remedy.apply(self, edit plan: Plan) {
   claim identical(plan.family.apart, (old plan).family.apart)
 
   match self {
-    :unpair(giver, _) => plan.unpair(giver)
+    :clear_pairing(giver, _) => plan.clear_pairing(giver)
     :delete_circle(circle) => plan.family.delete_circle(circle)
     :look_back(years) => plan.years_back = years
   }
@@ -41,7 +41,7 @@ pub fn Remedy.apply(self, edit plan: Plan) {
 
 pub fn Remedy.label(self, family: Family) -> Text {
   match self {
-    :unpair(giver, recipient) => "Unpair {family.name(giver)} → {family.name(recipient)}"
+    :clear_pairing(giver, recipient) => "Unpair {family.name(giver)} → {family.name(recipient)}"
     :delete_circle(circle) => "Delete the circle {family.circle_name(circle)}"
     :look_back(0) => "Allow repeats"
     :look_back(years) => "Look back only {years.with_noun("year", "years")}"

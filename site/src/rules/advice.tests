@@ -4,10 +4,10 @@ test "only the pairings that are in the way are offered for undoing" {
   var plan = plan_of("Ada, Ben\nCleo\nDev\nEve")
   [ada, _, cleo, dev, eve] = plan.family.participants() else panic("there are five")
   for (giver, recipient) in [(ada, eve), (cleo, dev), (dev, cleo)] {
-    plan.pair_by_hand(giver, recipient)
+    plan.set_pairing(giver, recipient)
   }
 
-  expect remedies(plan) == [:unpair(cleo, dev), :unpair(dev, cleo)]
+  expect remedies(plan) == [:clear_pairing(cleo, dev), :clear_pairing(dev, cleo)]
 }
 
 test "as few years as possible are given up" {
@@ -21,7 +21,7 @@ test "as few years as possible are given up" {
 
 test "a pairing by hand that breaks a rule is pointed out" {
   var plan = plan_of("Ada, Ben\nCleo, Dev")
-  plan.pair_by_hand(id_of(plan, "Ada"), id_of(plan, "Ben"))
+  plan.set_pairing(id_of(plan, "Ada"), id_of(plan, "Ben"))
   expect clues(plan, none) == ["Ada → Ben is set by hand, but isn’t allowed (same household)."]
 }
 

@@ -1,4 +1,5 @@
-// Pairs of relatives who mustn't give to each other, such as a divorced couple.
+// Pairs of relatives who mustn't give to each other, such as a divorced couple. A "pair" is
+// always two who are kept apart. A gift that's set by hand is a "pairing", and is in plan.stet.
 part of family
 
 // The lower id comes first, so there's just one way to write a pair.

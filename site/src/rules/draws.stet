@@ -47,9 +47,9 @@ pub spec fn is_in_one_circle(group: Shortage, circles: Membership) -> Bool {
   }
 }
 
-pub spec fn is_one_to_one(pairs: Map<PersonId, PersonId>) -> Bool {
-  every a, partner_of_a in pairs {
-    every b, partner_of_b in pairs { a == b or partner_of_a != partner_of_b }
+pub spec fn is_one_to_one(partners: Map<PersonId, PersonId>) -> Bool {
+  every a, partner_of_a in partners {
+    every b, partner_of_b in partners { a == b or partner_of_a != partner_of_b }
   }
 }
 

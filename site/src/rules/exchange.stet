@@ -260,7 +260,7 @@ pub fn Exchange.bring_in_stand_in(
   // She may have mended this as a dropout first, and undone that. So its list counts as seen, or
   // the stand-in's giver would be the one name on both.
   var as_dropout = copy self
-  as_dropout.mend_without([leaver])
+  as_dropout.drop_out_and_mend([leaver])
 
   stand_in = @plan.family.add_person(name, household, circle: @plan.family.circle_of(leaver))
   @plan.drop_out([leaver])
@@ -273,7 +273,7 @@ pub fn Exchange.bring_in_stand_in(
 }
 
 // Takes these people out and mends the draw. Returns how many others were disturbed.
-pub fn Exchange.mend_without(edit self, dropouts: [PersonId]) -> ignorable Int {
+pub fn Exchange.drop_out_and_mend(edit self, dropouts: [PersonId]) -> ignorable Int {
   claim identical(@wishes, old @wishes) and keeps_slips_current(old self, self)
   claim names_keep_their_meaning(old @plan.family, @plan.family)
 

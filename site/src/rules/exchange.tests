@@ -78,7 +78,7 @@ test "the mended draw is the one that's filed, and earlier years stay" (seed: u6
   var exchange = drawn_and_handed_out(six, seed)
   (ada, finn) = (id_of(exchange.plan, "Ada"), id_of(exchange.plan, "Finn"))
   exchange.plan.set_past_gift(2020, ada, finn)
-  exchange.mend_without([finn])
+  exchange.drop_out_and_mend([finn])
   mended = copy exchange.gifts
   exchange.start_next_year()
   expect exchange.plan.past[2027] == mended and mended.size == 5
@@ -105,7 +105,7 @@ test "a rule that names a pairing puts the draw on hold, whether or not it was d
   (ada, guessed) = (id_of(exchange.plan, "Ada"), id_of(exchange.plan, each("Ben", "Cleo", "Dev")))
   plan_before = copy exchange.plan
   match each(Guess.by_hand, Guess.last_year, Guess.moves_in) {
-    :by_hand => exchange.plan.pair_by_hand(ada, guessed)
+    :by_hand => exchange.plan.set_pairing(ada, guessed)
     :last_year => exchange.plan.set_past_gift(2026, ada, guessed)
     :moves_in => {
       household = plan_before.family.people[guessed].household
@@ -144,7 +144,7 @@ test "when Lucy's giver by hand leaves, her new one is one of three" {
     :drops_out => set_taking_part(edit exchange, nana, false)
     :is_removed => exchange.remove_person(nana)
     :is_unpaired_first => {
-      exchange.plan.unpair(nana)
+      exchange.plan.clear_pairing(nana)
       expect exchange.mend() == 0
       set_taking_part(edit exchange, nana, false)
     }
@@ -165,7 +165,7 @@ test "a changed pairing or a newly barred gift doesn't show who takes its recipi
   giver = id_of(exchange.plan, each("Nana Rose", "Ada"))
   freed = exchange.gifts[giver]
   if exchange.plan.by_hand.has(giver) {
-    exchange.plan.pair_by_hand(giver, id_of(exchange.plan, "Kate"))
+    exchange.plan.set_pairing(giver, id_of(exchange.plan, "Kate"))
   } else {
     exchange.plan.set_past_gift(2026, giver, freed)
   }
@@ -177,7 +177,7 @@ test "a changed pairing or a newly barred gift doesn't show who takes its recipi
 test "a late pairing by hand costs four slips, even if it's the one that was drawn" {
   var exchange = thirty_handed_out(u64(each(0..12)))
   ada = id_of(exchange.plan, "Ada")
-  exchange.plan.pair_by_hand(ada, exchange.gifts[ada])
+  exchange.plan.set_pairing(ada, exchange.gifts[ada])
   expect exchange.mend() == 0
   outdated = exchange.givers_whose_slip_is(:outdated)
   expect outdated.size == 4 and outdated.has(ada)
@@ -186,7 +186,7 @@ test "a late pairing by hand costs four slips, even if it's the one that was dra
 test "an ordinary dropout among thirty costs at most three slips for each name that changes" {
   seed = u64(each(0..12))
   var exchange = thirty_handed_out(seed)
-  disturbed = exchange.mend_without([id_of(exchange.plan, each("Ada", "Lucy"))])
+  disturbed = exchange.drop_out_and_mend([id_of(exchange.plan, each("Ada", "Lucy"))])
   expect 1 <= disturbed <= 2 and exchange.givers_whose_slip_is(:outdated).size <= 3 * disturbed
 }
 
@@ -205,7 +205,7 @@ test "a dropout that's undone leaves their giver as one of three" {
   undone = thirty_handed_out(seed)
   ada = id_of(undone.plan, "Ada")
   var exchange = copy undone
-  exchange.mend_without([ada])
+  exchange.drop_out_and_mend([ada])
   options = undone.plan.options()
   expect exchange.givers_whose_slip_is(:outdated).count(giver => options[giver].has(ada)) >= 3
 }
@@ -214,7 +214,7 @@ test "someone who comes back without their old giver gets one of three" {
   seed = u64(each(0..12))
   var exchange = thirty_handed_out(seed)
   ada = id_of(exchange.plan, "Ada")
-  exchange.mend_without([ada, giver_of(exchange.gifts, ada)])
+  exchange.drop_out_and_mend([ada, giver_of(exchange.gifts, ada)])
   hand_out_all(edit exchange)
   set_taking_part(edit exchange, ada, true)
   exchange.mend()
@@ -224,7 +224,7 @@ test "someone who comes back without their old giver gets one of three" {
 test "if a dropout comes straight back, their giver doesn't vanish from the list of new slips" {
   seed = u64(each(0..12))
   var exchange = thirty_handed_out(seed)
-  exchange.mend_without([id_of(exchange.plan, "Ada")])
+  exchange.drop_out_and_mend([id_of(exchange.plan, "Ada")])
   listed = exchange.givers_whose_slip_is(:outdated)
   set_taking_part(edit exchange, id_of(exchange.plan, "Ada"), true)
   exchange.mend()
@@ -233,7 +233,7 @@ test "if a dropout comes straight back, their giver doesn't vanish from the list
 
 test "a mend with nothing to do changes nothing, whether or not new slips are due" (seed: u64) {
   var exchange = drawn_and_handed_out(six, seed)
-  if each(false, true) { exchange.mend_without([id_of(exchange.plan, "Finn")]) }
+  if each(false, true) { exchange.drop_out_and_mend([id_of(exchange.plan, "Finn")]) }
 
   before = copy exchange
   exchange.mend()
@@ -243,7 +243,7 @@ test "a mend with nothing to do changes nothing, whether or not new slips are du
 test "a backup with a damaged digit is refused, or else can be mended and filed" {
   set_time_limit(120s)
   var original = drawn_and_handed_out(six, 1)
-  original.plan.pair_by_hand(id_of(original.plan, "Ada"), id_of(original.plan, "Eve"))
+  original.plan.set_pairing(id_of(original.plan, "Ada"), id_of(original.plan, "Eve"))
   original.plan.set_past_gift(2026, id_of(original.plan, "Ben"), id_of(original.plan, "Dev"))
   if each(false, true) {
     keep_apart(edit original.plan, "Ada", ["Dev"])

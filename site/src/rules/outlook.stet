@@ -7,14 +7,14 @@ pub type Outlook = safe | not_allowed(Objection) | spoken_for(by: PersonId) | de
 
 pub fn outlook(plan: Plan, giver: PersonId, recipient: PersonId) -> Outlook {
   claim match result {
-    :safe => can_finish(paired(plan, giver, recipient))
-    :dead_end(group) => is_stuck(paired(plan, giver, recipient), group)
-      and not can_finish(paired(plan, giver, recipient))
+    :safe => can_finish(with_pairing(plan, giver, recipient))
+    :dead_end(group) => is_stuck(with_pairing(plan, giver, recipient), group)
+      and not can_finish(with_pairing(plan, giver, recipient))
     :spoken_for(other) => other != giver and plan.by_hand.get(other) == recipient
     :not_allowed(objection) => plan.objection(giver, recipient) == objection
   }
 
-  // The same in terms of the plan as it stands, so that nothing rests on `paired`.
+  // The same in terms of the plan as it stands, so that nothing rests on `with_pairing`.
   claim if result is :safe | :dead_end(_) {
     (result is :safe) == any gifts: Gifts { is_draw_with(plan, gifts, giver, recipient) }
   }
@@ -30,7 +30,7 @@ pub fn outlook(plan: Plan, giver: PersonId, recipient: PersonId) -> Outlook {
     if theirs == recipient and other != giver { return :spoken_for(other) }
   }
 
-  supposed = paired(plan, giver, recipient)
+  supposed = with_pairing(plan, giver, recipient)
   prove every gifts: Gifts {
     is_finished_draw(supposed, gifts) == is_draw_with(plan, gifts, giver, recipient)
   }
@@ -38,9 +38,9 @@ pub fn outlook(plan: Plan, giver: PersonId, recipient: PersonId) -> Outlook {
   if supposed.shortage() is some(group) { :dead_end(group) } else { :safe }
 }
 
-fn paired(take plan: Plan, giver: PersonId, recipient: PersonId) -> Plan {
+fn with_pairing(take plan: Plan, giver: PersonId, recipient: PersonId) -> Plan {
   claim adds_pairing(old plan, result, giver, recipient)
 
-  plan.pair_by_hand(giver, recipient)
+  plan.set_pairing(giver, recipient)
   plan
 }

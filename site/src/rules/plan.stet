@@ -141,14 +141,14 @@ pub fn Plan.set_past_gift(edit self, year: Int, giver: PersonId, recipient: Pers
 }
 
 // This takes the place of any pairing by hand that has the same giver or the same recipient.
-pub fn Plan.pair_by_hand(edit self, giver: PersonId, recipient: PersonId) {
+pub fn Plan.set_pairing(edit self, giver: PersonId, recipient: PersonId) {
   claim adds_pairing(old self, self, giver, recipient)
 
   @by_hand.retain((_, theirs) => theirs != recipient)
   @by_hand[giver] = recipient
 }
 
-pub fn Plan.unpair(edit self, giver: PersonId) {
+pub fn Plan.clear_pairing(edit self, giver: PersonId) {
   claim identical(self, Plan { ..old self, by_hand: @by_hand })
   claim not @by_hand.has(giver)
   claim every other: PersonId {

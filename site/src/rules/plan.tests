@@ -25,11 +25,11 @@ test "only recent years count, and only in the direction that the gift went" {
 
 test "a pairing by hand binds its giver, and takes its recipient from everyone else" {
   var plan = plan_of("Ada\nBen\nCleo")
-  plan.pair_by_hand(id_of(plan, "Ada"), id_of(plan, "Ben"))
+  plan.set_pairing(id_of(plan, "Ada"), id_of(plan, "Ben"))
   expect open_names(plan, "Ada") == "Ben" and open_names(plan, "Cleo") == "Ada"
   expect plan.shortage() is none
 
-  plan.pair_by_hand(id_of(plan, "Ben"), id_of(plan, "Ada"))
+  plan.set_pairing(id_of(plan, "Ben"), id_of(plan, "Ada"))
   expect plan.shortage() == Shortage { givers: [id_of(plan, "Cleo")], recipients: [] }
 }
 
@@ -44,7 +44,7 @@ test "someone who sits out loses their pairings by hand, and keeps their past" {
   var plan = plan_of("Ada\nBen\nCleo\nDev")
   [ada, ben, cleo, dev] = plan.family.participants() else panic("there are four")
   for (giver, recipient) in [(ada, ben), (ben, cleo), (cleo, dev)] {
-    plan.pair_by_hand(giver, recipient)
+    plan.set_pairing(giver, recipient)
   }
 
   plan.set_past_gift(2026, ben, ada)
@@ -61,7 +61,7 @@ test "dropouts and removals leave everyone else's pairings and past alone" {
   var plan = plan_of("Ada\nBen\nCleo\nDev\nEve")
   [ada, ben, cleo, dev, eve] = plan.family.participants() else panic("there are five")
   for (giver, recipient) in [(ada, ben), (ben, cleo), (cleo, dev), (eve, ada)] {
-    plan.pair_by_hand(giver, recipient)
+    plan.set_pairing(giver, recipient)
     plan.set_past_gift(2026, recipient, giver)
   }
 

@@ -17,14 +17,14 @@ table Wish | text: Str {
 
 type Step =
   | toggle_and_mend(Member)
-  | pair_and_mend(Member, Member)
+  | set_pairing_and_mend(Member, Member)
   | replace_and_mend(Member)
-  | part_and_mend(Member, Member)
+  | keep_apart_and_mend(Member, Member)
   | circle_and_mend(Member, Member)
   | toggle(Member)
   | wish(Member, Wish)
   | delete_circles
-  | unpair(Member)
+  | clear_pairing(Member)
   | draw_again
   | hand_out(Member)
   | print_all(comes_out: Bool)
@@ -47,8 +47,8 @@ test "nobody is left with the wrong name or old wishes in their pocket" (steps: 
         if step is :toggle_and_mend(_) { exchange.mend() }
       }
       :wish(member, wish) => exchange.set_wishes(ids[member], Wishes(wish.text))
-      :pair_and_mend(giver, recipient) => {
-        exchange.plan.pair_by_hand(ids[giver], ids[recipient])
+      :set_pairing_and_mend(giver, recipient) => {
+        exchange.plan.set_pairing(ids[giver], ids[recipient])
         exchange.mend()
       }
       :replace_and_mend(member) => {
@@ -57,7 +57,7 @@ test "nobody is left with the wrong name or old wishes in their pocket" (steps: 
         ids[member] = id_of(exchange.plan, "Zed {count}")
         exchange.mend()
       }
-      :part_and_mend(a, b) => if a != b {
+      :keep_apart_and_mend(a, b) => if a != b {
         exchange.plan.family.keep_apart(ids[a], [ids[b]])
         exchange.mend()
       }
@@ -68,7 +68,7 @@ test "nobody is left with the wrong name or old wishes in their pocket" (steps: 
       :delete_circles => for circle in exchange.plan.family.circle_names.keys() {
         exchange.plan.family.delete_circle(circle)
       }
-      :unpair(giver) => exchange.plan.unpair(ids[giver])
+      :clear_pairing(giver) => exchange.plan.clear_pairing(ids[giver])
       :draw_again => exchange.draw(u64(seed) + u64(count))
       :hand_out(member) => if slip_for(exchange, ids[member]) is some(slip) {
         exchange.hand_out(ids[member])

@@ -159,7 +159,7 @@ fn Exchange.giver_and_company(self, person: PersonId, edit rng: random.Rng) -> L
   // She may see the list for this person's dropping out too, with an Undo in between.
   var as_dropout = copy self
   for giver in @gifts.keys() { as_dropout.hand_out(giver) }
-  as_dropout.mend_without([person])
+  as_dropout.drop_out_and_mend([person])
 
   lists = as_dropout.earlier_lists.filter(list => list.has(real))
   rng.shuffle(edit givers)

@@ -69,7 +69,7 @@ test "they're the same three after other people's wishes, and a dropout elsewher
     exchange.set_wishes(other, "Tea")
   }
 
-  exchange.mend_without([others[10]])
+  exchange.drop_out_and_mend([others[10]])
   hand_out_all(edit exchange)
   if exchange.gifts[giver] == person { expect wish(edit exchange, person, "Jam") == listed }
 }
@@ -83,7 +83,7 @@ test "in every draw, Ada's are the same three after an Undo and a dropout or oth
   expect listed.size == 3 and exchange.givers_whose_slip_is(:outdated).is_empty()
   for name in each<List<Text>>(["Ben"], ["Carol", "Hans", "Yumi"]) {
     id = id_of(exchange.plan, name)
-    if name == "Ben" { exchange.mend_without([id]) } else { exchange.set_wishes(id, "Tea") }
+    if name == "Ben" { exchange.drop_out_and_mend([id]) } else { exchange.set_wishes(id, "Tea") }
     hand_out_all(edit exchange)
   }
 
@@ -103,7 +103,7 @@ test "with only half of the slips out, an Undo and a dropout still leave the sam
   listed = wish(edit exchange, person, "A scarf")
   needed = exchange.picked_before(person)
   exchange = exchange.undone_to(earlier)
-  exchange.mend_without(
+  exchange.drop_out_and_mend(
     exchange.plan.family.participants().filter(id => id != person and not needed.has(id))[..1]
   )
 
@@ -230,13 +230,13 @@ test "the giver isn't the only name on both the list for wishes and the list for
       for_wishes = wish(edit exchange, zed, "Coffee")
     }
     :dropout_undone => {
-      mended.mend_without([person])
+      mended.drop_out_and_mend([person])
       for_wishes = wish(edit exchange, person, "Coffee")
     }
     :dropout_later => {
       for_wishes = wish(edit mended, person, "Coffee")
       hand_out_all(edit mended)
-      mended.mend_without([person])
+      mended.drop_out_and_mend([person])
     }
   }
 

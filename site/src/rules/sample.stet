@@ -29,8 +29,8 @@ pub fn sample_exchange(year: Year) -> Exchange {
     plan.set_past_gift(year - 2, giver, people[(position + 19) % people.size])
   }
 
-  plan.pair_by_hand(people[0], people[10])
-  plan.pair_by_hand(people[19], people[1])
+  plan.set_pairing(people[0], people[10])
+  plan.set_pairing(people[19], people[1])
 
   var exchange = Exchange(plan)
   exchange.note = "About $25. Bring it wrapped to Nana’s on the 24th."

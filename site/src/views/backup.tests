@@ -1,6 +1,6 @@
 import test_tabs { TabStorageArea, css, open_tab }
 import ../steps {
-  go_to, needing_new_slips, open_copy, open_drawn_trio, open_with, pair_by_hand, read_slip,
+  go_to, needing_new_slips, open_copy, open_drawn_trio, open_with, set_pairing, read_slip,
   save_copy, verdict,
 }
 
@@ -54,7 +54,7 @@ test "a draw that the first version saved still stands, and can't be guessed by 
 
   go_to(tab, "Draw")
   expect read_slip(tab, "Ada") == "Ben"
-  pair_by_hand(tab, "Ben", "Cleo")
+  set_pairing(tab, "Ben", "Cleo")
   expect verdict(tab)[0] == "The draw needs mending"
 }
 
@@ -65,7 +65,7 @@ test "a draw that the first version left on hold can't be guessed by hand either
   tab.reload()
   go_to(tab, "People")
   steps.toggle_taking_part(tab, "Cleo")
-  pair_by_hand(tab, "Ben", "Cleo")
+  set_pairing(tab, "Ben", "Cleo")
   expect verdict(tab)[0] == "The draw needs mending"
   tab.click("Mend the draw")
   go_to(tab, "Draw")

@@ -56,7 +56,7 @@ view Pairing(giver: PersonId, recipient: PersonId) {
     <button
       class="ghost icon small"
       aria-label="Unpair {state.family.name(giver)}"
-      on.click={state.change(it => it.plan.unpair(giver))}
+      on.click={state.change(it => it.plan.clear_pairing(giver))}
     >
       <Icon name={icons.x}/>
     </button>
@@ -70,7 +70,7 @@ view Candidate(giver: PersonId, recipient: PersonId) {
     class="plain candidate color-{color_in(state.family, recipient)}"
     class.dead-end={@ahead is :dead_end(_)}
     disabled={@ahead is :not_allowed(_) | :spoken_for(_)}
-    on.click={pair(giver, recipient, @ahead)}
+    on.click={choose_recipient(giver, recipient, @ahead)}
   >
     <b>{state.family.name(recipient)}</b>
     " "
@@ -89,7 +89,7 @@ fn caption(ahead: Outlook) -> Text {
   }
 }
 
-action pair(giver: PersonId, recipient: PersonId, ahead: Outlook) {
+action choose_recipient(giver: PersonId, recipient: PersonId, ahead: Outlook) {
   skip if running
 
   if ahead is :dead_end(group) {
@@ -105,7 +105,7 @@ action pair(giver: PersonId, recipient: PersonId, ahead: Outlook) {
     }
   }
 
-  state.change(it => it.plan.pair_by_hand(giver, recipient))
+  state.change(it => it.plan.set_pairing(giver, recipient))
   @picked_giver = none
   Window.focus("giver")
 }

@@ -2,7 +2,7 @@ import test_tabs { css }
 import ../rules/examples { id_of, plan_of }
 import ../rules/exchange { Exchange }
 import ../steps {
-  add_households, go_to, open_with, pair_by_hand, record_past_gift, this_year, verdict,
+  add_households, go_to, open_with, set_pairing, record_past_gift, this_year, verdict,
 }
 
 with test_tabs
@@ -10,7 +10,7 @@ with test_tabs
 test "each candidate says what choosing them would do" {
   tab = open_with("Ada, Ben\nCleo\nDev\nEve")
   record_past_gift(tab, "Ada", "Cleo")
-  pair_by_hand(tab, "Cleo", "Dev")
+  set_pairing(tab, "Cleo", "Dev")
   tab.type("Giver", "Ada")
   expect tab.texts(css(".candidate"))
     == ["Ben same household", "Cleo repeats {this_year(tab) - 1}", "Dev taken by Cleo", "Eve works"]
@@ -24,13 +24,13 @@ test "each candidate says what choosing them would do" {
 
 test "a choice that strands someone brings a warning, and can be taken back" {
   tab = open_with("Ada\nBen\nCleo")
-  pair_by_hand(tab, "Ada", "Ben")
-  pair_by_hand(tab, "Ben", "Ada")
+  set_pairing(tab, "Ada", "Ben")
+  set_pairing(tab, "Ben", "Ada")
   expect tab.has_text(css("dialog"), "Cleo has nobody to give to.")
   tab.click("Choose again")
   expect tab.texts(css(".pairings span")) == ["Ada → Ben"]
 
-  pair_by_hand(tab, "Ben", "Ada")
+  set_pairing(tab, "Ben", "Ada")
   tab.click("Set it anyway")
   expect verdict(tab)[..2] == ["No draw is possible", "Cleo has nobody to give to."]
   tab.click("Unpair Ada → Ben")
@@ -40,8 +40,8 @@ test "a choice that strands someone brings a warning, and can be taken back" {
 
 test "a second choice for a giver replaces the first" {
   tab = open_with("Ada\nBen\nCleo")
-  pair_by_hand(tab, "Ada", "Ben")
-  pair_by_hand(tab, "Ada", "Cleo")
+  set_pairing(tab, "Ada", "Ben")
+  set_pairing(tab, "Ada", "Cleo")
   expect tab.texts(css(".pairings span")) == ["Ada → Cleo"]
   tab.click("Unpair Ada")
   expect tab.count(css(".pairings span")) == 0

@@ -6,7 +6,7 @@ import ../secrets
 import ../state
 import ./envelopes { Envelopes }
 import ./mending { DropOut }
-import ./pairings { Pairings }
+import ./revealed_draw { RevealedDraw }
 import ./printing { PrintDialog }
 import ./questions
 
@@ -85,7 +85,7 @@ view Finished(gifts: Sealed) {
     </button>
   </div>
   if secrets.revealed is some(revealed) {
-    <Pairings gifts={revealed}/>
+    <RevealedDraw gifts={revealed}/>
   } else {
     <Envelopes gifts={gifts}/>
   }

@@ -2,7 +2,7 @@ import test_tabs { BrowserTab, css, open_tab }
 import ../rules/examples { drawn_in_a_ring, plan_of }
 import ../steps {
   candidates_for, choose_people, draw_names, go_to, keep_apart, open_drawn_trio, open_saved,
-  open_slip, open_with, pair_by_hand, pairs, read_all_slips, remove_for_good, toggle_taking_part,
+  open_slip, open_with, set_pairing, pairs, read_all_slips, remove_for_good, toggle_taking_part,
   verdict, ways_out,
 }
 
@@ -46,7 +46,7 @@ test "pairs that leave no draw aren't offered for removal, and last until someon
 
 test "a pairing by hand stays when a new pair bars it, and the page says why there's no draw" {
   tab = open_with("Ada\nBen\nCleo\nDev")
-  pair_by_hand(tab, "Ada", "Ben")
+  set_pairing(tab, "Ada", "Ben")
   keep_apart(tab, "Ben", ["Ada"])
   expect verdict(tab) == [
     "No draw is possible",

@@ -8,20 +8,14 @@ import ./people_picker { PeoplePicker }
 
 // This gives no count, which would say whether the change had touched a drawn pairing.
 pub fn mend_after_change() {
-  _ = state.mend([])
+  state.mend()
   toasts.show("Mended. The draw keeps every rule.", kind: :success)
 }
 
-fn mend_without(dropouts: [PersonId]) {
-  disturbed = state.mend(dropouts)
-  if state.stage != :finished { return }
-  news = match disturbed {
-    0 => "Nobody’s recipient has changed."
-    1 => "One person has a new recipient."
-    else => "{disturbed} people have new recipients."
-  }
-
-  toasts.show("Mended. {news}", kind: :success)
+table describe_changes(disturbed: Int) -> Text {
+  0    => "Nobody’s recipient has changed."
+  1    => "One person has a new recipient."
+  else => "{disturbed} people have new recipients."
 }
 
 pub view DropOut(on.close) {
@@ -29,7 +23,11 @@ pub view DropOut(on.close) {
   live shortage = shortage_without(@leaving)
 
   fn finish() {
-    mend_without(@leaving)
+    disturbed = state.drop_out_and_mend(@leaving)
+    if state.stage == :finished {
+      toasts.show("Mended. {describe_changes(disturbed)}", kind: :success)
+    }
+
     on.close()
   }
 

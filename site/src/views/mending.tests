@@ -2,7 +2,7 @@ import test_tabs { BrowserTab, css, open_tab }
 import ../rules/examples { drawn_in_a_ring, plan_of }
 import ../steps {
   add_households, choose_dropouts, draw_again, draw_names, go_to, open_drawn_trio,
-  open_eight_printed, open_saved, open_thirty_printed, open_with, pair_by_hand, print_slips,
+  open_eight_printed, open_saved, open_thirty_printed, open_with, set_pairing, print_slips,
   read_slip, slips_in_hand, the_five, toggle_taking_part, verdict,
 }
 
@@ -11,8 +11,8 @@ with test_tabs
 // The only draw goes from Ada to Ben, Cleo, Dev and back to Ada.
 fn open_drawn_chain() -> BrowserTab {
   tab = open_with("Ada\nBen\nCleo\nDev")
-  pair_by_hand(tab, "Ada", "Ben")
-  pair_by_hand(tab, "Ben", "Cleo")
+  set_pairing(tab, "Ada", "Ben")
+  set_pairing(tab, "Ben", "Cleo")
   draw_names(tab)
   tab
 }
@@ -43,8 +43,8 @@ test "two drop out at once, and one Undo brings both back with their pairings" {
 
 test "two who gave only to each other drop out together, and the rest keep their slips" {
   tab = open_with(the_five)
-  pair_by_hand(tab, "Ada", "Ben")
-  pair_by_hand(tab, "Ben", "Ada")
+  set_pairing(tab, "Ada", "Ben")
+  set_pairing(tab, "Ben", "Ada")
   draw_names(tab)
   print_slips(tab, 5)
   choose_dropouts(tab, ["Ada", "Ben"])
@@ -150,7 +150,7 @@ test "whatever calls for new slips, the same words stay until the last one is ha
       tab.click("Mend the draw")
     }
     :late_pairing => {
-      pair_by_hand(tab, "Ada", each("Ben", "Cleo"))
+      set_pairing(tab, "Ada", each("Ben", "Cleo"))
       tab.click("Mend the draw")
     }
     :new_draw => draw_again(tab)

@@ -1,7 +1,7 @@
 import test_tabs { css }
 import ../steps {
   add_circle, add_households, choose_dropouts, circles, draw_names, keep_apart, open_with,
-  pair_by_hand, verdict, ways_out,
+  set_pairing, verdict, ways_out,
 }
 
 with test_tabs
@@ -40,7 +40,7 @@ test "a stuck circle is named with its household's share, and can be deleted and
 
 test "a pairing by hand stays when a new circle bars it" {
   tab = open_with("Ada\nBen\nKit\nLou")
-  pair_by_hand(tab, "Ada", "Kit")
+  set_pairing(tab, "Ada", "Kit")
   add_circle(tab, "Children", ["Kit", "Lou"])
   expect verdict(tab)[1..] == [
     "In the circle Everyone else, Ada has nobody to give to.",
@@ -55,7 +55,7 @@ test "the warnings of a dead end and of a dropout allow for pairs and circles" {
   add_circle(tab, "Children", ["Kit", "Lou", "Max", "Nia"])
   keep_apart(tab, "Kit", ["Lou", "Max"])
   warning = "In the circle Children, Kit has nobody to give to."
-  pair_by_hand(tab, "Lou", "Nia")
+  set_pairing(tab, "Lou", "Nia")
   expect tab.has_text(css("dialog"), warning)
   tab.click("Choose again")
   draw_names(tab)

@@ -189,7 +189,7 @@ test "a stand-in has wishes only if different ones are typed, and the old person
 // Ada gives to Ben by hand, and nobody has a slip yet.
 fn open_five() -> BrowserTab {
   var exchange = Exchange(plan_of("Ada\nBen\nCleo\nDev\nEve"))
-  exchange.plan.pair_by_hand(id_of(exchange.plan, "Ada"), id_of(exchange.plan, "Ben"))
+  exchange.plan.set_pairing(id_of(exchange.plan, "Ada"), id_of(exchange.plan, "Ben"))
   tab = open_saved(exchange)
   set_wishes(tab, "Ben", socks)
   draw_names(tab)

@@ -7,7 +7,7 @@ import ../state
 data GiftRow { id: PersonId, giver: Text, recipient: Text, how: Text }
 GiftRow is fields.Fields
 
-pub view Pairings(gifts: Gifts) {
+pub view RevealedDraw(gifts: Gifts) {
   live rows = state.participants.filter_map(id => GiftRow {
     id,
     giver: state.family.name(id),
