@@ -16,6 +16,7 @@ live saved_earlier =
   storage.slot("exchange", Exchange(Plan { year: @calendar_year }), from_text: Exchange.read)
 
 // In any other area, a browser that's killed can lose a draw whose slips have been printed.
+// Another tab's change clears the history, so that Undo can't erase it.
 live saved = storage.slot(
   "exchange",
   @saved_earlier.value,
@@ -87,7 +88,9 @@ pub fn change_slips(givers: [PersonId], make_change: fn(edit Exchange, PersonId)
   change(it => {
     for giver in givers { make_change(edit it, giver) }
 
-    // Even if these slips were out already, another tab then can't undo a name that's on them.
+    // Another tab clears its Undo history only when the saved exchange changes, and a slip that
+    // was out already changes nothing by being opened or printed again. If it now has a new name on
+    // it, reserving that name is the change that stops the other tab from undoing the rename.
     it.plan.family.reserve_new_names()
   })
 

@@ -36,7 +36,7 @@ pub fn Family.add_circle(edit self, name: Str, members: [PersonId]) {
   }
 
   circle = @next_id
-  @circle_names[circle] = @free_circle_name(name, circle)
+  @circle_names[circle] = @checked_circle_name(name, circle)
   @next_id += 1
   @set_members(circle, members)
 }
@@ -49,7 +49,7 @@ pub fn Family.update_circle(edit self, circle: CircleId, name: Str, members: [Pe
     changes_only_circle(old self, self, circle, members)
   }
 
-  @circle_names[circle] = @free_circle_name(name, circle)
+  @circle_names[circle] = @checked_circle_name(name, circle)
   @set_members(circle, members)
 }
 
@@ -92,7 +92,7 @@ fn Family.set_members(edit self, circle: CircleId, members: [PersonId]) {
   for id in members { @membership[id] = circle }
 }
 
-fn Family.free_circle_name(self, typed: Str, owner: CircleId) -> Text {
+fn Family.checked_circle_name(self, typed: Str, owner: CircleId) -> Text {
   letters = unspaced(typed)
   if letters.is_empty() { fail NameProblem.blank }
   for circle in @circles() {

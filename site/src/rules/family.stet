@@ -7,7 +7,7 @@ import ./draws { CircleId, Membership, PersonId }
 part apart
 part circles
 part finding
-part reserved_names
+part names
 
 pub type HouseholdId = Int
 
@@ -15,21 +15,6 @@ pub type HouseholdId = Int
 pub data Person { name: Text, household: HouseholdId, is_taking_part: Bool = true }
 
 pub data Household { key id: HouseholdId, title: Text, members: List<PersonId> }
-
-pub type NameProblem =
-  | blank
-  | taken(name: Text)
-  | reserved(name: Text)
-  | taken_by_circle(name: Text)
-
-pub fn NameProblem.advice(self) -> Text {
-  match self {
-    :blank => "Type a name first."
-    :taken(name) => "There’s already someone called {name}. Add an initial or a nickname, so that their slips can’t be mixed up."
-    :reserved(name) => "A slip may still have the name {name} on it, so nobody else can be called that until the next draw. Add an initial or a nickname."
-    :taken_by_circle(name) => "There’s already a circle called {name}."
-  }
-}
 
 pub type Family {
   pub readonly people: Map<PersonId, Person> = Map(),
@@ -136,7 +121,7 @@ pub fn Family.add_person(
   claim if fails { identical(self, old self) } else { gains_one(old self, self, household, circle) }
   claim names_keep_their_meaning(old self, self)
 
-  @people[@next_id] = Person { name: @free_name(name, @next_id), household }
+  @people[@next_id] = Person { name: @checked_name(name, @next_id), household }
   if circle is some(id) { @membership[@next_id] = id }
   @next_id += 1
   @next_id - 1
@@ -148,7 +133,7 @@ pub fn Family.update_person(edit self, id: PersonId, updated: Person) {
     @people.get(id)?.household == updated.household and @takes_part(id) == updated.is_taking_part
   }
 
-  name = @free_name(updated.name, id)
+  name = @checked_name(updated.name, id)
   if @people.has(id) { @people[id] = Person { ..updated, name } }
 }
 
@@ -212,34 +197,3 @@ pub spec fn gains_one(
       (after.people.has(id) and not before.people.has(id)) == (id == newcomer)
     }
 }
-
-// Whether this reads as another name than the person's own. It fails if they couldn't be given it.
-pub fn Family.is_new_name(self, id: PersonId, typed: Str) -> Bool {
-  as_read(@free_name(typed, id)) != as_read(@name(id))
-}
-
-// A slip has only a name on it, so no two people may share one.
-fn Family.free_name(self, typed: Str, owner: PersonId) -> Text {
-  claim fails == (tidy(typed).is_empty() or @is_held_by_another(tidy(typed), owner))
-  claim if succeeds { result == tidy(typed) }
-
-  name = tidy(typed)
-  if name.is_empty() { fail NameProblem.blank }
-  name_key = as_read(name)
-  for id, person in @people {
-    if id != owner and as_read(person.name) == name_key { fail NameProblem.taken(person.name) }
-  }
-
-  for reserved, id in @reserved_names {
-    if id != owner and as_read(reserved) == name_key { fail NameProblem.reserved(reserved) }
-  }
-
-  name
-}
-
-// Pasted text can have characters that don't show, and those don't tell two names apart.
-fn as_read(name: Str) -> Text {
-  unicode.name_key(tidy(unicode.split_where(name, unicode.is_default_ignorable).join("")))
-}
-
-pub fn tidy(typed: Str) -> Text { unicode.words(unicode.trim(typed)).join(" ") }
