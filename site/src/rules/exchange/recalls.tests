@@ -1,9 +1,9 @@
-import ./brute_force { Member }
-import ./examples {
+import ../brute_force { Member }
+import ../examples {
   drawn_and_handed_out, giver_of, hand_out_all, id_of, plan_of, reloaded, set_taking_part,
   thirty_handed_out,
 }
-import ./wishes { Wishes }
+import ../wishes { Wishes }
 
 test "whoever's wishes change while a dropout is away, they get their old name back on a new slip" {
   var exchange = drawn_and_handed_out("Ada\nBen\nCleo\nDev\nEve\nFinn", u64(each(0..6)))
