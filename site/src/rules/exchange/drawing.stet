@@ -2,8 +2,9 @@
 part of exchange
 
 pub fn Exchange.draw(edit self, seed: u64) {
-  claim has_settled(old self, Exchange { ..self, plan: old @plan })
-    and keeps_slips_current(old self, self)
+  claim has_settled(old self, self) and keeps_slips_current(old self, self)
+
+  // The plan changes only in that a new draw frees the reserved names.
   claim identical(@plan, Plan { ..old @plan, family: @plan.family })
   claim if can_finish(old @plan) {
     @stands()
@@ -32,8 +33,7 @@ pub fn Exchange.draw(edit self, seed: u64) {
 
 // If the plan allows any draw, there's now a finished one. Otherwise nothing has changed.
 spec fn has_settled(before: Exchange, after: Exchange) -> Bool {
-  identical(after.plan, before.plan)
-    and after.note == before.note
+  after.note == before.note
     and identical(after.wishes, before.wishes)
     and if can_finish(before.plan) {
       after.stands() and are_options_of(after.plan, after.drawn_from)
@@ -42,9 +42,10 @@ spec fn has_settled(before: Exchange, after: Exchange) -> Bool {
     }
 }
 
+// Makes the outcome the draw, if it's complete, and returns whether it was.
 fn Exchange.adopt(edit self, options: Options, outcome: Outcome) -> Bool {
   proved require are_options_of(@plan, options) and is_right(options, outcome)
-  claim has_settled(old self, self)
+  claim has_settled(old self, self) and identical(@plan, old @plan)
   claim if result { is_finished_draw(@plan, @gifts) }
   claim result == can_finish(@plan)
 

@@ -4,6 +4,7 @@ part of exchange
 // Returns how many people have had their recipient changed.
 pub fn Exchange.mend(edit self) -> ignorable Int {
   claim has_settled(old self, self) and keeps_slips_current(old self, self)
+  claim identical(@plan, old @plan)
 
   // No draw that keeps the rules would have disturbed fewer.
   claim result == if can_finish(@plan) { (old self).disturbed_by(@gifts) } else { 0 }
