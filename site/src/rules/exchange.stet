@@ -30,6 +30,7 @@ part exchange/mend
 part exchange/decoys
 part exchange/recalls
 part exchange/next_year
+part exchange/first_version
 part proofs/other_circles
 part proofs/recalls
 
@@ -46,7 +47,8 @@ pub type Exchange {
   pub note: Text = "",
   gifts: Gifts = Map(),
   slips: Map<PersonId, HeldSlip> = Map(),
-  // What the plan allowed at the last draw or mend, which is no secret.
+  // What the plan allowed at the last draw or mend, which is no secret. It's empty if that isn't on
+  // record, so only `gifts` says whether the names have been drawn.
   drawn_from: Options = Map(),
   // Those whom each mend of this draw, or change of wishes, has asked to take a new slip. That
   // includes any who may have been asked before an Undo, or would have been if they'd had a slip.
@@ -67,13 +69,9 @@ pub Exchange is Json {
 
 pub fn Exchange.new(take plan: Plan) -> Exchange { Exchange { plan } }
 
-// Reads a saved exchange. The first version of the page didn't save `drawn_from`.
+// Reads a saved exchange or a backup, from any version of the page.
 pub fn Exchange.read(text: Str) -> Exchange? {
   var exchange = try json.try_decode<Exchange>(text)
-  if exchange.drawn_from.is_empty() {
-    options = exchange.plan.options()
-    if check_complete(options, exchange.gifts) { exchange.drawn_from = options }
-  }
-
+  exchange.recover_drawn_from()
   exchange
 }

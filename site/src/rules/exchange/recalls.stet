@@ -173,9 +173,3 @@ fn Exchange.giver_and_company(self, person: PersonId, edit rng: random.Rng) -> L
   )
   givers[..min(crowd_size, givers.size)].sorted()
 }
-
-// This goes by the last draw or mend, even if the plan has changed since. The first version of the
-// page kept no record of that.
-fn Exchange.may_have_drawn(self, giver: PersonId, person: PersonId) -> Bool {
-  if @drawn_from.is_empty() { giver != person } else { allows(@drawn_from, giver, person) }
-}

@@ -10,12 +10,14 @@ pub fn Exchange.stage(self) -> Stage {
   claim (result == :finished) == (not @gifts.is_empty() and @stands())
 
   if @gifts.is_empty() { return :planning }
-
-  // The first version left this draw on hold, with no record of what might have been drawn.
-  if @drawn_from.is_empty() { return :needs_mending }
   options = @plan.options()
+  nobody_is_new = options.all((giver, _) => @drawn_from.has(giver))
   all_remain = @drawn_from.all((giver, allowed) => allowed.all(id => allows(options, giver, id)))
-  if all_remain and check_complete(options, @gifts) { :finished } else { :needs_mending }
+  if nobody_is_new and all_remain and check_complete(options, @gifts) {
+    :finished
+  } else {
+    :needs_mending
+  }
 }
 
 // The draw keeps every rule, and so would any other gift that might have been drawn.
