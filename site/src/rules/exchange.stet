@@ -28,11 +28,12 @@ part exchange/people
 part exchange/wishes
 part exchange/mend
 part exchange/decoys
-part exchange/recalls
+part exchange/mend_decoys
+part exchange/wish_decoys
 part exchange/next_year
 part exchange/first_version
 part proofs/other_circles
-part proofs/recalls
+part proofs/wish_decoys
 
 // The slip that someone was last given. It's `perhaps_naming` if it went to the printer, and nobody
 // has said whether it came out. One that's `recalled` has to be replaced because wishes have
@@ -53,9 +54,9 @@ pub type Exchange {
   // Those whom each mend of this draw, or change of wishes, has asked to take a new slip. That
   // includes any who may have been asked before an Undo, or would have been if they'd had a slip.
   earlier_lists: List<List<PersonId>> = [],
-  // For each gift whose wishes have changed, those who were picked for new slips, from the first
+  // For each gift whose wishes have changed, those who were listed for new slips, from the first
   // time on. Undo keeps this, since it can't make the organizer forget a list.
-  picked_for: Map<Gift, List<PersonId>> = Map(),
+  listed_for_gift: Map<Gift, List<PersonId>> = Map(),
   // These are kept out of the plan, so they have no say in the draw.
   wishes: WishBook = Map(),
 }
@@ -65,6 +66,7 @@ pub type Exchange {
 pub Exchange is Json {
   is_saved = true
   removed = ["once_paired"]
+  listed_for_gift as "picked_for"
 }
 
 pub fn Exchange.new(take plan: Plan) -> Exchange { Exchange { plan } }

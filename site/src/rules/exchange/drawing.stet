@@ -27,7 +27,7 @@ pub fn Exchange.draw(edit self, seed: u64) {
   // Even a slip that happens to be right again is replaced, or the old draw would give it away.
   for _, edit slip in @slips { slip = :withdrawn }
   @earlier_lists.clear()
-  @picked_for.clear()
+  @listed_for_gift.clear()
   @plan.family.release_names()
 }
 

@@ -19,13 +19,13 @@ pub fn Exchange.mend(edit self) -> ignorable Int {
   // somebody that has left.
   claim every person: PersonId {
     if can_finish(@plan) and has_new_giver(old self, @gifts, person) {
-      hides_among(self, suspects(old self, person))
+      hides_among(self, new_giver_suspects(old self, person))
     }
   }
 
   claim every person: PersonId {
     if can_finish(@plan) and has_left(old self, person) {
-      hides_among(self, former_suspects(old self, person))
+      hides_among(self, old_giver_suspects(old self, person))
     }
   }
 
@@ -43,7 +43,7 @@ pub fn Exchange.mend(edit self) -> ignorable Int {
 
   options = @plan.options()
   expected = @expected_gifts()
-  seed = mend_seed(@gifts, options)
+  seed = repeatable_seed(@gifts, options)
   before = copy self
   if not @adopt(options, @least_upheaval(options, expected, seed)) { return 0 }
   prove every giver: PersonId {
@@ -64,7 +64,7 @@ pub fn Exchange.mend(edit self) -> ignorable Int {
 
   @keep_listed(before)
   @withdraw_decoys(before, seed)
-  @remember_list(before)
+  @remember_list_for_mend(before)
   count_changes(expected, @gifts)
 }
 
@@ -143,18 +143,6 @@ fn count_changes(expected: Gifts, gifts: Gifts) -> Int {
   claim result == changes(expected, gifts)
 
   gifts.count((giver, recipient) => expected.get(giver) is some(name) and name != recipient)
-}
-
-// A mend that's undone and made again has to come out the same, or the real giver would be the name
-// on both lists. So its chance comes from the secret draw, and from the change that it's for.
-fn mend_seed(gifts: Gifts, options: Options) -> u64 {
-  var hash = xxh.Xxh64()
-  for giver, recipient in gifts { hash.add("{giver}>{recipient} ") }
-  for giver, allowed in options {
-    for recipient in allowed { hash.add("{giver}?{recipient} ") }
-  }
-
-  hash.digest()
 }
 
 spec fn keeps_track_of_slip(before: Exchange, after: Exchange, giver: PersonId) -> Bool {

@@ -39,6 +39,13 @@ pub fn Exchange.slip_state(self, giver: PersonId) -> SlipState {
   }
 }
 
+// A slip is good if it has the right name and wishes, even if it may not have printed.
+fn Exchange.has_good_slip(self, giver: PersonId) -> Bool {
+  claim result == @holds_right_slip(giver)
+
+  @slips.has(giver) and @slip_state(giver) != :outdated
+}
+
 // A slip counts even if it's out of date, its holder has left, or it may not have printed.
 pub fn Exchange.has_slips_out(self) -> Bool { not @slips.is_empty() }
 

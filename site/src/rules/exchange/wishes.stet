@@ -30,7 +30,7 @@ pub fn Exchange.set_wishes(edit self, person: PersonId, wishes: Wishes) {
     wishes: @wishes,
     slips: @slips,
     earlier_lists: @earlier_lists,
-    picked_for: @picked_for,
+    listed_for_gift: @listed_for_gift,
   })
 
   claim @stage() == before.stage()

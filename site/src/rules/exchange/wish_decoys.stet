@@ -1,9 +1,9 @@
-// When someone's wishes change, the slip that has them on it is called back. So are two decoys, or
-// the list of new slips would say who has drawn that person.
+// When someone's wishes change, the slip that has them on it is recalled. So are two decoys' slips,
+// which hide who has drawn that person. decoys.stet explains the words.
 part of exchange
 
 // Those who had a slip, and might have drawn this person for all that the organizer knows.
-spec fn holding_suspects(before: Exchange, person: PersonId) -> [PersonId] {
+spec fn wish_suspects(before: Exchange, person: PersonId) -> [PersonId] {
   before.gifts.keys().filter(giver => before.slips.has(giver) and is_suspect(before, giver, person))
 }
 
@@ -15,8 +15,8 @@ spec fn is_suspect(before: Exchange, giver: PersonId, person: PersonId) -> Bool 
   }
 }
 
-spec fn good_suspects(before: Exchange, person: PersonId) -> [PersonId] {
-  holding_suspects(before, person).filter(giver => before.holds_right_slip(giver))
+spec fn unlisted_wish_suspects(before: Exchange, person: PersonId) -> [PersonId] {
+  wish_suspects(before, person).filter(giver => before.holds_right_slip(giver))
 }
 
 spec fn is_newly_listed(before: Exchange, after: Exchange, giver: PersonId) -> Bool {
@@ -26,52 +26,55 @@ spec fn is_newly_listed(before: Exchange, after: Exchange, giver: PersonId) -> B
 // Three of the suspects need a new slip. If any is new to the list, three of those whose slips were
 // good are. Nobody else is added.
 spec fn hides_giver(before: Exchange, after: Exchange, person: PersonId) -> Bool {
-  crowd = holding_suspects(before, person)
-  adds_nobody = every giver in crowd { not is_newly_listed(before, after, giver) }
-  hides_among(after, crowd)
-    and (adds_nobody or hides_among(after, good_suspects(before, person)))
+  suspects = wish_suspects(before, person)
+  adds_nobody = every giver in suspects { not is_newly_listed(before, after, giver) }
+  hides_among(after, suspects)
+    and (adds_nobody or hides_among(after, unlisted_wish_suspects(before, person)))
     and every giver, recipient in before.gifts {
-      if is_newly_listed(before, after, giver) { recipient == person or crowd.has(giver) }
+      if is_newly_listed(before, after, giver) { recipient == person or suspects.has(giver) }
     }
 }
 
 fn Exchange.recall_slips(edit self, person: PersonId) {
   if not @has_slips_out() { return }
-  var rng = random.stream(mend_seed(@gifts, @drawn_from), person)
-  company = @giver_and_company(person, edit rng)
-  chosen = @choose_recalls(person, company, edit rng)
+  var rng = random.stream(repeatable_seed(@gifts, @drawn_from), person)
+  preferred = @giver_and_decoys(person, edit rng)
+  chosen = @choose_recalls(person, preferred, edit rng)
 
   // If no slip is good, the list can't change, and so shows her nothing.
   is_shown = @gifts.keys().any(giver => @has_good_slip(giver))
   @mark_recalled(person, chosen)
-  if is_shown and @gift_to(person) is some(gift) { @remember_picks(gift, company + chosen.keys()) }
-  if not chosen.is_empty() and not @earlier_lists.has(company) { @earlier_lists.push(company) }
+  if is_shown and @gift_to(person) is some(gift) {
+    @remember_list_for_gift(gift, preferred + chosen.keys())
+  }
+
+  if not chosen.is_empty() and not @earlier_lists.has(preferred) { @earlier_lists.push(preferred) }
 }
 
 fn Exchange.gift_to(self, person: PersonId) -> Gift? {
   (try @gifts.keys().first_where(giver => @gifts.get(giver) == person), person)
 }
 
-fn Exchange.picked_before(self, person: PersonId) -> List<PersonId> {
+fn Exchange.listed_for_wishes_of(self, person: PersonId) -> List<PersonId> {
   gift = @gift_to(person) else return []
-  @picked_for.get(gift) else []
+  @listed_for_gift.get(gift) else []
 }
 
-fn Exchange.remember_picks(edit self, gift: Gift, givers: [PersonId]) {
-  claim identical(self, Exchange { ..old self, picked_for: @picked_for })
+fn Exchange.remember_list_for_gift(edit self, gift: Gift, givers: [PersonId]) {
+  claim identical(self, Exchange { ..old self, listed_for_gift: @listed_for_gift })
 
-  edit picked = @picked_for.get_or_insert(gift, [])
+  edit listed = @listed_for_gift.get_or_insert(gift, [])
   for giver in givers {
-    if not picked.has(giver) { picked.push(giver) }
+    if not listed.has(giver) { listed.push(giver) }
   }
 }
 
 // What Undo goes back to. Every slip is as it was, but the same change would list the same people.
 pub fn Exchange.undone_to(self, earlier: Exchange) -> Exchange {
-  claim identical(result, Exchange { ..earlier, picked_for: result.picked_for })
+  claim identical(result, Exchange { ..earlier, listed_for_gift: result.listed_for_gift })
 
   var restored = copy earlier
-  for gift, givers in @picked_for { restored.remember_picks(gift, givers) }
+  for gift, givers in @listed_for_gift { restored.remember_list_for_gift(gift, givers) }
   restored
 }
 
@@ -91,7 +94,7 @@ spec fn recalls_or_keeps(
 }
 
 fn Exchange.mark_recalled(edit self, person: PersonId, chosen: Set<PersonId>) {
-  proved require is_enough_cover(self, person, chosen)
+  proved require recalls_enough(self, person, chosen)
   claim identical(self, Exchange { ..old self, slips: @slips })
   claim every giver: PersonId { recalls_or_keeps(old self, self, person, giver) }
   claim hides_giver(old self, self, person)
@@ -114,45 +117,46 @@ fn Exchange.mark_recalled(edit self, person: PersonId, chosen: Set<PersonId>) {
     if @slips[giver] is :naming(name) | :perhaps_naming(name) { @slips[giver] = :recalled(name) }
   }
 
-  proof cover_hides_giver(old self, self, person, chosen)
+  proof recalls_hide_giver(old self, self, person, chosen)
 }
 
-// The real giver and their company are treated alike, so the list doesn't tell them apart.
+// `preferred` has the real giver and two decoys. They're treated alike, so the list doesn't tell
+// them apart.
 fn Exchange.choose_recalls(
   self,
   person: PersonId,
-  company: [PersonId],
+  preferred: [PersonId],
   edit rng: random.Rng,
 ) -> Set<PersonId> {
-  claim is_enough_cover(self, person, result)
+  claim recalls_enough(self, person, result)
 
-  holders = @gifts.keys().filter(giver => @slips.has(giver) and @may_have_drawn(giver, person))
-  prove holders == holding_suspects(self, person)
-  good = holders.filter(giver => @has_good_slip(giver))
-  prove good == good_suspects(self, person)
-  var chosen = Set.of(good.filter(giver => @gifts.get(giver) == person or company.has(giver)))
+  suspects = @gifts.keys().filter(giver => @slips.has(giver) and @may_have_drawn(giver, person))
+  prove suspects == wish_suspects(self, person)
+  unlisted = suspects.filter(giver => @has_good_slip(giver))
+  prove unlisted == unlisted_wish_suspects(self, person)
+  var chosen = Set.of(unlisted.filter(giver => @gifts.get(giver) == person or preferred.has(giver)))
 
   // A second change before the reprint costs nothing more.
-  if chosen.is_empty() and has_cover(self, holders, chosen) { return chosen }
+  if chosen.is_empty() and lists_enough(self, suspects, chosen) { return chosen }
 
-  // If some of the company have no good slip, those who made up the number before do so again.
-  picked = @picked_before(person)
-  add_cover(self, good.filter(giver => picked.has(giver)), edit chosen, edit rng)
-  prove every giver in chosen { good.has(giver) }
-  prove every giver in good {
+  // If some of the preferred have no good slip, those who made up the number before do so again.
+  listed_before = @listed_for_wishes_of(person)
+  add_decoys(self, unlisted.filter(giver => listed_before.has(giver)), edit chosen, edit rng)
+  prove every giver in chosen { unlisted.has(giver) }
+  prove every giver in unlisted {
     if @gifts.get(giver) == person { chosen.has(giver) }
   }
 
-  add_cover(self, good, edit chosen, edit rng)
-  proof the_rest_are_listed_already(self, holders, chosen)
+  add_decoys(self, unlisted, edit chosen, edit rng)
+  proof the_rest_are_listed_already(self, suspects, chosen)
   chosen
 }
 
-// This person's giver, and two others who might be. Those who were picked for this gift before go
+// This person's giver, and two others who might be. Those who were listed for this gift before go
 // first, and then those who have been listed with the giver, from the earliest list on. Otherwise
 // the giver would be the one name on both lists. Who has a slip plays no part, since that changes
 // from one time to the next.
-fn Exchange.giver_and_company(self, person: PersonId, edit rng: random.Rng) -> List<PersonId> {
+fn Exchange.giver_and_decoys(self, person: PersonId, edit rng: random.Rng) -> List<PersonId> {
   var givers = @gifts.keys().filter(giver => @may_have_drawn(giver, person))
   (real, _) = @gift_to(person) else return []
 
@@ -163,13 +167,13 @@ fn Exchange.giver_and_company(self, person: PersonId, edit rng: random.Rng) -> L
 
   lists = as_dropout.earlier_lists.filter(list => list.has(real))
   rng.shuffle(edit givers)
-  picked = @picked_before(person)
+  listed_before = @listed_for_wishes_of(person)
   givers.sort_by(
     giver => (
       giver != real,
-      picked.find(giver) else picked.size,
+      listed_before.find(giver) else listed_before.size,
       lists.map(list => not list.has(giver)),
     )
   )
-  givers[..min(crowd_size, givers.size)].sorted()
+  givers[..min(list_size, givers.size)].sorted()
 }

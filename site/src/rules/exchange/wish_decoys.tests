@@ -101,7 +101,7 @@ test "with only half of the slips out, an Undo and a dropout still leave the sam
   exchange.slips.retain((giver, _) => holders.has(giver))
   (earlier, giver) = (copy exchange, giver_of(exchange.gifts, person))
   listed = wish(edit exchange, person, "A scarf")
-  needed = exchange.picked_before(person)
+  needed = exchange.listed_for_wishes_of(person)
   exchange = exchange.undone_to(earlier)
   exchange.drop_out_and_mend(
     exchange.plan.family.participants().filter(id => id != person and not needed.has(id))[..1]
