@@ -30,6 +30,8 @@ part exchange/mend
 part exchange/decoys
 part exchange/mend_decoys
 part exchange/wish_decoys
+part exchange/past_lists
+part exchange/undo
 part exchange/next_year
 part exchange/first_version
 part proofs/other_circles
@@ -55,7 +57,7 @@ pub type Exchange {
   // includes any who may have been asked before an Undo, or would have been if they'd had a slip.
   earlier_lists: List<List<PersonId>> = [],
   // For each gift whose wishes have changed, those who were listed for new slips, from the first
-  // time on. Undo keeps this, since it can't make the organizer forget a list.
+  // time on. past_lists.stet says why there are two such records.
   listed_for_gift: Map<Gift, List<PersonId>> = Map(),
   // These are kept out of the plan, so they have no say in the draw.
   wishes: WishBook = Map(),

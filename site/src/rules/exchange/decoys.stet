@@ -16,6 +16,7 @@
 // Those four are specs. The code finds the suspects for itself, and is proved to agree with them.
 // A mend keeps the rule for three more groups, which is only tested: the suspects who have been
 // listed with the giver before, those who are most like the giver, and those for a late pairing.
+// past_lists.stet keeps two lists from giving a giver away between them.
 part of exchange
 
 const list_size = 3

@@ -95,13 +95,6 @@ fn Exchange.keep_listed(edit self, before: Exchange) {
   }
 }
 
-fn Exchange.remember_list_for_mend(edit self, before: Exchange) {
-  claim identical(self, Exchange { ..old self, earlier_lists: @earlier_lists })
-
-  listed = @gifts.keys().filter(giver => before.has_good_slip(giver) and not @has_good_slip(giver))
-  if not listed.is_empty() { @earlier_lists.push(listed.sorted()) }
-}
-
 fn Exchange.withdraw_decoys(edit self, before: Exchange, seed: u64) {
   proved require is_mend_of(before, self)
   claim identical(self, Exchange { ..old self, slips: @slips })

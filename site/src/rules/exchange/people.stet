@@ -46,14 +46,13 @@ pub fn Exchange.bring_in_stand_in(
   // A draw that was made without the stand-in never passes for one that has a gift for them.
   claim if succeeds and old @stage() == :finished { @stage() == :needs_mending }
 
-  // She may have mended this as a dropout first, and undone that. So its list counts as seen, or
-  // the stand-in's giver would be the one name on both.
-  var as_dropout = copy self
-  as_dropout.drop_out_and_mend([leaver])
+  // She may have mended this as a dropout first, and undone that. The slips are left as they are,
+  // so that this is the very list that she would have seen.
+  lists = lists_after_dropout(copy self, leaver)
 
   stand_in = @plan.family.add_person(name, household, circle: @plan.family.circle_of(leaver))
   @plan.drop_out([leaver])
-  @earlier_lists = as_dropout.earlier_lists
+  @earlier_lists = lists
 
   // The stand-in takes part, and a draw that stood has no gift from them.
   prove @plan.family.takes_part(stand_in)

@@ -51,33 +51,6 @@ fn Exchange.recall_slips(edit self, person: PersonId) {
   if not chosen.is_empty() and not @earlier_lists.has(preferred) { @earlier_lists.push(preferred) }
 }
 
-fn Exchange.gift_to(self, person: PersonId) -> Gift? {
-  (try @gifts.keys().first_where(giver => @gifts.get(giver) == person), person)
-}
-
-fn Exchange.listed_for_wishes_of(self, person: PersonId) -> List<PersonId> {
-  gift = @gift_to(person) else return []
-  @listed_for_gift.get(gift) else []
-}
-
-fn Exchange.remember_list_for_gift(edit self, gift: Gift, givers: [PersonId]) {
-  claim identical(self, Exchange { ..old self, listed_for_gift: @listed_for_gift })
-
-  edit listed = @listed_for_gift.get_or_insert(gift, [])
-  for giver in givers {
-    if not listed.has(giver) { listed.push(giver) }
-  }
-}
-
-// What Undo goes back to. Every slip is as it was, but the same change would list the same people.
-pub fn Exchange.undone_to(self, earlier: Exchange) -> Exchange {
-  claim identical(result, Exchange { ..earlier, listed_for_gift: result.listed_for_gift })
-
-  var restored = copy earlier
-  for gift, givers in @listed_for_gift { restored.remember_list_for_gift(gift, givers) }
-  restored
-}
-
 // The slip is recalled with its name, or is left as it was if that isn't this person's.
 spec fn recalls_or_keeps(
   before: Exchange,
@@ -154,18 +127,17 @@ fn Exchange.choose_recalls(
 
 // This person's giver, and two others who might be. Those who were listed for this gift before go
 // first, and then those who have been listed with the giver, from the earliest list on. Otherwise
-// the giver would be the one name on both lists. Who has a slip plays no part, since that changes
-// from one time to the next.
+// the giver would be the one name on both lists.
 fn Exchange.giver_and_decoys(self, person: PersonId, edit rng: random.Rng) -> List<PersonId> {
   var givers = @gifts.keys().filter(giver => @may_have_drawn(giver, person))
   (real, _) = @gift_to(person) else return []
 
-  // She may see the list for this person's dropping out too, with an Undo in between.
-  var as_dropout = copy self
-  for giver in @gifts.keys() { as_dropout.hand_out(giver) }
-  as_dropout.drop_out_and_mend([person])
+  // Unlike a stand-in's, these decoys have to be the same each time, so they can't depend on who
+  // has a slip just now.
+  var with_every_slip_out = copy self
+  for giver in @gifts.keys() { with_every_slip_out.hand_out(giver) }
+  lists = lists_after_dropout(with_every_slip_out, person).filter(list => list.has(real))
 
-  lists = as_dropout.earlier_lists.filter(list => list.has(real))
   rng.shuffle(edit givers)
   listed_before = @listed_for_wishes_of(person)
   givers.sort_by(
