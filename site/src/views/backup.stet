@@ -7,7 +7,7 @@ import widgets/dialog
 import widgets/toasts
 import ../rules/exchange { Exchange }
 import ../state
-import ./editors { Problem }
+import ./problem_alert { Problem }
 import ./questions
 
 pub view Backup(on.close) {

@@ -3,8 +3,8 @@ import icons { Icon }
 import widgets/dialog
 import ../rules/draws { CircleId, PersonId }
 import ../state
-import ./editors { Problem }
 import ./people_picker { PeoplePicker }
+import ./problem_alert { Problem }
 
 pub view Circles() {
   var is_adding = false

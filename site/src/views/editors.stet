@@ -8,6 +8,7 @@ import ../rules/family { Household, HouseholdId, Person, tidy }
 import ../rules/roster
 import ../rules/wishes { Wishes, parse_wishes }
 import ../state
+import ./problem_alert { Problem }
 import ./stand_ins { NewName, NewNameQuestion }
 
 pub view PersonEditor(id: PersonId, person: Person, old_wishes: Str, on.close) {
@@ -153,8 +154,4 @@ pub view HouseholdEditor(household: Household, on.close) {
       </footer>
     </form>
   </dialog.Dialog>
-}
-
-pub view Problem(text: Str) {
-  if not text.is_empty() { <p class="alert danger" role="alert">{text}</p> }
 }

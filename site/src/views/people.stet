@@ -5,7 +5,8 @@ import ../rules/family { Household, Person }
 import ../rules/roster
 import ../state
 import ./colors { color_in }
-import ./editors { HouseholdEditor, PersonEditor, Problem }
+import ./editors { HouseholdEditor, PersonEditor }
+import ./problem_alert { Problem }
 
 pub view People() {
   live sitting_out = state.family.people.size - state.participants.size

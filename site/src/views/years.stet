@@ -3,7 +3,7 @@ import widgets/dialog
 import widgets/toasts
 import ../rules/plan { Year }
 import ../state
-import ./editors { Problem }
+import ./problem_alert { Problem }
 import ./questions
 
 pub view DetailsEditor(on.close) {
