@@ -1,15 +1,15 @@
 // The dialogs for changing one person or one household. Neither changes anything until Save.
 // Each needs a key that follows its fields, so that it starts afresh if another tab changes one.
-import unicode
 import widgets/dialog
 import widgets/toasts
 import ../rules/draws { PersonId }
+import ../rules/exchange { NewName, PersonEdit }
 import ../rules/family { Household, HouseholdId, Person, tidy }
 import ../rules/roster
-import ../rules/wishes { Wishes, parse_wishes }
+import ../rules/wishes { parse_wishes }
 import ../state
 import ./problem_alert { Problem }
-import ./stand_ins { NewName, NewNameQuestion }
+import ./stand_ins { NewNameQuestion }
 
 pub view PersonEditor(id: PersonId, person: Person, old_wishes: Str, on.close) {
   var name = copy person.name
@@ -17,44 +17,31 @@ pub view PersonEditor(id: PersonId, person: Person, old_wishes: Str, on.close) {
   var is_taking_part = person.is_taking_part
   var typed_wishes: Text = old_wishes
   var problem = ""
-  var is_asking = false
+  var asking_about: PersonEdit? = none
 
   fn save() {
-    is_new_name = state.family.is_new_name(id, @name) catch e {
+    must_ask = state.current.may_be_stand_in(id, @name, @is_taking_part) catch e {
       @problem = e.advice()
       return
     }
 
-    if checked_wishes() is none { return }
-    @is_asking = is_new_name and @is_taking_part and state.current.has_slips_out()
-    if not @is_asking { save_as(:same_person) }
-  }
-
-  fn checked_wishes() -> Wishes? {
-    parse_wishes(@typed_wishes) catch e {
+    wishes = parse_wishes(@typed_wishes) catch e {
       @problem = e.advice()
-      return none
+      return
     }
+
+    edited = PersonEdit {
+      name: @name,
+      household: @household,
+      is_taking_part: @is_taking_part,
+      wishes,
+    }
+
+    if must_ask { @asking_about = edited } else { save_as(edited, :same_person) }
   }
 
-  fn save_as(who: NewName) {
-    wishes = checked_wishes() else return
-    state.change(it => {
-      home = @household else it.plan.family.add_household("")
-      match who {
-        :same_person => {
-          updated = Person { name: @name, household: home, is_taking_part: @is_taking_part }
-          it.update_person(id, updated)
-          it.set_wishes(id, wishes)
-        }
-        :someone_else => {
-          stand_in = it.bring_in_stand_in(id, @name, home)
-
-          // If the field was left alone, it holds the old person's.
-          if wishes != old_wishes { it.set_wishes(stand_in, wishes) }
-        }
-      }
-    }) catch e {
+  fn save_as(edited: PersonEdit, who: NewName) {
+    state.change(it => it.edit_person(id, edited, who)) catch e {
       @problem = e.advice()
       return
     }
@@ -100,13 +87,13 @@ pub view PersonEditor(id: PersonId, person: Person, old_wishes: Str, on.close) {
       </footer>
     </form>
   </dialog.Dialog>
-  if @is_asking {
+  if @asking_about is some(edited) {
     <NewNameQuestion
       old_name={person.name}
-      new_name={tidy(@name)}
-      has_new_wishes={unicode.trim(@typed_wishes) != old_wishes}
-      on.answer={save_as(value)}
-      on.close={@is_asking = false}
+      new_name={tidy(edited.name)}
+      has_new_wishes={state.current.changes_wishes(id, edited)}
+      on.answer={save_as(edited, value)}
+      on.close={@asking_about = none}
     />
   }
 }

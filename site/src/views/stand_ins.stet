@@ -1,9 +1,8 @@
-// The page can't tell a stand-in from a respelling, so once slips are out it asks.
+// Asks whether a new name is a respelling or a stand-in.
 import widgets/dialog
+import ../rules/exchange { NewName }
 import ../state
 import ./questions
-
-pub type NewName = same_person | someone_else
 
 pub view NewNameQuestion(
   old_name: Str,

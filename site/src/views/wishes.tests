@@ -171,6 +171,14 @@ test "wishes that are too long are refused before any question about a new name"
   expect tab.has_text(css("dialog .alert"), "at most 120") and not tab.is_visible("Someone else")
 }
 
+test "if both the name and the wishes are refused, the name's reason is given first" {
+  tab = open_trio()
+  type_over(tab, "Ben", "Ada")
+  tab.type("Wishes", "x".repeat(121))
+  tab.click("Save")
+  expect tab.has_text(css("dialog .alert"), "already someone called Ada")
+}
+
 test "a stand-in has wishes only if different ones are typed, and the old person keeps theirs" {
   set_time_limit(120s)
   (typed, zeds) = each((socks, ""), (" {socks} ", ""), ("", ""), ("Coffee", "Coffee"))

@@ -1,6 +1,40 @@
 // The edits to a person that depend on the draw or the slips, and not just on the plan.
 part of exchange
 
+// What's been filled in for one person. With no household, they get a new one.
+pub data PersonEdit { name: Text, household: HouseholdId?, is_taking_part: Bool, wishes: Wishes }
+
+// Who the name in such an edit stands for.
+pub type NewName = same_person | someone_else
+
+// A stand-in can't be told from a respelling, so once slips are out the organizer has to say which
+// this is. It fails if the person couldn't be given that name.
+pub fn Exchange.may_be_stand_in(self, id: PersonId, name: Str, is_taking_part: Bool) -> Bool {
+  @plan.family.is_new_name(id, name) and is_taking_part and @has_slips_out()
+}
+
+pub fn Exchange.changes_wishes(self, id: PersonId, edited: PersonEdit) -> Bool {
+  edited.wishes != @wishes_of(id)
+}
+
+// If the name is refused, a new household may have been added already, so edit a copy.
+pub fn Exchange.edit_person(edit self, id: PersonId, edited: PersonEdit, who: NewName) {
+  household = edited.household else @plan.family.add_household("")
+  match who {
+    :same_person => {
+      updated = Person { name: edited.name, household, is_taking_part: edited.is_taking_part }
+      @update_person(id, updated)
+      @set_wishes(id, edited.wishes)
+    }
+    :someone_else => {
+      stand_in = @bring_in_stand_in(id, edited.name, household)
+
+      // Wishes that were left alone are the old person's.
+      if @changes_wishes(id, edited) { @set_wishes(stand_in, edited.wishes) }
+    }
+  }
+}
+
 pub fn Exchange.update_person(edit self, id: PersonId, updated: Person) {
   claim identical(self, Exchange { ..old self, plan: @plan })
   claim changes_only(old @plan.family, @plan.family, id)
