@@ -7,6 +7,8 @@ import ./roster
 import ./family { Person }
 import ./sample { sample_exchange }
 
+pub const three_couples = "Ada, Ben\nCleo, Dev\nEve, Finn"
+
 pub fn plan_of(households: Str) -> Plan {
   var plan = Plan { year: 2027 }
   roster.add_households(edit plan.family, households) catch _ { panic("the names should differ") }
@@ -73,4 +75,12 @@ pub fn set_taking_part(edit exchange: Exchange, id: PersonId, is_taking_part: Bo
 
 pub fn reloaded(exchange: Exchange) -> Exchange {
   Exchange.read(json.encode(exchange)) else panic("it should read back")
+}
+
+// Mends the draw, and hands out the new slips. Returns who got one.
+pub fn mend_and_reprint(edit exchange: Exchange) -> List<PersonId> {
+  exchange.mend()
+  listed = exchange.givers_whose_slip_is(:outdated)
+  for giver in listed { exchange.hand_out(giver) }
+  listed
 }
